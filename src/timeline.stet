@@ -1,0 +1,107 @@
+// Merges everybody's reports into one state for each minute.
+import ./clock { Span, minutes_per_day }
+
+// Somebody says that the child was asleep, or else awake, for all of a span.
+pub data Report { span: Span, is_asleep: Bool }
+
+pub table State | is_known: Bool {
+  unrecorded    | false
+  asleep        | true
+  awake         | true
+  disputed      | false
+}
+
+pub spec fn is_reported(reports: [Report], minute: Int, is_asleep: Bool) -> Bool {
+  any report in reports {
+    report.is_asleep == is_asleep and report.span.start <= minute < report.span.end
+  }
+}
+
+// What the reports say of one minute, in the words of the spec.
+pub spec fn verdict(reports: [Report], minute: Int) -> State {
+  if is_reported(reports, minute, true) {
+    if is_reported(reports, minute, false) { :disputed } else { :asleep }
+  } else {
+    if is_reported(reports, minute, false) { :awake } else { :unrecorded }
+  }
+}
+
+table with_report(state: State, is_asleep: Bool) -> State {
+  :unrecorded or :asleep | true  => :asleep
+  :unrecorded or :awake  | false => :awake
+  _                      | _     => :disputed
+}
+
+// Only days with a report take up room, so a mistyped year costs nothing.
+pub type Timeline { days: Map<Int, [State; minutes_per_day]> }
+
+pub fn Timeline.at(self, minute: Int) -> State {
+  states = @days.get(clock.day_of(minute)) else return :unrecorded
+  states[clock.time_of_day(minute)]
+}
+
+// The 24 hours that begin at `start`.
+pub fn Timeline.day_from(self, start: Int) -> List<State> {
+  claim result.size == minutes_per_day
+  claim every offset, state in result { state == @at(start + offset) }
+
+  List.filled_by(minutes_per_day, offset => @at(start + offset))
+}
+
+pub fn Timeline.recorded_days(self) -> List<Int> { @days.keys().sorted() }
+
+fn Timeline.record(edit self, minute: Int, is_asleep: Bool) {
+  claim @at(minute) == with_report((old self).at(minute), is_asleep)
+  claim every other: Int {
+    if other != minute { @at(other) == (old self).at(other) }
+  }
+
+  day = clock.day_of(minute)
+  edit states = @days.get_or_insert_by(day, () => [State.unrecorded; minutes_per_day])
+  edit state = states[clock.time_of_day(minute)]
+  state = with_report(state, is_asleep)
+}
+
+fn Timeline.add(edit self, report: Report) {
+  claim every minute: Int {
+    @at(minute)
+      == if report.span.start <= minute < report.span.end {
+        with_report((old self).at(minute), report.is_asleep)
+      } else {
+        (old self).at(minute)
+      }
+  }
+
+  for next in report.span.start..report.span.end {
+    invariant every minute: Int {
+      @at(minute)
+        == if report.span.start <= minute < next {
+          with_report((old self).at(minute), report.is_asleep)
+        } else {
+          (old self).at(minute)
+        }
+    }
+
+    @record(next, report.is_asleep)
+  }
+}
+
+pub fn merge(reports: [Report]) -> Timeline {
+  claim every minute: Int { result.at(minute) == verdict(reports, minute) }
+
+  var timeline = Timeline { days: Map() }
+  for done, report in reports {
+    invariant every minute: Int { timeline.at(minute) == verdict(reports[..done], minute) }
+
+    timeline.add(report)
+  }
+
+  timeline
+}
+
+// Hearing the same reports again, or in another order, changes nothing.
+pub proof fn repeats_and_order_are_ignored(some_reports: [Report], others: [Report], minute: Int) {
+  require every report in some_reports { others.has(report) }
+  require every report in others { some_reports.has(report) }
+  claim merge(some_reports).at(minute) == merge(others).at(minute)
+}
