@@ -1,0 +1,121 @@
+// Reads one person's notes. A line is a date and what they saw, in the order that they saw it:
+//
+//     2026-03-02 woke 06:30, until 08:30, awake 17:00, asleep 7:30pm  # a comment
+import time
+import unicode
+import ./clock { hour, minutes_per_day }
+
+// A time that's earlier than the one before it is on the next day. But if that would put it this
+// much later, the two are more likely out of order.
+const implausible_step = 18 * hour
+
+pub type Word =
+  | asleep  // fell asleep
+  | woke    // woke up
+  | awake   // was awake, though the writer didn't see the waking
+  | until   // the writer left, and nothing had changed
+
+pub data Entry { word: Word, at: Int }
+pub data Line { file: Text, number: Int, entries: List<Entry> }
+
+pub type Mistake =
+  | bad_date(Text)
+  | no_entries
+  | bad_word(Text)
+  | no_time(Text)
+  | bad_time(Text)
+  | ambiguous_time(Text)
+  | out_of_order(Text)
+  | nothing_before_until
+  | out_of_calendar
+
+pub fn Mistake.message(self) -> Text {
+  match self {
+    :bad_date(text) => "expected a date such as 2026-03-02, but found '{text}'"
+    :no_entries => "the date has nothing after it"
+    :bad_word(text) => "expected asleep, woke, awake or until, but found '{text}'"
+    :no_time(word) => "'{word}' needs a time after it"
+    :bad_time(text) => "expected a time such as 19:30 or 7:30pm, but found '{text}'"
+    :ambiguous_time(text) => "{text} could be morning or evening: write 0{text} or {text}pm"
+    :out_of_order(text) => "{text} isn't later than the time before it"
+    :nothing_before_until => "'until' has to follow asleep, woke or awake"
+    :out_of_calendar => "the year has to be from 0001 to 9998"
+  }
+}
+
+pub data BadLine { file: Text, number: Int, mistake: Mistake }
+pub data Notes { lines: List<Line> = [], bad_lines: List<BadLine> = [] }
+
+// Adds a file's lines. It reads on past a bad one, so that they can all be mended at once.
+pub fn Notes.read(edit self, file: Str, text: Str) {
+  for index, raw in text.trim_prefix("\u{feff}").lines() {
+    number = index + 1
+    written = unicode.trim(raw.cut('#').0)
+    if written.is_empty() { continue }
+    entries = parse_line(written) catch mistake {
+      @bad_lines.push(BadLine { file, number, mistake })
+      continue
+    }
+
+    @lines.push(Line { file, number, entries })
+  }
+}
+
+fn parse_line(written: Str) -> List<Entry> {
+  plain = written.lower_ascii().replace(",", " ").replace(" am", "am").replace(" pm", "pm")
+  words = plain.words().list()
+  first = words.first() else fail Mistake.bad_date(written)
+  date = time.Date.parse(first) else fail Mistake.bad_date(first)
+  if words.size == 1 { fail Mistake.no_entries }
+
+  var entries = List<Entry>()
+  for pair in words[1..].chunks(2) {
+    word = Word.from_name(pair[0]) else fail Mistake.bad_word(pair[0])
+    clock_text = pair.get(1) else fail Mistake.no_time(pair[0])
+    time_of_day = parse_time(clock_text)
+    if word == :until and entries.last()?.word is none | some(:until) {
+      fail Mistake.nothing_before_until
+    }
+
+    at = if entries.last() is some(previous) {
+      next_time(previous.at, time_of_day) else fail Mistake.out_of_order(clock_text)
+    } else {
+      clock.midnight(date.day_number()) + time_of_day
+    }
+
+    // A chart's rows reach a day past the notes, and those days need dates too.
+    if not (1 <= clock.date(clock.day_of(at)).year <= 9998) { fail Mistake.out_of_calendar }
+    entries.push(Entry { word, at })
+  }
+
+  entries
+}
+
+fn next_time(previous: Int, time_of_day: Int) -> Int? {
+  step = (time_of_day - previous).floor_mod(minutes_per_day)
+  crosses_midnight = time_of_day < clock.time_of_day(previous)
+  if step == 0 or (crosses_midnight and step >= implausible_step) { none } else { previous + step }
+}
+
+// Reads 19:30, 7:30pm or 7pm, as minutes since midnight.
+fn parse_time(text: Str) -> Int {
+  if (text.strip_suffix("am") else text.strip_suffix("pm")) is some(digits) {
+    (hours, minutes) = hours_and_minutes(digits) else fail Mistake.bad_time(text)
+    if not (1 <= hours <= 12) { fail Mistake.bad_time(text) }
+    return (hours % 12 + if text.ends_with("pm") { 12 } else { 0 }) * hour + minutes
+  }
+
+  (hours, minutes) = hours_and_minutes(text) else fail Mistake.bad_time(text)
+  if hours > 23 or not text.has(':') { fail Mistake.bad_time(text) }
+  if hours > 0 and text.find(':') == 1 { fail Mistake.ambiguous_time(text) }
+  hours * hour + minutes
+}
+
+fn hours_and_minutes(text: Str) -> (Int, Int)? {
+  (before, after) = text.cut(':')
+  minute_digits = after else "00"
+  if before.size > 2 or minute_digits.size != 2 { return none }
+  minutes = try minute_digits.parse_digits(10)
+  if minutes >= hour { return none }
+  (try before.parse_digits(10), minutes)
+}
