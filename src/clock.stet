@@ -12,15 +12,16 @@ pub data Span { start: Int, end: Int }
 
 pub fn Span.length(self) -> Int { @end - @start }
 pub fn Span.middle(self) -> Int { @start + @length() / 2 }
-pub fn Span.shifted(self, minutes: Int) -> Span { Span { start: @start + minutes, end: @end + minutes } }
+
+pub fn Span.shifted(self, minutes: Int) -> Span {
+  Span { start: @start + minutes, end: @end + minutes }
+}
 
 pub fn day_of(minute: Int) -> Int { minute.floor_div(minutes_per_day) }
 pub fn midnight(day: Int) -> Int { day * minutes_per_day }
 pub fn time_of_day(minute: Int) -> Int { minute.floor_mod(minutes_per_day) }
 
-pub fn date(day: Int) -> time.Date {
-  time.Date.from_day_number(day)
-}
+pub fn date(day: Int) -> time.Date { time.Date.from_day_number(day) }
 
 pub fn time_text(minute: Int) -> Text {
   since_midnight = time_of_day(minute)

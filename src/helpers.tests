@@ -1,0 +1,26 @@
+import ./clock
+import ./joining { Joined }
+import ./notes { Notes }
+import ./timeline { Timeline }
+
+pub fn joined(text: Str) -> Joined {
+  var written = Notes {}
+  written.read("notes", text)
+  expect written.bad_lines == []
+  joining.join(written.lines)
+}
+
+pub fn merged(text: Str) -> Timeline { timeline.merge(joined(text).reports) }
+
+// Notes in which every line is about the first day of 1970, which is day 0.
+pub fn on_day_zero(lines: [Str]) -> Text { lines.map(line => "1970-01-01 {line}\n").join("") }
+
+// Notes with one line for each day, from day 0. An empty one is a day without notes.
+pub fn diary(days: [Text]) -> Text {
+  var text = ""
+  for day, line in days {
+    if not line.is_empty() { text.add("{clock.date(day)} {line}\n") }
+  }
+
+  text
+}

@@ -1,0 +1,103 @@
+import ./helpers { joined, merged, on_day_zero }
+import ./timeline { State }
+
+// Lists each change of state in the first two days.
+fn changes(text: Str) -> Text {
+  timeline = merged(text)
+  var found = List<Text>(), state = State.unrecorded
+  for minute in 0..2880 {
+    if timeline.at(minute) == state { continue }
+    state = timeline.at(minute)
+    found.push("{clock.time_text(minute)} {state.name}")
+  }
+
+  found.join(", ")
+}
+
+fn day(lines: [Str]) -> Text { changes(on_day_zero(lines)) }
+
+test "a line vouches for the time between its entries, and no more" {
+  expect day(["awake 08:30, asleep 12:30, woke 14:00, until 17:00, awake 18:00, until 19:00"])
+    == "08:30 awake, 12:30 asleep, 14:00 awake, 17:00 unrecorded, 18:00 awake, 19:00 unrecorded"
+  expect day(["asleep 09:00, woke 10:00", "asleep 13:00, woke 14:00"])
+    == "09:00 asleep, 10:00 unrecorded, 13:00 asleep, 14:00 unrecorded"
+}
+
+test "one parent's bedtime is joined to the other's waking" {
+  text = "1970-01-01 asleep 19:30\n1970-01-02 woke 06:30"
+  expect changes(text) == "19:30 asleep, 06:30 unrecorded"
+  expect joined(text).loose_ends == []
+}
+
+test "a child who is handed over asleep sleeps on until somebody notes the waking" {
+  expect day(["asleep 16:30, until 17:00", "woke 17:20"]) == "16:30 asleep, 17:20 unrecorded"
+}
+
+test "duplicate reports are one sleep, which is disputed where their times differ" {
+  expected = "13:00 disputed, 13:10 asleep, 14:00 disputed, 14:05 unrecorded"
+  expect day(["asleep 13:00, woke 14:00", "asleep 13:10, woke 14:05"]) == expected
+  expect day(["asleep 13:00", "asleep 13:10", "woke 14:00", "woke 14:05"]) == expected
+}
+
+test "a waking that the other parent slept through is disputed" {
+  expect changes("1970-01-01 asleep 19:30, woke 06:30\n1970-01-02 woke 02:00, asleep 02:20")
+    == "19:30 asleep, 02:00 disputed, 02:20 asleep, 06:30 unrecorded"
+}
+
+test "a forgotten event doesn't invent sleep or waking" {
+  expect day(["asleep 13:00, asleep 19:30, woke 06:30"]) == "19:30 asleep, 06:30 unrecorded"
+  expect day(["asleep 13:00", "awake 17:00, until 18:00"]) == "17:00 awake, 18:00 unrecorded"
+  expect day(["woke 06:30, woke 10:20"]) == ""
+  expect changes("1970-01-01 asleep 16:29\n1970-01-02 woke 06:30") == ""
+  expect changes("1970-01-01 asleep 16:30\n1970-01-02 woke 06:30") != ""
+}
+
+test "an end is loose unless some note ties up the same event" {
+  loose = joined(on_day_zero(["woke 06:30", "asleep 13:00, woke 14:00", "asleep 19:00"])).loose_ends
+  expect loose.map(end => end.line_number) == [1, 3]
+  expect joined(on_day_zero(["asleep 13:00", "awake 13:55", "woke 14:00"])).loose_ends == []
+}
+
+// Times are on a coarse grid, so that events often tie or fall within the duplicate window.
+type Slot = Int where 0 <= it < 12
+data Jotting { first: Word, slot: Slot, rest: List<(Word, Bool)> }
+
+fn Jotting.line(self) -> Line {
+  var entries: List<Entry> = [Entry { word: @first, at: @slot * 20 }]
+  var at = @slot * 20
+  for (word, is_long) in @rest.first_items(3) {
+    at += if is_long { 60 } else { 20 }
+    entries.push(Entry { word, at })
+  }
+
+  Line { file: "notes", number: 1, entries }
+}
+
+test "the order of lines, and lines that are given twice, make no difference" (
+  jottings: List<Jotting>,
+) {
+  lines = jottings.map(jotting => jotting.line())
+  expect timeline.merge(join(lines).reports).day_from(0)
+    == timeline.merge(join(lines.reversed() + lines).reports).day_from(0)
+}
+
+test "a minute is known only if the events around it agree" (jottings: List<Jotting>) {
+  lines = jottings.map(jotting => jotting.line())
+  entries = lines.flat_map(line => line.entries)
+  merged_lines = timeline.merge(join(lines).reports)
+  for minute in 0..420 by 20 {
+    if merged_lines.at(minute) == :asleep {
+      fell = entries
+          .filter(entry => entry.word == :asleep and entry.at <= minute)
+          .map(entry => entry.at)
+          .max()
+        else panic("nobody saw this sleep begin")
+      expect not entries.any(entry => entry.word is :woke | :awake and fell < entry.at <= minute)
+    } else if merged_lines.at(minute) == :awake {
+      expect lines.any(line => {
+        line.entries.last_where(entry => entry.at <= minute)?.word is some(:woke | :awake)
+          and line.entries.any(entry => entry.at > minute)
+      })
+    }
+  }
+}
