@@ -1,0 +1,16 @@
+// Everything that's worked out from the notes, ready to be drawn or printed.
+import ./clock { Hour }
+import ./joining { Joined }
+import ./rows { Row }
+import ./timeline
+
+pub data Chart { start: Hour, rows: List<Row> }
+
+// Returns none if the notes don't say what the child was doing at any time.
+pub fn make(joined: Joined, chosen_start: Hour?) -> Chart? {
+  merged = timeline.merge(joined.reports)
+  start = chosen_start else rows.best_start(merged)
+  day_rows = rows.cut(merged, start)
+  if day_rows.is_empty() { return none }
+  Chart { start, rows: day_rows }
+}
