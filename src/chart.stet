@@ -14,3 +14,6 @@ pub fn make(joined: Joined, chosen_start: Hour?) -> Chart? {
   if day_rows.is_empty() { return none }
   Chart { start, rows: day_rows }
 }
+
+pub fn Chart.first_day(self) -> Int { @rows[0].day() }
+pub fn Chart.last_day(self) -> Int { @rows[@rows.size - 1].day() }

@@ -1,6 +1,7 @@
 // Times are whole minutes on the wall clock, counted from the midnight that began 1970. Days are
 // counted from that midnight too.
 import time
+import zone
 
 pub const hour = 60
 pub const minutes_per_day = 1440
@@ -23,6 +24,8 @@ pub fn time_of_day(minute: Int) -> Int { minute.floor_mod(minutes_per_day) }
 
 pub fn date(day: Int) -> time.Date { time.Date.from_day_number(day) }
 
+pub fn date_text(day: Int) -> Text { zone.format("%-d %b %Y", date(day).start_of_day()) }
+
 pub fn time_text(minute: Int) -> Text {
   since_midnight = time_of_day(minute)
   "{(since_midnight / hour).zero_pad(2)}:{(since_midnight % hour).zero_pad(2)}"
@@ -34,3 +37,4 @@ expect time_text(minutes_per_day + 65) == "01:05"
 expect time_text(-1) == "23:59"
 expect length_text(725) == "12h05"
 expect "{date(day_of(-1))}" == "1969-12-31"
+expect date_text(31) == "1 Feb 1970"

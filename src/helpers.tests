@@ -1,3 +1,4 @@
+import ./chart { Chart }
 import ./clock
 import ./joining { Joined }
 import ./notes { Notes }
@@ -11,6 +12,8 @@ pub fn joined(text: Str) -> Joined {
 }
 
 pub fn merged(text: Str) -> Timeline { timeline.merge(joined(text).reports) }
+
+pub fn charted(text: Str) -> Chart { chart.make(joined(text), 7) else panic("nothing to chart") }
 
 // Notes in which every line is about the first day of 1970, which is day 0.
 pub fn on_day_zero(lines: [Str]) -> Text { lines.map(line => "1970-01-01 {line}\n").join("") }

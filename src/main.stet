@@ -8,6 +8,7 @@ import ./chart
 import ./clock { Hour }
 import ./joining { LooseEnd }
 import ./notes { Notes }
+import ./picture
 import ./summary
 
 // Charts a child's sleep from several people's notes. Each line of a file is a date and what one
@@ -15,7 +16,9 @@ import ./summary
 data Options {
   files: Files,
   out: cli.File?,  // save to this file, in place of printing
-  start: Hour?,    // start the rows at this hour, and not the one that cuts the fewest sleeps
+  text: Bool,  // write the findings and the totals as text, in place of the SVG
+  title: Text = "Sleep chart",  // the picture's heading
+  start: Hour?,  // start the rows at this hour, and not the one that cuts the fewest sleeps
 }
 
 type Files = List<cli.File> where it.size > 0
@@ -57,7 +60,7 @@ fn run(options: Options) {
   for end in joined.loose_ends { warn(end) }
   made = chart.make(joined, options.start)
     else fail Failure.bad_notes("the notes don't cover any stretch of time")
-  output = summary.text(made)
+  output = if options.text { summary.text(made) } else { picture.svg(made, options.title) }
   io.save_or_print(options.out?.path(), add => add(output)) catch e {
     fail Failure.write_failed("{e}")
   }

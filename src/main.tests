@@ -20,9 +20,18 @@ test "three people's notes add up to whole days" with scenarios {
 
     """
   with_notes(() => {
-    expect run_command("mum dad daycare") == CommandResult { stdout: expected }
-    expect run_command("daycare dad mum dad") == CommandResult { stdout: expected }
-    expect run_command("mum dad daycare --start 18").stdout.contains("starts at 18:00")
+    expect run_command("--text mum dad daycare") == CommandResult { stdout: expected }
+    expect run_command("--text daycare dad mum dad") == CommandResult { stdout: expected }
+    expect run_command("--text mum dad daycare --start 18").stdout.contains("starts at 18:00")
+  })
+}
+
+test "the picture is printed, or else saved" with scenarios {
+  with_notes(() => {
+    printed = run_command("mum dad daycare --title Robin").stdout
+    expect printed.starts_with("<svg") and printed.contains(">Robin<")
+    expect run_command("mum dad daycare --title Robin -o chart") == CommandResult {}
+    expect read_file("chart") == printed
   })
 }
 

@@ -43,6 +43,38 @@ pub fn Row.day(self) -> Int { clock.day_of(@start + minutes_per_day / 2 - 1) }
 pub fn Row.minutes_asleep(self) -> Int { @states.count(state => state == :asleep) }
 pub fn Row.minutes_unknown(self) -> Int { @states.count(state => not state.is_known) }
 
+// A stretch of a row that's all in one state. Its span is counted from the row's start.
+pub data Run { span: Span, state: State }
+
+pub fn Row.runs(self) -> List<Run> {
+  // The runs lie end to end across the whole row, and each minute is in a run of its own state.
+  claim tiles(result, @states, @states.size)
+
+  var runs = List<Run>()
+  for offset, state in @states {
+    invariant tiles(runs, @states, offset)
+
+    if edit runs.last() is some(run) and run.state == state {
+      run.span.end = offset + 1
+    } else {
+      runs.push(Run { span: Span { start: offset, end: offset + 1 }, state })
+    }
+  }
+
+  runs
+}
+
+spec fn tiles(runs: [Run], states: [State], end: Int) -> Bool {
+  if runs.size == 0 { return end == 0 }
+  runs[0].span.start == 0
+    and runs[runs.size - 1].span.end == end
+    and (every index in 1..runs.size { runs[index].span.start == runs[index - 1].span.end })
+    and every run in runs {
+      0 <= run.span.start < run.span.end <= states.size
+        and every offset in run.span.start..run.span.end { states[offset] == run.state }
+    }
+}
+
 // A row's totals count minutes, however many reports there are of each.
 pub proof fn totals_count_each_minute_once(reports: [Report], start: Int) {
   claim row_from(timeline.merge(reports), start).minutes_asleep()

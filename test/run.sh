@@ -19,8 +19,11 @@ expect_text() {
 }
 
 echo '2026-03-02 awake 08:30, asleep 12:30, woke 14:00, until 17:00' > daycare
-expect_exit 0 "$PROGRAM" daycare
+expect_exit 0 "$PROGRAM" --text daycare
 expect_text out '2026-03-02    1h30    15h30'
+
+expect_exit 0 "$PROGRAM" daycare --title 'Robin <& co>' -o chart.svg
+python3 -c 'import xml.dom.minidom; xml.dom.minidom.parse("chart.svg")'
 
 expect_exit 2 "$PROGRAM" missing
 expect_text err 'no such file or folder'

@@ -1,0 +1,40 @@
+// Where things go in the picture. All positions are in pixels.
+import ./clock { minutes_per_day }
+import ./rows { Row }
+
+pub const margin = 24
+pub const plot_left = 112
+pub const plot_width = 864
+pub const plot_right = plot_left + plot_width
+pub const totals_left = plot_right + 16
+pub const totals_width = 96
+pub const asleep_column = totals_left + totals_width + 42
+pub const unknown_column = asleep_column + 50
+pub const page_width = unknown_column + margin
+
+pub const row_height = 12
+pub const bar_height = row_height - 1
+pub const silence_height = 26
+
+// How wide this many minutes are drawn.
+pub fn width(minutes: Int) -> F64 { F64(minutes * plot_width) / F64(minutes_per_day) }
+
+// The position of a time, given as minutes from the start of its row.
+pub fn x(offset: Int) -> F64 { F64(plot_left) + width(offset) }
+
+pub data Layout { top: Int, row_tops: List<Int>, bottom: Int }
+
+pub fn Layout.new(day_rows: [Row], top: Int) -> Layout {
+  var row_tops = List<Int>(), next = top
+  for index in 0..day_rows.size {
+    if days_skipped_before(day_rows, index) > 0 { next += silence_height }
+    row_tops.push(next)
+    next += row_height
+  }
+
+  Layout { top, row_tops, bottom: next }
+}
+
+pub fn days_skipped_before(day_rows: [Row], index: Int) -> Int {
+  if index == 0 { 0 } else { day_rows[index].day() - day_rows[index - 1].day() - 1 }
+}
