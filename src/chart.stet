@@ -1,10 +1,11 @@
 // Everything that's worked out from the notes, ready to be drawn or printed.
 import ./clock { Hour }
+import ./days { Day }
 import ./joining { Joined }
 import ./rows { Row }
 import ./timeline
 
-pub data Chart { start: Hour, rows: List<Row> }
+pub data Chart { start: Hour, rows: List<Row>, days: List<Day> }
 
 // Returns none if the notes don't say what the child was doing at any time.
 pub fn make(joined: Joined, chosen_start: Hour?) -> Chart? {
@@ -12,7 +13,8 @@ pub fn make(joined: Joined, chosen_start: Hour?) -> Chart? {
   start = chosen_start else rows.best_start(merged)
   day_rows = rows.cut(merged, start)
   if day_rows.is_empty() { return none }
-  Chart { start, rows: day_rows }
+  calendar = days.find(merged, joined.loose_ends.map(end => end.entry.at))
+  Chart { start, rows: day_rows, days: calendar }
 }
 
 pub fn Chart.first_day(self) -> Int { @rows[0].day() }

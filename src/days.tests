@@ -1,0 +1,42 @@
+import ./helpers { days_in, on_day_zero }
+
+fn naps(lines: [Str]) -> List<Text> { days_in(on_day_zero(lines))[0].naps.map(nap => nap.text()) }
+
+fn bedtime(lines: [Str]) -> Text? {
+  days_in(on_day_zero(lines))[0].bedtime.map(minute => clock.time_text(minute))
+}
+
+test "a short stir doesn't end a nap" {
+  expect naps(["asleep 13:00, woke 13:30, asleep 13:45, woke 14:30"]) == ["13:00-14:30"]
+  expect naps(["asleep 13:00, woke 13:30, asleep 13:46, woke 14:30"])
+    == ["13:00-13:30", "13:46-14:30"]
+}
+
+test "a dispute doesn't split a nap, and a nap that's all disputed isn't one" {
+  expect naps(["asleep 13:00, woke 15:00", "woke 13:30, asleep 14:15"]) == ["13:00-15:00"]
+  expect naps(["asleep 13:00, woke 14:00", "awake 12:00, until 15:00"]) == []
+}
+
+test "a lie-in and a false start belong to the night" {
+  lines = [
+    "asleep 01:00, woke 06:00, asleep 06:40, woke 07:30, asleep 7pm, woke 7:40pm, asleep 8:20pm, woke 6am",
+  ]
+  expect naps(lines) == []
+  expect bedtime(lines) == "19:00"
+}
+
+test "an evening nap isn't bedtime" {
+  lines = ["asleep 19:00, woke 19:30, asleep 22:00, woke 07:00"]
+  expect naps(lines) == ["19:00-19:30"]
+  expect bedtime(lines) == "22:00"
+}
+
+test "bedtime may be a little after midnight" {
+  expect bedtime(["awake 20:00, asleep 00:30, woke 08:00"]) == "00:30"
+  expect bedtime(["awake 20:00, asleep 01:00, woke 08:00"]) == none
+}
+
+test "settling again in the night isn't taken for a bedtime that nobody noted" {
+  expect bedtime(["woke 22:30, asleep 22:45, woke 06:00"]) == none
+  expect bedtime(["asleep 19:00", "asleep 22:45, woke 06:00"]) == none
+}
