@@ -30,3 +30,35 @@ pub fn diary(lines: [Text]) -> Text {
 
   text
 }
+
+// A line for a day on which somebody was with the child from 06:00 to 21:00. Each nap is a start
+// and a length, in minutes.
+pub fn watched_day(naps: [(Int, Int)]) -> Text {
+  entries = naps.map(((start, length)) => {
+    "asleep {clock.time_text(start)}, woke {clock.time_text(start + length)}, "
+  })
+
+  "awake 06:00, {entries.join("")}until 21:00"
+}
+
+pub fn watched_days(count: Size, naps: [(Int, Int)]) -> List<Text> {
+  List.filled(count, watched_day(naps))
+}
+
+pub const morning = (9 * 60 + 30, 60)
+pub const midday = (12 * 60, 130)
+pub const afternoon = (14 * 60, 90)
+pub const late = (17 * 60, 30)
+
+// A generated day: whether it has notes, which naps it has, and how late they all are.
+pub data Plan { is_noted: Bool, naps: [Bool; 3], delay: u8 }
+
+pub fn Plan.line(self) -> Text {
+  if not @is_noted { return "" }
+  var taken = List<(Int, Int)>()
+  for index, (start, length) in [morning, afternoon, late] {
+    if @naps[index] { taken.push((start + Int(@delay) / 2, length)) }
+  }
+
+  watched_day(taken)
+}

@@ -1,0 +1,39 @@
+// What's usual for a nap.
+import ./clock { Span }
+
+// A habit is judged by this many of the latest sightings, so that one odd day doesn't move it.
+pub const memory = 5
+
+// After this many days, a habit says nothing about what the child should be doing.
+pub const lifetime = 60
+
+// A nap on one day, with its times counted from that day's midnight.
+pub data Sighting { day: Int, nap: Span, naps_that_day: Int }
+
+pub data Habit { last_day: Int, usual: Span }
+
+pub fn Habit.new(sightings: [Sighting]) -> Habit {
+  require sightings.size > 0
+
+  Habit {
+    last_day: sightings[sightings.size - 1].day,
+    usual: typical(sightings.last_items(memory)),
+  }
+}
+
+pub fn typical(sightings: [Sighting]) -> Span {
+  Span {
+    start: median(sightings.map(sighting => sighting.nap.start)),
+    end: median(sightings.map(sighting => sighting.nap.end)),
+  }
+}
+
+pub fn median(minutes: [Int]) -> Int {
+  require minutes.size > 0
+
+  in_order = minutes.sorted()
+  (in_order[(minutes.size - 1) / 2] + in_order[minutes.size / 2]) / 2
+}
+
+expect median([9, 1, 4]) == 4
+expect median([9, 1, 4, 2]) == 3

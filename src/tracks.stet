@@ -1,0 +1,62 @@
+// Follows each nap from day to day.
+import ./clock { Span }
+import ./days { Day }
+import ./habit { Habit, Sighting }
+import ./matching
+
+// A nap is regular once it's been seen this often. Until then it's a one-off, which is forgotten
+// after a week.
+const sightings_to_be_regular = 3
+const one_off_lifetime = 7
+
+// How different a nap can be from the usual one and still be the same nap, roughly in minutes.
+const regular_reach = 200
+const one_off_reach = 150
+
+// A regular nap has the first call on anything within its reach.
+const regular_weight = 8
+
+pub data Track { sightings: List<Sighting> } where sightings.size > 0
+
+pub fn Track.habit(self) -> Habit { Habit(@sightings) }
+pub fn Track.is_regular(self) -> Bool { @sightings.size >= sightings_to_be_regular }
+
+// Returns the tracks in the order that they began.
+pub fn follow(calendar: [Day]) -> List<Track> {
+  var tracks = List<Track>(), open = List<Int>()
+  for day in calendar {
+    open.retain(index => is_expected(tracks[index], day))
+    open.sort_by(index => tracks[index].habit().usual.middle())
+    gains = open.map(index => day.naps.map(nap => gain(tracks[index], day.number, nap)))
+    pairs = matching.best_pairs(gains, day.naps.size)
+    for position, nap in day.naps {
+      sighting = Sighting { day: day.number, nap, naps_that_day: day.naps.size }
+      if pairs.first_where(pair => pair.actual == position) is some(pair) {
+        tracks[open[pair.expected]].sightings.push(sighting)
+      } else {
+        open.push(tracks.size)
+        tracks.push(Track { sightings: [sighting] })
+      }
+    }
+  }
+
+  tracks
+}
+
+fn is_expected(track: Track, day: Day) -> Bool {
+  lifetime = if track.is_regular() { habit.lifetime } else { one_off_lifetime }
+  day.number - track.habit().last_day <= lifetime
+}
+
+// How good a match a nap is for a track. Between two that fit alike, the one seen lately wins.
+fn gain(track: Track, day: Int, nap: Span) -> Int {
+  Habit { last_day, usual, .. } = track.habit()
+  difference = (nap.middle() - usual.middle()).abs()
+    + (nap.length() - usual.length()).abs() / 4
+    + 2 * min(day - last_day, one_off_lifetime)
+  if track.is_regular() {
+    (regular_reach - difference) * regular_weight
+  } else {
+    one_off_reach - difference
+  }
+}

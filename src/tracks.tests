@@ -1,0 +1,48 @@
+import ./helpers {
+  Plan, afternoon, days_in, diary, late, midday, morning, watched_day, watched_days,
+}
+
+fn tracks_in(lines: [Text]) -> List<Track> { follow(days_in(diary(lines))) }
+fn sizes(lines: [Text]) -> List<Int> { tracks_in(lines).map(track => track.sightings.size) }
+
+test "naps keep their tracks as they drift, even into each other's old times" {
+  lines = List.filled_by(50, day => watched_day([(540 + day * 5, 60), (780 + day * 5, 90)]))
+  found = tracks_in(lines)
+  expect found.map(track => track.sightings.size) == [50, 50]
+  expect found[0].sightings.all(sighting => sighting.nap.length() == 60)
+}
+
+test "a day that lacks its first nap doesn't shift the others" {
+  three = watched_days(4, [morning, afternoon, late])
+  expect sizes(three + watched_days(1, [afternoon, late]) + three) == [8, 9, 9]
+}
+
+test "a doze in the car is a one-off" {
+  usual = watched_days(4, [afternoon])
+  found = tracks_in(usual + watched_days(1, [(12 * 60, 20), afternoon]) + usual)
+  expect found.map(track => track.is_regular()) == [true, false]
+  expect found[0].sightings.size == 9
+}
+
+test "a one-off doesn't take a nap from a regular track" {
+  lines = watched_days(4, [afternoon]) + watched_days(1, [(12 * 60, 60), afternoon])
+  expect sizes(lines + watched_days(3, [midday])) == [8, 1]
+}
+
+test "a track carries on over days without notes, for two months" {
+  usual = watched_days(3, [afternoon])
+  expect sizes(usual + List.filled(59, "") + usual) == [6]
+  expect sizes(usual + List.filled(60, "") + usual) == [3, 3]
+}
+
+test "every nap is on one track, and no track has two in a day" (plans: List<Plan>) {
+  calendar = days_in(diary([watched_day([morning])] + plans.map(plan => plan.line())))
+  found = follow(calendar)
+  tracked = found.flat_map(track => track.sightings.map(seen => (seen.day, seen.nap.start)))
+  expect tracked.sorted() == calendar.flat_map(day => day.naps.map(nap => (day.number, nap.start)))
+  for track in found {
+    for index in 1..track.sightings.size {
+      expect track.sightings[index - 1].day < track.sightings[index].day
+    }
+  }
+}
