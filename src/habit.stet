@@ -10,14 +10,17 @@ pub const lifetime = 60
 // A nap on one day, with its times counted from that day's midnight.
 pub data Sighting { day: Int, nap: Span, naps_that_day: Int }
 
-pub data Habit { last_day: Int, usual: Span }
+pub data Habit { last_day: Int, usual: Span, naps_a_day: Int }
 
 pub fn Habit.new(sightings: [Sighting]) -> Habit {
   require sightings.size > 0
 
+  recent = sightings.last_items(memory)
   Habit {
     last_day: sightings[sightings.size - 1].day,
-    usual: typical(sightings.last_items(memory)),
+    usual: typical(recent),
+    // The most is used because a patchy day shows fewer naps than the child had.
+    naps_a_day: recent.map(sighting => sighting.naps_that_day).max() else panic("there's one"),
   }
 }
 

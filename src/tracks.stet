@@ -1,6 +1,7 @@
 // Follows each nap from day to day.
 import ./clock { Span }
 import ./days { Day }
+import ./dropping { Several }
 import ./habit { Habit, Sighting }
 import ./matching
 
@@ -22,10 +23,11 @@ pub fn Track.habit(self) -> Habit { Habit(@sightings) }
 pub fn Track.is_regular(self) -> Bool { @sightings.size >= sightings_to_be_regular }
 
 // Returns the tracks in the order that they began.
-pub fn follow(calendar: [Day]) -> List<Track> {
+pub fn follow(calendar: [Day], needed: Several) -> List<Track> {
   var tracks = List<Track>(), open = List<Int>()
-  for day in calendar {
-    open.retain(index => is_expected(tracks[index], day))
+  for today, day in calendar {
+    lately = calendar[..today].last_items(habit.lifetime)
+    open.retain(index => is_expected(tracks[index], day, lately, needed))
     open.sort_by(index => tracks[index].habit().usual.middle())
     gains = open.map(index => day.naps.map(nap => gain(tracks[index], day.number, nap)))
     pairs = matching.best_pairs(gains, day.naps.size)
@@ -43,9 +45,11 @@ pub fn follow(calendar: [Day]) -> List<Track> {
   tracks
 }
 
-fn is_expected(track: Track, day: Day) -> Bool {
+// A track ends when its nap is dropped, so that an odd nap weeks later doesn't undo that.
+fn is_expected(track: Track, day: Day, lately: [Day], needed: Several) -> Bool {
   lifetime = if track.is_regular() { habit.lifetime } else { one_off_lifetime }
-  day.number - track.habit().last_day <= lifetime
+  nap = track.habit()
+  day.number - nap.last_day <= lifetime and dropping.drop_day(lately, nap, needed) is none
 }
 
 // How good a match a nap is for a track. Between two that fit alike, the one seen lately wins.

@@ -2,7 +2,7 @@ import ./helpers {
   Plan, afternoon, days_in, diary, late, midday, morning, watched_day, watched_days,
 }
 
-fn tracks_in(lines: [Text]) -> List<Track> { follow(days_in(diary(lines))) }
+fn tracks_in(lines: [Text]) -> List<Track> { follow(days_in(diary(lines)), 7) }
 fn sizes(lines: [Text]) -> List<Int> { tracks_in(lines).map(track => track.sightings.size) }
 
 test "naps keep their tracks as they drift, even into each other's old times" {
@@ -35,9 +35,15 @@ test "a track carries on over days without notes, for two months" {
   expect sizes(usual + List.filled(60, "") + usual) == [3, 3]
 }
 
+test "a track ends once its nap is dropped, and not before" {
+  usual = watched_days(3, [afternoon])
+  expect sizes(usual + watched_days(6, []) + usual) == [6]
+  expect sizes(usual + watched_days(7, []) + usual) == [3, 3]
+}
+
 test "every nap is on one track, and no track has two in a day" (plans: List<Plan>) {
   calendar = days_in(diary([watched_day([morning])] + plans.map(plan => plan.line())))
-  found = follow(calendar)
+  found = follow(calendar, 3)
   tracked = found.flat_map(track => track.sightings.map(seen => (seen.day, seen.nap.start)))
   expect tracked.sorted() == calendar.flat_map(day => day.naps.map(nap => (day.number, nap.start)))
   for track in found {
