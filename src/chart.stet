@@ -1,20 +1,29 @@
 // Everything that's worked out from the notes, ready to be drawn or printed.
 import ./clock { Hour }
 import ./days { Day }
+import ./dropping { Several }
+import ./fates { Story }
 import ./joining { Joined }
 import ./rows { Row }
 import ./timeline
+import ./tracks
 
-pub data Chart { start: Hour, rows: List<Row>, days: List<Day> }
+pub data Chart { start: Hour, rows: List<Row>, days: List<Day>, stories: List<Story> }
 
 // Returns none if the notes don't say what the child was doing at any time.
-pub fn make(joined: Joined, chosen_start: Hour?) -> Chart? {
+pub fn make(joined: Joined, chosen_start: Hour?, drop_after: Several) -> Chart? {
   merged = timeline.merge(joined.reports)
   start = chosen_start else rows.best_start(merged)
   day_rows = rows.cut(merged, start)
   if day_rows.is_empty() { return none }
   calendar = days.find(merged, joined.loose_ends.map(end => end.entry.at))
-  Chart { start, rows: day_rows, days: calendar }
+  regular = tracks.follow(calendar, drop_after).filter(track => track.is_regular())
+  Chart {
+    start,
+    rows: day_rows,
+    days: calendar,
+    stories: fates.tell(regular, calendar, drop_after),
+  }
 }
 
 pub fn Chart.first_day(self) -> Int { @rows[0].day() }

@@ -14,7 +14,9 @@ pub fn joined(text: Str) -> Joined {
 
 pub fn merged(text: Str) -> Timeline { timeline.merge(joined(text).reports) }
 
-pub fn charted(text: Str) -> Chart { chart.make(joined(text), 7) else panic("nothing to chart") }
+pub fn charted(text: Str) -> Chart {
+  chart.make(joined(text), 7, 7) else panic("nothing to chart")
+}
 
 pub fn days_in(text: Str) -> List<Day> { charted(text).days }
 

@@ -6,6 +6,7 @@ import io
 import system
 import ./chart
 import ./clock { Hour }
+import ./dropping { Several }
 import ./joining { LooseEnd }
 import ./notes { Notes }
 import ./picture
@@ -19,6 +20,7 @@ data Options {
   text: Bool,  // write the findings and the totals as text, in place of the SVG
   title: Text = "Sleep chart",  // the picture's heading
   start: Hour?,  // start the rows at this hour, and not the one that cuts the fewest sleeps
+  drop_after: Several = 7,  // call a nap dropped after N well-recorded days without it
 }
 
 type Files = List<cli.File> where it.size > 0
@@ -58,7 +60,7 @@ fn run(options: Options) {
 
   joined = joining.join(written.lines)
   for end in joined.loose_ends { warn(end) }
-  made = chart.make(joined, options.start)
+  made = chart.make(joined, options.start, options.drop_after)
     else fail Failure.bad_notes("the notes don't cover any stretch of time")
   output = if options.text { summary.text(made) } else { picture.svg(made, options.title) }
   io.save_or_print(options.out?.path(), add => add(output)) catch e {

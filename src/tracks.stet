@@ -7,7 +7,7 @@ import ./matching
 
 // A nap is regular once it's been seen this often. Until then it's a one-off, which is forgotten
 // after a week.
-const sightings_to_be_regular = 3
+pub const sightings_to_be_regular = 3
 const one_off_lifetime = 7
 
 // How different a nap can be from the usual one and still be the same nap, roughly in minutes.

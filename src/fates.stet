@@ -1,0 +1,109 @@
+// Says what became of each regular nap.
+import ./clock { Span }
+import ./days { Day }
+import ./dropping { Several }
+import ./habit { Habit }
+import ./tracks { Track }
+
+const week = 7
+
+// A nap is fading if it was missed on this many of the last seven days that could tell.
+const absences_to_be_fading = 3
+
+// A nap has taken in a dropped one if it has moved this far toward it, and grown by this much.
+const merging_move = 45
+const merging_growth = 15
+
+pub type Fate =
+  | continuing
+  | fading(missed: Int, out_of: Int)
+  | dropped(on: Int, merged_into: Int?)  // merged_into is a position among the regular naps
+  | out_of_sight                         // not seen lately, but the notes don't show that it's gone
+
+// A well-recorded day without the nap, and when it would have been.
+pub data Absence { day: Int, usual: Span }
+
+pub data Story { track: Track, absences: List<Absence>, fate: Fate }
+
+// Tells the story of each of the regular tracks.
+pub fn tell(regular: [Track], calendar: [Day], needed: Several) -> List<Story> {
+  // A nap is called dropped when enough days since its last sighting show it absent, and only then.
+  claim every story in result {
+    (story.fate is :dropped(_, _))
+      == (calendar.count(day => dropping.shows_absence(day, story.track.habit())) >= needed)
+  }
+
+  var stories = List<Story>()
+  for track in regular {
+    absences = absences_of(track, calendar, needed)
+    fate: Fate = if dropping.drop_day(calendar, track.habit(), needed) is some(on) {
+      :dropped(on, absorber(track, absences.last_items(needed), regular))
+    } else {
+      fate_so_far(track, absences, calendar[calendar.size - 1].number)
+    }
+
+    stories.push(Story { track, absences, fate })
+  }
+
+  stories
+}
+
+// The days on which a nap was missed, from when it became regular until it was dropped.
+fn absences_of(track: Track, calendar: [Day], needed: Several) -> List<Absence> {
+  var absences = List<Absence>()
+  for seen in tracks.sightings_to_be_regular..=track.sightings.size {
+    nap = Habit(track.sightings[..seen])
+    next_seen = track.sightings.get(seen)?.day else nap.last_day + habit.lifetime + 1
+    first = calendar.partition_point(day => day.number <= nap.last_day)
+    last = calendar.partition_point(day => day.number < next_seen)
+    for day in dropping.missed_days(calendar[first..last], nap).first_items(needed) {
+      absences.push(Absence { day, usual: nap.usual })
+    }
+  }
+
+  absences
+}
+
+fn fate_so_far(track: Track, absences: [Absence], today: Int) -> Fate {
+  evidence = track.sightings.map(seen => (seen.day, false)) + absences.map(gap => (gap.day, true))
+  in_order = evidence.sorted()
+  latest = in_order.last_items(week)
+  missed = latest.count(((_, is_absent)) => is_absent)
+  if missed >= absences_to_be_fading and latest.any(((day, _)) => today - day <= week) {
+    :fading(missed, latest.size)
+  } else if today - track.habit().last_day <= week {
+    :continuing
+  } else {
+    :out_of_sight
+  }
+}
+
+// The nap that moved furthest to fill the place of a dropped one, if any did.
+fn absorber(dropped: Track, final_absences: [Absence], regular: [Track]) -> Int? {
+  days_with = dropped.sightings.last_items(habit.memory).map(sighting => sighting.day)
+  days_without = final_absences.map(absence => absence.day)
+  gone = dropped.habit().usual
+  var best: Int? = none, furthest = merging_move - 1
+  for index, other in regular {
+    before = usual_on(other, days_with) else continue
+    after = usual_on(other, days_without) else continue
+    move = if before.middle() > gone.middle() {
+      before.start - after.start
+    } else {
+      after.end - before.end
+    }
+
+    if move > furthest and after.length() - before.length() >= merging_growth {
+      best = index
+      furthest = move
+    }
+  }
+
+  best
+}
+
+// A nap's usual time over these days, if it was seen on at least half of them.
+fn usual_on(track: Track, chosen_days: [Int]) -> Span? {
+  seen = track.sightings.filter(sighting => chosen_days.has(sighting.day))
+  if seen.size * 2 >= chosen_days.size { habit.typical(seen) } else { none }
+}
