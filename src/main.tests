@@ -1,5 +1,6 @@
 // These tests run the real main on a simulated machine.
 import server/scenarios { CommandResult, check_all_or_nothing, read_file, run_command, write_file }
+import ./helpers { afternoon, diary, watched_days }
 
 const mum = "2026-03-02 woke 06:30, until 08:30, awake 17:00, asleep 19:30\n"
 const dad = "2026-03-01 asleep 7:15pm\n2026-03-03 woke 6:40am\n"
@@ -12,6 +13,7 @@ fn with_notes(scene: fn()) {
 
 test "three people's notes add up to whole days" with scenarios {
   expected = """
+    Bedtime: usually 19:22.
     Each day starts at 07:00.
 
     day         asleep  unknown
@@ -32,6 +34,15 @@ test "the picture is printed, or else saved" with scenarios {
     expect printed.starts_with("<svg") and printed.contains(">Robin<")
     expect run_command("mum dad daycare --title Robin -o chart") == CommandResult {}
     expect read_file("chart") == printed
+  })
+}
+
+test "--drop-after sets how many days it takes to drop a nap" with scenarios {
+  with_notes(() => {
+    write_file("gran", diary(watched_days(3, [afternoon]) + watched_days(4, [])))
+    expect run_command("--text gran").stdout.contains("Fading")
+    expect run_command("--text gran --drop-after 4").stdout.contains("confirmed 7 Jan 1970")
+    expect run_command("--text gran --drop-after 2").exit_code == 2
   })
 }
 
