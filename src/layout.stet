@@ -1,5 +1,5 @@
 // Where things go in the picture. All positions are in pixels.
-import ./clock { minutes_per_day }
+import ./clock { Span, minutes_per_day }
 import ./rows { Row }
 
 pub const margin = 24
@@ -10,7 +10,8 @@ pub const totals_left = plot_right + 16
 pub const totals_width = 96
 pub const asleep_column = totals_left + totals_width + 42
 pub const unknown_column = asleep_column + 50
-pub const page_width = unknown_column + margin
+pub const notes_left = unknown_column + 12
+pub const page_width = notes_left + 130 + margin
 
 pub const row_height = 12
 pub const bar_height = row_height - 1
@@ -37,4 +38,24 @@ pub fn Layout.new(day_rows: [Row], top: Int) -> Layout {
 
 pub fn days_skipped_before(day_rows: [Row], index: Int) -> Int {
   if index == 0 { 0 } else { day_rows[index].day() - day_rows[index - 1].day() - 1 }
+}
+
+// The parts of a span that are in each row, by the row's position, and counted from its start.
+pub fn pieces(day_rows: [Row], span: Span) -> List<(Int, Span)> {
+  first = day_rows.partition_point(row => row.span().end <= span.start)
+  last = day_rows.partition_point(row => row.start < span.end)
+  List.filled_by(last - first, nth => {
+    row = day_rows[first + nth].span()
+    inside = Span { start: max(span.start, row.start), end: min(span.end, row.end) }
+    (first + nth, inside.shifted(-row.start))
+  })
+}
+
+pub data Point { x: F64, y: Int }
+
+// Where a minute is drawn, if it's in a row.
+pub fn Layout.locate(self, day_rows: [Row], minute: Int) -> Point? {
+  found = pieces(day_rows, Span { start: minute, end: minute + 1 })
+  (index, piece) = try found.first()
+  Point { x: x(piece.start), y: @row_tops[index] + row_height / 2 }
 }

@@ -3,17 +3,20 @@ import markup
 import zone
 import ./chart { Chart }
 import ./clock { date_text, hour, length_text, minutes_per_day, time_text }
-import ./layout { Layout, bar_height, margin, page_width, plot_left, totals_left }
+import ./layout { Layout, Point, bar_height, margin, page_width, plot_left, totals_left }
+import ./overlay
 import ./rows { Row }
 import ./shapes { Font, bar, ink, label, state_bar }
-import ./timeline { State }
+import ./summary
 
-const legend_top = 80
-const rows_top = 122
+const findings_top = 76
+const finding_height = 18
+const swatch_width = 20.0
 
 pub fn svg(chart: Chart, title: Str) -> Text {
-  page = Layout(chart.rows, rows_top)
-  var parts: List<Html> = [heading(chart, title), legend(legend_top)]
+  legend_top = findings_top + (chart.stories.size + 1) * finding_height + 14
+  page = Layout(chart.rows, legend_top + 42)
+  var parts: List<Html> = [heading(chart, title), findings(chart), legend(legend_top)]
   for index, row in chart.rows {
     top = page.row_tops[index]
     skipped = layout.days_skipped_before(chart.rows, index)
@@ -24,6 +27,7 @@ pub fn svg(chart: Chart, title: Str) -> Text {
   }
 
   parts.push(axes(chart, page))
+  parts.push(overlay.draw(chart, page))
   height = page.bottom + 16 + margin
   image: Html = """
     <svg xmlns="http://www.w3.org/2000/svg" width="{page_width}" height="{height}" viewBox="0 0 {page_width} {height}" font-family="Helvetica, Arial, sans-serif">
@@ -43,19 +47,47 @@ fn heading(chart: Chart, title: Str) -> Html {
   ])
 }
 
-table caption(state: State) -> Str {
-  :asleep     => "asleep"
-  :awake      => "awake"
-  :unrecorded => "unknown: no notes"
-  :disputed   => "unknown: notes disagree"
+// One line for each regular nap and one for bedtime, each beside its color.
+fn findings(chart: Chart) -> Html {
+  var parts = List<Html>(), top = findings_top
+  left = F64(margin)
+  font = Font { size: 12, color: ink }
+  for index, story in chart.stories {
+    parts.push(bar(left, top, swatch_width, bar_height, overlay.nap_color(index)))
+    parts.push(label(left + 28.0, top + 10, summary.nap_finding(index, story), font))
+    top += finding_height
+  }
+
+  line_start = Point { x: left + 1.0, y: top + 6 }
+  line_end = Point { ..line_start, x: left + swatch_width - 1.0 }
+  parts.push(shapes.stroke(line_start, line_end, overlay.bedtime_color))
+  parts.push(label(left + 28.0, top + 10, summary.bedtime_finding(chart), font))
+  Html.join(parts)
+}
+
+table LegendItem | caption: Str {
+  night          | "night sleep"
+  one_off        | "one-off nap"
+  awake          | "awake"
+  unrecorded     | "unknown: no notes"
+  disputed       | "unknown: notes disagree"
+  missed         | "nap missed on a well-recorded day"
 }
 
 fn legend(top: Int) -> Html {
   var parts = List<Html>(), x = F64(plot_left)
-  for state in [State.asleep, :awake, :unrecorded, :disputed] {
-    parts.push(state_bar(x, top, 20.0, bar_height, state))
-    parts.push(label(x + 25.0, top + 9, caption(state), Font { size: 10 }))
-    x += 48.0 + 5.0 * F64(caption(state).size)
+  for item in LegendItem.all {
+    parts.push(match item {
+      :night => state_bar(x, top, swatch_width, bar_height, :asleep)
+      :one_off => bar(x, top, swatch_width, bar_height, overlay.one_off_color)
+      :awake => state_bar(x, top, swatch_width, bar_height, :awake)
+      :unrecorded => state_bar(x, top, swatch_width, bar_height, :unrecorded)
+      :disputed => state_bar(x, top, swatch_width, bar_height, :disputed)
+      :missed => shapes.outline(x, top, swatch_width, bar_height, shapes.faint_ink)
+    })
+
+    parts.push(label(x + 25.0, top + 9, item.caption, Font { size: 10 }))
+    x += 48.0 + 5.0 * F64(item.caption.size)
   }
 
   Html.join(parts)

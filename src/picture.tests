@@ -4,7 +4,7 @@ test "each stretch is drawn at its time, and unknown time is hatched" {
   image = svg(charted(on_day_zero(["asleep 08:00, woke 10:00", "awake 09:00, until 11:00"])), "")
   for (x, width, fill) in [
     ("112.0", "36.0", "url(#unrecorded)"),
-    ("148.0", "36.0", "#34447a"),
+    ("148.0", "36.0", "#8d97bd"),
     ("184.0", "36.0", "url(#disputed)"),
     ("220.0", "36.0", "#fdf5df"),
     ("256.0", "720.0", "url(#unrecorded)"),

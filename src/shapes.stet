@@ -1,5 +1,6 @@
 // The SVG elements that the picture is made of.
 import markup
+import ./layout { Point }
 import ./timeline { State }
 
 pub const ink = "#23283a"
@@ -47,3 +48,38 @@ pub const hatching: Html = """
   </defs>
 
   """
+
+pub fn outline(x: F64, y: Int, width: F64, height: Int, color: Str) -> Html {
+  """
+    <rect x="{x.to_fixed(1)}" y="{y + 1}" width="{width.to_fixed(1)}" height="{height - 2}" rx="2" fill="none" stroke="{color}" stroke-dasharray="3 2"/>
+
+    """
+}
+
+// Joins two sightings of a nap.
+pub fn link(from: Point, to: Point, is_dotted: Bool) -> Html {
+  dashes = if is_dotted { "1.5 2.5" } else { "none" }
+  """
+    <line x1="{from.x.to_fixed(1)}" y1="{from.y}" x2="{to.x.to_fixed(1)}" y2="{to.y}" stroke="{ink}" stroke-opacity="0.7" stroke-dasharray="{dashes}"/>
+
+    """
+}
+
+pub fn stroke(from: Point, to: Point, color: Str) -> Html {
+  """
+    <line x1="{from.x.to_fixed(1)}" y1="{from.y}" x2="{to.x.to_fixed(1)}" y2="{to.y}" stroke="{color}" stroke-width="2.5" stroke-linecap="round"/>
+
+    """
+}
+
+// Leads from one track into another.
+pub fn merging(from: Point, to: Point, color: Str) -> Html {
+  halfway = (from.y + to.y) / 2
+  (from_x, to_x) = (from.x.to_fixed(1), to.x.to_fixed(1))
+  curve = "M {from_x} {from.y} C {from_x} {halfway} {to_x} {halfway} {to_x} {to.y}"
+  """
+    <path d="{curve}" fill="none" stroke="{color}" stroke-width="2.5"/>
+    <circle cx="{to_x}" cy="{to.y}" r="4" fill="{color}" stroke="#ffffff"/>
+
+    """
+}

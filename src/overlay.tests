@@ -1,0 +1,34 @@
+import ./clock { Hour }
+import ./helpers { Plan, afternoon, charted, diary, joined, midday, morning, watched_days }
+
+fn drawn(made: Chart) -> Text { draw(made, Layout(made.rows, 0)).into_text() }
+
+test "a merged nap has its bars, an outline for each miss, a curve and a note" {
+  image = drawn(charted(diary(watched_days(10, [morning, afternoon]) + watched_days(9, [midday]))))
+  expect image.count("height=\"11\" fill=\"{nap_color(0)}\"") == 10
+  expect image.count("height=\"11\" fill=\"{nap_color(1)}\"") == 19
+  expect image.count("rx=\"2\"") == 7
+  expect image.count("<path") == 1
+  expect image.contains(">Nap A merged into Nap B<")
+}
+
+test "a nap's color doesn't cover its disputed minutes" {
+  made = charted("1970-01-01 asleep 13:00, woke 15:00\n1970-01-01 woke 13:30, asleep 14:00")
+  expect drawn(made).lines() == [
+    `<rect x="328.0" y="0" width="18.0" height="11" fill="#8d97bd"/>`,
+    `<rect x="364.0" y="0" width="36.0" height="11" fill="#8d97bd"/>`,
+  ]
+}
+
+test "bedtime's line is broken where nights weren't recorded" {
+  nights: List<Text> = List.filled(3, "asleep 19:00, woke 06:00")
+  expect drawn(charted(diary(nights + List.filled(5, "") + nights))).count(bedtime_color) == 4
+}
+
+test "the hour at which rows start changes no finding" (plans: List<Plan>, start: Hour) {
+  text =
+    diary(watched_days(3, [morning, afternoon]) + plans.first_items(20).map(plan => plan.line()))
+  made = chart.make(joined(text), start, 3) else panic("there are notes")
+  expect made.stories == chart.make(joined(text), none, 3)?.stories
+  expect drawn(made).contains(nap_color(1))
+}
