@@ -14,6 +14,10 @@ const one_off_lifetime = 7
 const regular_reach = 200
 const one_off_reach = 150
 
+// If nobody was watching at the usual time, the nap may have been taken then, so a distant one is
+// no match.
+const unwatched_reach = 120
+
 // A regular nap has the first call on anything within its reach.
 const regular_weight = 8
 
@@ -29,7 +33,7 @@ pub fn follow(calendar: [Day], needed: Several) -> List<Track> {
     lately = calendar[..today].last_items(habit.lifetime)
     open.retain(index => is_expected(tracks[index], day, lately, needed))
     open.sort_by(index => tracks[index].habit().usual.middle())
-    gains = open.map(index => day.naps.map(nap => gain(tracks[index], day.number, nap)))
+    gains = open.map(index => day.naps.map(nap => gain(tracks[index], day, nap)))
     pairs = matching.best_pairs(gains, day.naps.size)
     for position, nap in day.naps {
       sighting = Sighting { day: day.number, nap, naps_that_day: day.naps.size }
@@ -53,11 +57,12 @@ fn is_expected(track: Track, day: Day, lately: [Day], needed: Several) -> Bool {
 }
 
 // How good a match a nap is for a track. Between two that fit alike, the one seen lately wins.
-fn gain(track: Track, day: Int, nap: Span) -> Int {
+fn gain(track: Track, day: Day, nap: Span) -> Int {
   Habit { last_day, usual, .. } = track.habit()
   difference = (nap.middle() - usual.middle()).abs()
     + (nap.length() - usual.length()).abs() / 4
-    + 2 * min(day - last_day, one_off_lifetime)
+    + 2 * min(day.number - last_day, one_off_lifetime)
+  if not day.states[usual.middle()].is_known and difference > unwatched_reach { return 0 }
   if track.is_regular() {
     (regular_reach - difference) * regular_weight
   } else {

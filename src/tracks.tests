@@ -24,6 +24,12 @@ test "a doze in the car is a one-off" {
   expect found[0].sightings.size == 9
 }
 
+test "a distant nap only continues a track if the child is known to have missed the usual time" {
+  usual = watched_days(4, [midday])
+  expect sizes(usual + watched_days(1, [(930, 35)])) == [5]
+  expect sizes(usual + ["asleep 15:30, woke 16:05"]) == [4, 1]
+}
+
 test "a one-off doesn't take a nap from a regular track" {
   lines = watched_days(4, [afternoon]) + watched_days(1, [(12 * 60, 60), afternoon])
   expect sizes(lines + watched_days(3, [midday])) == [8, 1]
