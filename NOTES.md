@@ -8,8 +8,31 @@
 ## Rules that must always hold
 1. A minute that several of us report asleep counts once, and no sleep that we agree on is lost.
 2. Time that nobody recorded, or that our notes disagree about, is unknown. It's never shown as asleep or awake.
-3. A nap is called dropped only after several well-recorded days without it. Forgetting to write it down never drops it.
+3. A nap is called dropped only after several well-recorded days without it. Time that nobody wrote about never counts against it.
 4. The rows start at an hour that cuts through as few sleeps as any other.
 5. Every nap is on exactly one track, and no track has two naps on one day.
 6. The order of the files and of their lines, and notes that are given twice, make no difference.
 7. A line that can't be understood is pointed out. It's never skipped or guessed at.
+
+## Other rules
+Reading and joining:
+- Words may be in any case, and commas are optional. `6:40` is refused, since it could be morning or evening. Years run from 0001 to 9998.
+- A time that's earlier than the one before it on its line is on the next day. It's refused as out of order if that makes it 18 or more hours later, or if the two are equal.
+- `awake` straight after `asleep` on a line ends that sleep. Two `asleep`s in a row, or a `woke` with no `asleep` just before it, mean that an event was missed, so the line says nothing of the time between.
+- Two notes of the same kind of event within 30 minutes are duplicates. A falling asleep is joined to a waking on another line if they're at most 14 hours apart, with only duplicates between them.
+- An event in the middle of somebody's reported sleep disputes it: from a waking to the next event, and from the previous event to a falling asleep. A majority doesn't settle a dispute.
+- One bad line stops the chart. `--out` may not be one of the notes.
+
+Rows:
+- Of equally good hours, the rows start at the first from 05:00. Disputed sleep counts as sleep for this.
+- A row is named for the date that holds most of it, and its totals are for its own 24 hours. Naps and bedtimes go by calendar day, so `--start` changes no finding.
+- More than 31 days in a row without notes are drawn as one band, and left out of the text.
+
+Naps and bedtime:
+- A break of up to 15 minutes, or a disputed stretch, doesn't split a sleep.
+- A nap lies between 06:00 and 21:00, lasts at most 90 minutes if it starts from 18:00, and is at least an hour from any sleep that doesn't fit those times. All other sleep is night.
+- Bedtime is the first night sleep that starts from 16:00 and before 01:00. There's none if an event with no other end comes between 18:00 and it. Its line is the median over three days each side.
+- A nap's usual time is the median of its last five sightings. A nap can continue a regular track up to about three hours from that, or two if the usual time is unknown that day.
+- A one-off is forgotten after 7 days, and a regular nap after 60 days or once it's dropped. If it comes back after that, it gets a new letter.
+- A nap is fading if it was missed on 3 of the last 7 days that either had it or count against it, and the latest of those is within a week of the end of the notes. Otherwise, if it hasn't been seen for over a week, the chart says just when it was last seen.
+- A dropped nap has merged into another if that one moved at least 45 minutes toward it and grew by at least 15.
