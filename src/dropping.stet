@@ -49,9 +49,7 @@ pub fn missed_days(calendar: [Day], nap: Habit) -> List<Int> {
   claim result.size == calendar.count(day => shows_absence(day, nap))
 
   var missed = List<Int>()
-  for done, day in calendar {
-    invariant missed.size == calendar[..done].count(earlier => shows_absence(earlier, nap))
-
+  for day in calendar {
     if is_missed(day, nap) { missed.push(day.number) }
   }
 

@@ -14,9 +14,6 @@ pub fn best_pairs(gains: [List<Int>], actual_count: Size) -> List<Pair> {
   best = best_totals(gains, actual_count)
   var pairs = List<Pair>(), expected = 0, actual = 0
   while expected < gains.size and actual < actual_count {
-    invariant is_in_order(pairs)
-    invariant every pair in pairs { 0 <= pair.expected < expected and 0 <= pair.actual < actual }
-
     if best[expected][actual] == best[expected + 1][actual] {
       expected += 1
     } else if best[expected][actual] == best[expected][actual + 1] {

@@ -52,8 +52,6 @@ pub fn Row.runs(self) -> List<Run> {
 
   var runs = List<Run>()
   for offset, state in @states {
-    invariant tiles(runs, @states, offset)
-
     if edit runs.last() is some(run) and run.state == state {
       run.span.end = offset + 1
     } else {

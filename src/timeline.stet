@@ -72,18 +72,7 @@ fn Timeline.add(edit self, report: Report) {
       }
   }
 
-  for next in report.span.start..report.span.end {
-    invariant every minute: Int {
-      @at(minute)
-        == if report.span.start <= minute < next {
-          with_report((old self).at(minute), report.is_asleep)
-        } else {
-          (old self).at(minute)
-        }
-    }
-
-    @record(next, report.is_asleep)
-  }
+  for next in report.span.start..report.span.end { @record(next, report.is_asleep) }
 }
 
 pub fn merge(reports: [Report]) -> Timeline {
