@@ -27,6 +27,8 @@ pub data Story { track: Track, absences: List<Absence>, fate: Fate }
 
 // Tells the story of each of the regular tracks.
 pub fn tell(regular: [Track], calendar: [Day], needed: Several) -> List<Story> {
+  claim result.map(story => story.track) == regular
+
   // A nap is called dropped when enough days since its last sighting show it absent, and only then.
   claim every story in result {
     (story.fate is :dropped(_, _))
