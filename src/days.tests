@@ -1,4 +1,4 @@
-import ./helpers { days_in, on_day_zero }
+import ./helpers { Break, NapMinute, Reach, between_nights, days_in, nap_like, on_day_zero }
 
 fn naps(lines: [Str]) -> List<Text> { days_in(on_day_zero(lines))[0].naps.map(nap => nap.text()) }
 
@@ -39,4 +39,22 @@ test "bedtime may be a little after midnight" {
 test "settling again in the night isn't taken for a bedtime that nobody noted" {
   expect bedtime(["woke 22:30, asleep 22:45, woke 06:00"]) == none
   expect bedtime(["asleep 19:00", "asleep 22:45, woke 06:00"]) == none
+}
+
+test "a near night only takes in a sleep that goes outside 07:00-19:00" (
+  minute: NapMinute,
+  back: Reach,
+  on: Reach,
+  before: Break,
+  after: Break,
+) {
+  sleep = nap_like(minute, back, on)
+  day = days_in(on_day_zero([between_nights(sleep, before, after)]))[0]
+  if (sleep.start >= 7 * 60 and sleep.end <= 19 * 60) or min(before, after) >= 60 {
+    night = sleep.end + after
+    expect day.naps == [sleep]
+    expect day.bedtime == if night >= 16 * 60 { night } else { none }
+  } else {
+    expect day.naps == []
+  }
 }

@@ -1,4 +1,7 @@
-import ./helpers { Plan, afternoon, charted, diary, late, midday, morning, watched_days }
+import ./helpers {
+  Break, NapMinute, Plan, Reach, afternoon, between_nights, charted, diary, late, midday, morning,
+  nap_like, watched_days,
+}
 
 fn fates(lines: [Text]) -> List<Fate> { charted(diary(lines)).stories.map(story => story.fate) }
 fn two_naps() -> List<Text> { watched_days(10, [morning, afternoon]) }
@@ -68,5 +71,65 @@ test "a dropped nap had seven noted days without it, after its last sighting" (p
     last_seen = story.track.sightings.map(sighting => sighting.day).max() else panic("it was seen")
     since = lines[last_seen + 1..on + 1]
     expect since.count(line => not line.is_empty() and line.count("asleep") < 3) >= 7
+  }
+}
+
+// A generated day with a nap-like sleep around some minute, and a night each side of it.
+data Doze { back: Reach, on: Reach, before: Break, after: Break }
+
+test "a nap-like sleep at the usual time never counts against a nap, however near the night" (
+  minute: NapMinute,
+  back: Reach,
+  on: Reach,
+  dozes: List<Doze>,
+) {
+  usual = List.filled(3, between_nights(nap_like(minute, back, on), 60, 60))
+  later = dozes.flat_map(doze => {
+    List.filled(3, between_nights(nap_like(minute, doze.back, doze.on), doze.before, doze.after))
+  })
+
+  stories = charted(diary(usual + later)).stories
+  expect not stories.is_empty()
+  for story in stories {
+    expect story.absences == []
+    expect story.fate is :continuing | :out_of_sight
+  }
+}
+
+type UnderAnHour = Int where 0 <= it < 60
+
+// What a day has in the hour from 06:00, or from 19:00. A doze is too near the night to be a nap.
+type EdgeHour = awake | night | doze(start: UnderAnHour, extra_length: UnderAnHour)
+type EdgeHours = List<EdgeHour> where it.size <= 30
+
+test "every other watched day counts, so a nap that has gone is dropped" (
+  is_morning: Bool,
+  later: EdgeHours,
+) {
+  edge = if is_morning { 6 * 60 } else { 19 * 60 }
+  usual = Span { start: edge + 20, end: edge + 40 }
+  var lines = List.filled(3, between_nights(usual, 60, 60)), without = List<Int>()
+  for what in later {
+    var is_covered = false
+    line = match what {
+      :awake => "asleep 01:00, woke 05:00, asleep 22:00, woke 23:59"
+      :night => "asleep 01:00, woke 07:00, asleep 19:00, woke 23:59"
+      :doze(start, extra_length) => {
+        is_covered = start < 40 and start + extra_length >= 20
+        between_nights(Span { start: edge + start, end: edge + start + extra_length + 1 }, 30, 30)
+      }
+    }
+
+    if not is_covered { without.push(lines.size) }
+    lines.push(line)
+  }
+
+  [story] = charted(diary(lines)).stories else panic("there's one regular nap")
+  expect story.absences.map(absence => absence.day) == without.first_items(7)
+  if without.get(6) is some(seventh) {
+    expect story.fate == :dropped(seventh, none)
+  } else {
+    expect story.fate is not :dropped(_, _)
+    expect if story.fate is :fading(missed, _) { missed == without.size }
   }
 }

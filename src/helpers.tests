@@ -1,5 +1,5 @@
 import ./chart { Chart }
-import ./clock
+import ./clock { Span }
 import ./days { Day }
 import ./joining { Joined }
 import ./notes { Notes }
@@ -63,4 +63,25 @@ pub fn Plan.line(self) -> Text {
   }
 
   watched_day(taken)
+}
+
+// How long the child is awake between two sleeps. It's always long enough to keep them apart.
+pub type Break = Int where 16 <= it <= 90
+
+// A line for a day with one sleep between its two nights, which are these breaks away from it.
+pub fn between_nights(sleep: Span, before: Break, after: Break) -> Text {
+  "asleep 01:00, woke {clock.time_text(sleep.start - before)}, "
+    + "asleep {clock.time_text(sleep.start)}, woke {clock.time_text(sleep.end)}, "
+    + "asleep {clock.time_text(sleep.end + after)}, woke 23:59"
+}
+
+// A minute that a nap can include, and how far a sleep reaches to one side of it.
+pub type NapMinute = Int where 6 * 60 <= it < 21 * 60
+pub type Reach = Int where 0 <= it <= 80
+
+// A sleep that includes the minute, and fits a nap's hours and length.
+pub fn nap_like(minute: NapMinute, back: Reach, on: Reach) -> Span {
+  start = max(minute - back, 6 * 60)
+  end = min(minute + 1 + on, 21 * 60)
+  Span { start, end: if start >= 18 * 60 { min(end, start + 90) } else { end } }
 }
