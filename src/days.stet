@@ -11,7 +11,10 @@ const latest_nap_end = 21 * hour
 const evening = 18 * hour
 const longest_evening_nap = 90
 
-// A sleep that's nearer than this to the night's is a false start or a lie-in, and not a nap.
+// A sleep within these hours is a nap, however near the night's it is.
+const always_a_nap = Span { start: 7 * hour, end: 19 * hour }
+
+// Any other that's nearer than this to the night's is taken for a false start or a lie-in.
 const shortest_break_from_night = hour
 
 const earliest_bedtime = 16 * hour
@@ -77,6 +80,8 @@ fn sleeps(timeline: Timeline) -> List<Span> {
 
 fn is_nap(all_sleeps: [Span], index: Int) -> Bool {
   sleep = all_sleeps[index]
+  start = clock.time_of_day(sleep.start)
+  if start >= always_a_nap.start and start + sleep.length() <= always_a_nap.end { return true }
   follows_night = all_sleeps.get(index - 1) is some(before)
     and not is_by_day(before)
     and sleep.start - before.end < shortest_break_from_night
