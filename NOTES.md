@@ -8,7 +8,7 @@
 ## Rules that must always hold
 1. A minute that several of us report asleep counts once, and no sleep that we agree on is lost.
 2. Time that nobody recorded, or that our notes disagree about, is unknown. It's never shown as asleep or awake.
-3. A nap is called dropped only after several well-recorded days without it. Time that nobody wrote about never counts against it.
+3. A nap is called dropped only after several well-recorded days without it. Time that nobody wrote about never counts against it. Nor does a day with a nap-like sleep at its usual time, just because the night was near. A nap that really has gone is still called dropped.
 4. The rows start at an hour that cuts through as few sleeps as any other.
 5. Every nap is on exactly one track, and no track has two naps on one day.
 6. The order of the files and of their lines, and notes that are given twice, make no difference.
@@ -32,6 +32,7 @@ Naps and bedtime:
 - A break of up to 15 minutes, or a disputed stretch, doesn't split a sleep.
 - A sleep that starts at or after 07:00 and ends by 19:00 that day is a nap, however near the night's sleep it is. It's never bedtime.
 - Any other nap lies between 06:00 and 21:00, lasts at most 90 minutes if it starts from 18:00, and is at least an hour from any sleep that doesn't fit those times. All other sleep is night.
+- A sleep that's night only because of that hour is drawn as night. It isn't a sighting of any nap, or one of the day's naps, and it spares only the naps whose usual time it shares a minute with.
 - Bedtime is the first night sleep that starts from 16:00 and before 01:00. There's none if an event with no other end comes between 18:00 and it. Its line is the median over three days each side.
 - A nap's usual time is the median of its last five sightings. A nap can continue a regular track up to about three hours from that, or two if the usual time is unknown that day.
 - A one-off is forgotten after 7 days, and a regular nap after 60 days or once it's dropped. If it comes back after that, it gets a new letter.

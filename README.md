@@ -35,8 +35,17 @@ A nap that's been seen three times gets a letter and a color. It's called droppe
 - At least 8 of the hours from 07:00 to 19:00 are known.
 - At most 10 minutes are unknown from an hour before its usual time to an hour after.
 - The child had fewer naps than the most on its last five days.
+- No possible nap, as described below, shares a minute with its usual time.
 
 Those days are drawn as dashed outlines. Other days neither count nor start the count again.
+
+### Sleep near the night
+
+A sleep that starts at or after 07:00 and ends by 19:00 that day is a nap, however near the night's sleep it is. A break of up to 15 minutes, or a dispute, doesn't split a sleep, so a nap that's as close as that is part of the night.
+
+Other sleeps can fit a nap's hours and length too: from 06:00 to 21:00, and at most 90 minutes if they start from 18:00. If one is less than an hour from the night's sleep, **the notes can't tell it from a nap.** Such a *possible nap* is drawn as night, and may be taken for bedtime. If it shares a minute or more with a nap's usual time, that day has no dashed outline for the nap, and is no step toward its fading or being dropped. Nor does it start the count again, so if it happens every day the chart says just when the nap was last seen.
+
+A nap is still dropped when the night itself moves over its usual time.
 
 ## What's proved, and what's tested
 
@@ -45,7 +54,7 @@ The lines are first turned into reports, each of which says that the child was a
 - A minute is asleep exactly if a report says so and none says awake, and the other way round. Otherwise it's unknown. Repeating or reordering reports changes nothing.
 - A row's totals count each such minute once, and the stretches that it's split into for drawing give every minute its own state.
 - No other hour cuts through fewer sleeps than the one that's chosen. Counting the cuts is only tested.
-- A regular nap is called dropped exactly when enough days meet the three conditions above. Finding the naps, when each was last seen, its usual time and how many naps a day it went with are only tested, and so is the date of the drop.
+- A regular nap is called dropped exactly when enough days meet the four conditions above. Finding the naps and the possible naps, when each nap was last seen, its usual time and how many naps a day it went with are only tested, and so is the date of the drop.
 - Matching a day's naps to the expected ones never uses a nap twice or changes their order.
 
 Only tested: reading the notes and turning them into reports, choosing the rows, telling naps from nights, that the matching is the best one, building the tracks, fading and merging, bedtime, and the SVG and text themselves. Indexes and arithmetic that aren't proved safe are checked at run time. Eighteen years of three people's notes take under a second.

@@ -14,6 +14,8 @@ pub data Span { start: Int, end: Int }
 pub fn Span.length(self) -> Int { @end - @start }
 pub fn Span.middle(self) -> Int { @start + @length() / 2 }
 
+pub fn Span.overlaps(self, other: Span) -> Bool { max(@start, other.start) < min(@end, other.end) }
+
 pub fn Span.text(self) -> Text { "{time_text(@start)}-{time_text(@end)}" }
 
 pub fn Span.shifted(self, minutes: Int) -> Span {

@@ -21,18 +21,25 @@ const earliest_bedtime = 16 * hour
 const latest_bedtime = 25 * hour
 
 // Times are counted from the day's own midnight, and the naps are in order.
-pub data Day { number: Int, states: List<State>, naps: List<Span>, bedtime: Int? }
+pub data Day {
+  number: Int,
+  states: List<State>,
+  naps: List<Span>,
+  possible_naps: List<Span>,  // sleeps that are night only because they're near the night's
+  bedtime: Int?,
+}
 
 // Returns the days that have notes, in order. `loose_ends` has the times of events that belong to
 // a sleep which isn't on the timeline.
 pub fn find(timeline: Timeline, loose_ends: [Int]) -> List<Day> {
-  var naps = Map<Int, List<Span>>(), bedtimes = Map<Int, Int>()
+  var naps = Map<Int, List<Span>>(), possible_naps = Map<Int, List<Span>>()
+  var bedtimes = Map<Int, Int>()
   all_sleeps = sleeps(timeline)
   for index, sleep in all_sleeps {
     if is_nap(all_sleeps, index) {
-      day = clock.day_of(sleep.start)
-      naps.get_or_insert(day, []).push(sleep.shifted(-clock.midnight(day)))
+      add_to_its_day(edit naps, sleep)
     } else {
+      if is_by_day(sleep) { add_to_its_day(edit possible_naps, sleep) }
       day = clock.day_of(sleep.start - earliest_bedtime)
       _ = bedtimes.get_or_insert(day, sleep.start - clock.midnight(day))
     }
@@ -51,8 +58,14 @@ pub fn find(timeline: Timeline, loose_ends: [Int]) -> List<Day> {
     number,
     states: timeline.day_from(clock.midnight(number)),
     naps: naps.get(number) else [],
+    possible_naps: possible_naps.get(number) else [],
     bedtime: bedtimes.get(number),
   })
+}
+
+fn add_to_its_day(edit by_day: Map<Int, List<Span>>, sleep: Span) {
+  day = clock.day_of(sleep.start)
+  by_day.get_or_insert(day, []).push(sleep.shifted(-clock.midnight(day)))
 }
 
 // Each sleep runs from one agreed minute to another. A dispute in its middle doesn't split it,

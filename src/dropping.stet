@@ -24,21 +24,28 @@ spec fn known(day: Day, start: Int, end: Int) -> Int {
   day.states[start..end].count(state => state == :asleep or state == :awake)
 }
 
+spec fn shares_a_minute(a: Span, b: Span) -> Bool {
+  any minute in a.start..a.end { b.start <= minute < b.end }
+}
+
 // The rule as README.md gives it, with its own numbers.
 pub spec fn shows_absence(day: Day, nap: Habit) -> Bool {
   nap.last_day < day.number <= nap.last_day + 60
     and day.naps.size < nap.naps_a_day
+    and (every sleep in day.possible_naps { not shares_a_minute(sleep, nap.usual) })
     and known(day, 420, 1140) >= 480
     and known(day, nap.usual.start - 60, nap.usual.end + 60)
       >= nap.usual.end - nap.usual.start + 110
 }
 
 // Whether a day after the last sighting is well recorded and lacks the nap. It has to be short of
-// a nap too, since otherwise this one may only have moved.
+// a nap too, since otherwise this one may only have moved. A possible nap at its usual time may be
+// the nap itself, so such a day can't tell.
 pub fn is_missed(day: Day, nap: Habit) -> Bool {
   claim result == shows_absence(day, nap)
 
   if not (nap.last_day < day.number <= nap.last_day + habit.lifetime) { return false }
+  if day.possible_naps.any(sleep => sleep.overlaps(nap.usual)) { return false }
   watch = Span { start: nap.usual.start - watch_margin, end: nap.usual.end + watch_margin }
   day.naps.size < nap.naps_a_day
     and known_minutes(day, daytime.start, daytime.end) >= least_known_daytime

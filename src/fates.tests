@@ -133,3 +133,8 @@ test "every other watched day counts, so a nap that has gone is dropped" (
     expect if story.fate is :fading(missed, _) { missed == without.size }
   }
 }
+
+test "a false start doesn't keep a nap at another time from being dropped" {
+  false_start = "awake 06:00, asleep 19:00, woke 19:40, asleep 20:10, woke 23:59"
+  expect fates(watched_days(3, [afternoon]) + List.filled(7, false_start)) == [:dropped(9, none)]
+}

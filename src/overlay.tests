@@ -32,3 +32,12 @@ test "the hour at which rows start changes no finding" (plans: List<Plan>, start
   expect made.stories == chart.make(joined(text), none, 3)?.stories
   expect drawn(made).contains(nap_color(1))
 }
+
+test "a possible nap is left in the night's color, with no outline" {
+  usual = watched_days(3, [(18 * 60 + 30, 40)])
+  near_night = "awake 06:00, asleep 18:30, woke 19:10, asleep 20:00, woke 23:59"
+  image = drawn(charted(diary(usual + List.filled(7, near_night))))
+  expect image.count("height=\"11\" fill=\"{nap_color(0)}\"") == 3
+  expect image.count("height=\"11\" fill=\"{one_off_color}\"") == 3
+  expect image.count("rx=\"2\"") == 0
+}
