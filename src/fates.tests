@@ -138,3 +138,11 @@ test "a false start doesn't keep a nap at another time from being dropped" {
   false_start = "awake 06:00, asleep 19:00, woke 19:40, asleep 20:10, woke 23:59"
   expect fates(watched_days(3, [afternoon]) + List.filled(7, false_start)) == [:dropped(9, none)]
 }
+
+test "a nap that drifts toward a possible nap isn't lost to it" {
+  usual =
+    "awake 07:00, asleep 16:00, woke 17:30, asleep 18:40, woke 19:10, asleep 20:30, woke 06:30"
+  later =
+    "awake 07:00, asleep 17:25, woke 18:15, asleep 18:40, woke 19:10, asleep 20:00, woke 06:30"
+  expect fates(List.filled(5, usual) + List.filled(10, later)) == [:continuing, :out_of_sight]
+}
