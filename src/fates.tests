@@ -1,3 +1,4 @@
+import ./clock
 import ./helpers {
   Break, NapMinute, Plan, Reach, afternoon, between_nights, charted, diary, late, midday, morning,
   nap_like, watched_days,
@@ -145,4 +146,29 @@ test "a nap that drifts toward a possible nap isn't lost to it" {
   later =
     "awake 07:00, asleep 17:25, woke 18:15, asleep 18:40, woke 19:10, asleep 20:00, woke 06:30"
   expect fates(List.filled(5, usual) + List.filled(10, later)) == [:continuing, :out_of_sight]
+}
+
+// A line for a day with two naps. The outer one is 06:40-07:10 or 18:40-19:10, and `night` away
+// from the night. The inner one lies from `near` to `far` minutes from it, toward midday.
+fn two_close_naps(is_morning: Bool, near: Int, far: Int, night: Break) -> Text {
+  times = if is_morning {
+    [400 - night, 400, 430, 430 + near, 430 + far, 1260]
+  } else {
+    [300, 1120 - far, 1120 - near, 1120, 1150, 1150 + night]
+  }
+
+  breaks = [0, 2, 4].map(at => {
+    "woke {clock.time_text(times[at])}, asleep {clock.time_text(times[at + 1])}"
+  })
+
+  "asleep 01:00, {breaks.join(", ")}, woke 23:59"
+}
+
+test "of two naps that are taken at their usual times, neither is missed when the night is near" {
+  is_morning = each(true, false)
+  shared = each(60, 100, 140)  // The inner nap always includes the minute this far from the outer.
+  usual = two_close_naps(is_morning, shared - each(1, 40), shared + each(1, 40, 100), 60)
+  later = two_close_naps(is_morning, max(shared - each(1, 40, 120), 20), shared + each(1, 40), 30)
+  stories = charted(diary(List.filled(3, usual) + List.filled(3, later))).stories
+  expect stories.map(story => story.absences.size) == [0, 0]
 }
