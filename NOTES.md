@@ -32,9 +32,10 @@ Naps and bedtime:
 - A break of up to 15 minutes, or a disputed stretch, doesn't split a sleep.
 - A sleep that starts at or after 07:00 and ends by 19:00 that day is a nap, however near the night's sleep it is. It's never bedtime.
 - Any other nap lies between 06:00 and 21:00, lasts at most 90 minutes if it starts from 18:00, and is at least an hour from any sleep that doesn't fit those times. All other sleep is night.
-- A sleep that's night only because of that hour is drawn as night. It isn't a sighting of any nap, or one of the day's naps, and it spares only the naps whose usual time it shares a minute with.
+- A possible nap, which is night only because of that hour, isn't a sighting of any nap, or one of the day's naps, and it spares only the naps whose usual time it shares a minute with.
 - Bedtime is the first night sleep that starts from 16:00 and before 01:00. There's none if an event with no other end comes between 18:00 and it. Its line is the median over three days each side.
 - A nap's usual time is the median of its last five sightings. A nap can continue a regular track up to about three hours from that, or two if the usual time is unknown that day.
+- A track with a possible nap at its usual time doesn't take a nap from the usual time of a regular track that has none.
 - A one-off is forgotten after 7 days, and a regular nap after 60 days or once it's dropped. If it comes back after that, it gets a new letter.
 - A nap is fading if it was missed on 3 of the last 7 days that either had it or count against it, and the latest of those is within a week of the end of the notes. Otherwise, if it hasn't been seen for over a week, the chart says just when it was last seen.
 - A dropped nap has merged into another if that one moved at least 45 minutes toward it and grew by at least 15.

@@ -29,6 +29,10 @@ pub data Day {
   bedtime: Int?,
 }
 
+pub fn Day.has_possible_nap(self, during: Span) -> Bool {
+  @possible_naps.any(sleep => sleep.overlaps(during))
+}
+
 // Returns the days that have notes, in order. `loose_ends` has the times of events that belong to
 // a sleep which isn't on the timeline.
 pub fn find(timeline: Timeline, loose_ends: [Int]) -> List<Day> {

@@ -45,7 +45,7 @@ pub fn is_missed(day: Day, nap: Habit) -> Bool {
   claim result == shows_absence(day, nap)
 
   if not (nap.last_day < day.number <= nap.last_day + habit.lifetime) { return false }
-  if day.possible_naps.any(sleep => sleep.overlaps(nap.usual)) { return false }
+  if day.has_possible_nap(nap.usual) { return false }
   watch = Span { start: nap.usual.start - watch_margin, end: nap.usual.end + watch_margin }
   day.naps.size < nap.naps_a_day
     and known_minutes(day, daytime.start, daytime.end) >= least_known_daytime

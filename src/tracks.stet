@@ -33,7 +33,10 @@ pub fn follow(calendar: [Day], needed: Several) -> List<Track> {
     lately = calendar[..today].last_items(habit.lifetime)
     open.retain(index => is_expected(tracks[index], day, lately, needed))
     open.sort_by(index => tracks[index].habit().usual.middle())
-    gains = open.map(index => day.naps.map(nap => gain(tracks[index], day, nap)))
+    usual_times =
+      open.filter(index => tracks[index].is_regular()).map(index => tracks[index].habit().usual)
+    at_stake = usual_times.filter(usual => not day.has_possible_nap(usual))
+    gains = open.map(index => day.naps.map(nap => gain(tracks[index], day, nap, at_stake)))
     pairs = matching.best_pairs(gains, day.naps.size)
     for position, nap in day.naps {
       sighting = Sighting { day: day.number, nap, naps_that_day: day.naps.size }
@@ -57,8 +60,12 @@ fn is_expected(track: Track, day: Day, lately: [Day], needed: Several) -> Bool {
 }
 
 // How good a match a nap is for a track. Between two that fit alike, the one seen lately wins.
-fn gain(track: Track, day: Day, nap: Span) -> Int {
+// `at_stake` has the usual times of the regular naps that no possible nap can stand for.
+fn gain(track: Track, day: Day, nap: Span, at_stake: [Span]) -> Int {
   Habit { last_day, usual, .. } = track.habit()
+
+  // A track that may have had its own nap mustn't take another's, which would then look missed.
+  if day.has_possible_nap(usual) and at_stake.any(other => nap.overlaps(other)) { return 0 }
   difference = (nap.middle() - usual.middle()).abs()
     + (nap.length() - usual.length()).abs() / 4
     + 2 * min(day.number - last_day, one_off_lifetime)

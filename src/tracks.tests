@@ -58,3 +58,10 @@ test "every nap is on one track, and no track has two in a day" (plans: List<Pla
     }
   }
 }
+
+test "a nap that moves keeps its track, though a false start takes its old time" {
+  usual = watched_days(3, [(18 * 60 + 30, 40)])
+  moved =
+    "awake 06:00, asleep 17:20, woke 18:00, asleep 19:00, woke 19:30, asleep 20:00, woke 23:59"
+  expect sizes(usual + [moved]) == [4]
+}
