@@ -1,9 +1,7 @@
 # Notes
 
 ## Open questions
-- **Is a child awake between two notes?** Only within one line, which stands for an unbroken stretch with the child. Otherwise a nap that nobody wrote down would look like a nap that was dropped.
-- **How many days are "several"?** Seven, so that a nap which is only taken at weekends isn't called dropped every Friday. `--drop-after` changes it.
-- **Should clock changes be allowed for?** The notes name no time zone, so times are taken as the wall clock showed them. The total for a night on which the clocks change is an hour out.
+- **Should possible naps extend the 60 days in which a nap can be dropped?** They don't, since they aren't sightings. So a nap that's only a possible nap for two months, and then goes, is never called dropped. The chart says when it was last seen.
 
 ## Rules that must always hold
 1. A minute that several of us report asleep counts once, and no sleep that we agree on is lost.

@@ -27,6 +27,7 @@ Each person keeps a file. A line is a date, and then what they saw, in order:
 - **A line says that you were there between its entries.** `woke 06:30, asleep 19:30` says that there was no nap, so write `until` when you leave, or start a new line. Time between lines is unknown.
 - One person can note the falling asleep and another the waking. If nobody noted the other end, you get a warning and the time stays unknown.
 - The date is that of the line's first entry. A line may run on past midnight.
+- Times are as the wall clock showed them, so the total is an hour out when the clocks change.
 
 ## When a nap is dropped
 
@@ -43,7 +44,7 @@ Those days are drawn as dashed outlines. Other days neither count nor start the 
 
 A sleep that starts at or after 07:00 and ends by 19:00 that day is a nap, however near the night's sleep it is. A break of up to 15 minutes, or a dispute, doesn't split a sleep, so a nap that's as close as that is part of the night.
 
-Other sleeps can fit a nap's hours and length too: from 06:00 to 21:00, and at most 90 minutes if they start from 18:00. If one is less than an hour from the night's sleep, **the notes can't tell it from a nap.** Such a *possible nap* is drawn as night, and may be taken for bedtime. If it shares a minute or more with a nap's usual time, that day has no dashed outline for the nap, and is no step toward its fading or being dropped. Nor does it start the count again, so if it happens every day the chart says just when the nap was last seen.
+Other sleeps can fit a nap's hours and length too: from 06:00 to 21:00, and at most 90 minutes if they start from 18:00. If one is less than an hour from the night's sleep, **the notes can't tell it from a nap.** Such a *possible nap* is drawn as night, and may be taken for bedtime. If it shares a minute or more with a nap's usual time, that day has no dashed outline for the nap, and is no step toward its fading or being dropped. Nor does it start the count again, so if it happens every day the chart says just when the nap was last seen. The 60 days still run from then.
 
 A nap is still dropped when the night itself moves over its usual time.
 
