@@ -12,6 +12,14 @@ test "a merged nap has its bars, an outline for each miss, a curve and a note" {
   expect image.contains(">Nap A merged into Nap B<")
 }
 
+test "a nap that no neighbor took in has no curve, and its note says just that it was dropped" {
+  three_naps = watched_days(5, [(510, 60), (735, 90), (990, 30)])
+  image = drawn(charted(diary(three_naps + watched_days(7, [(570, 90), (840, 90)]))))
+  expect image.count("<path") == 0
+  expect image.count("merged") == 0
+  expect image.contains(">Nap C dropped<")
+}
+
 test "a nap's color doesn't cover its disputed minutes" {
   made = charted("1970-01-01 asleep 13:00, woke 15:00\n1970-01-01 woke 13:30, asleep 14:00")
   expect drawn(made).lines() == [
