@@ -35,6 +35,13 @@ pub fn tell(regular: [Track], calendar: [Day], needed: Several) -> List<Story> {
       == (calendar.count(day => dropping.shows_absence(day, story.track.habit())) >= needed)
   }
 
+  // No nap is said to merge across one that came between them on any of its last five days.
+  claim every story in result {
+    if story.fate is :dropped(_, some(other)) {
+      0 <= other < regular.size and were_side_by_side(story.track, regular[other], regular)
+    }
+  }
+
   var stories = List<Story>()
   for track in regular {
     absences = absences_of(track, calendar, needed)
@@ -48,6 +55,21 @@ pub fn tell(regular: [Track], calendar: [Day], needed: Several) -> List<Story> {
   }
 
   stories
+}
+
+// Whether no regular nap was seen between two, on those of the first one's last five days that had
+// both of them.
+spec fn were_side_by_side(dropped: Track, other: Track, regular: [Track]) -> Bool {
+  every own in dropped.sightings.last_items(5) {
+    if other.sightings.first_where(seen => seen.day == own.day) is some(beside) {
+      every third in regular {
+        if third.sightings.first_where(seen => seen.day == own.day) is some(seen) {
+          not (own.nap.middle() < seen.nap.middle() < beside.nap.middle())
+            and not (beside.nap.middle() < seen.nap.middle() < own.nap.middle())
+        }
+      }
+    }
+  }
 }
 
 // The days on which a nap was missed, from when it became regular until it was dropped.

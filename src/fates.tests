@@ -1,7 +1,7 @@
 import ./clock
 import ./helpers {
   Break, NapMinute, Plan, Reach, afternoon, between_nights, charted, diary, late, midday, morning,
-  nap_like, watched_days,
+  nap_like, watched_day, watched_days,
 }
 
 fn fates(lines: [Text]) -> List<Fate> { charted(diary(lines)).stories.map(story => story.fate) }
@@ -171,4 +171,75 @@ test "of two naps that are taken at their usual times, neither is missed when th
   later = two_close_naps(is_morning, max(shared - each(1, 40, 120), 20), shared + each(1, 40), 30)
   stories = charted(diary(List.filled(3, usual) + List.filled(3, later))).stories
   expect stories.map(story => story.absences.size) == [0, 0]
+}
+
+// A made-up child has three slots for naps, too far apart for one to be taken for another. Its naps
+// change on day 10, so one that goes then has days 5 to 9 as its last five.
+type Role =
+  | empty
+  | one_off
+  | goes(last_seen: Int)
+  | stays(earlier: Int, later: Int)  // how far its start and its end move outward
+
+const all_roles: List<Role> = [
+  :empty,
+  :one_off,
+  :goes(4),
+  :goes(5),
+  :goes(9),
+  :stays(44, 44),
+  :stays(45, -30),
+  :stays(-30, 45),
+  :stays(60, -46),
+  :stays(-46, 60),
+  :stays(60, 60),
+]
+
+fn slot_start(slot: Int) -> Int { 9 * 60 + 210 * slot }
+
+// The naps that stay are all skipped on one of the last five days.
+fn line_for(roles: [Role], day: Int, skipped: Int) -> Text {
+  var naps = List<(Int, Int)>()
+  for slot, role in roles {
+    is_taken = match role {
+      :empty => false
+      :one_off => day == 7
+      :goes(last_seen) => day <= last_seen
+      :stays(_, _) => day != skipped
+    }
+
+    if day >= 10 and role is :stays(earlier, later) {
+      naps.push((slot_start(slot) - earlier, 45 + earlier + later))
+    } else if is_taken {
+      naps.push((slot_start(slot), 45))
+    }
+  }
+
+  watched_day(naps)
+}
+
+// How far the neighbor on one side moved toward a slot, and its own slot, if it qualifies.
+fn offer(roles: [Role], from: Int, step: Int) -> (Int, Int)? {
+  slot = from + step
+  match try roles.get(slot) {
+    :empty | :one_off | :goes(4) => offer(roles, slot, step)
+    :goes(_) => none
+    :stays(earlier, later) => {
+      move = if step > 0 { earlier } else { later }
+      if move >= 45 and earlier + later >= 15 { (move, slot) } else { none }
+    }
+  }
+}
+
+test "a dropped nap merges into the neighbor that moved furthest, and never across a nap" {
+  gone = each(0..3)
+  var roles: List<Role> = [each(all_roles), each(all_roles)]
+  roles.insert(gone, :goes(9))
+  skipped = each(5, 9)
+  stories = charted(diary(List.filled_by(17, day => line_for(roles, day, skipped)))).stories
+  slots = stories.map(story => (story.track.sightings[0].nap.start - slot_start(0)) / 210)
+  story = stories[slots.find(gone) else panic("it has a letter")]
+  :dropped(_, merged_into) = story.fate else panic("its slot was always watched")
+  offers = [-1, 1].filter_map(step => offer(roles, gone, step))
+  expect merged_into.map(other => slots[other]) == offers.min_by(((move, slot)) => (-move, slot))?.1
 }
