@@ -10,7 +10,7 @@ const week = 7
 // A nap is fading if it was missed on this many of the last seven days that could tell.
 const absences_to_be_fading = 3
 
-// A nap has taken in a dropped one if it has moved this far toward it, and grown by this much.
+// A neighbor has taken in a dropped nap if it has moved this far toward it, and grown by this much.
 const merging_move = 45
 const merging_growth = 15
 
@@ -102,8 +102,12 @@ fn fate_so_far(track: Track, absences: [Absence], today: Int) -> Fate {
   }
 }
 
-// The nap that moved furthest to fill the place of a dropped one, if any did.
+// The neighbor that moved furthest to fill the place of a dropped one, if any did.
 fn absorber(dropped: Track, final_absences: [Absence], regular: [Track]) -> Int? {
+  claim if result is some(other) {
+    0 <= other < regular.size and were_side_by_side(dropped, regular[other], regular)
+  }
+
   days_with = dropped.sightings.last_items(habit.memory).map(sighting => sighting.day)
   days_without = final_absences.map(absence => absence.day)
   gone = dropped.habit().usual
@@ -117,13 +121,26 @@ fn absorber(dropped: Track, final_absences: [Absence], regular: [Track]) -> Int?
       after.end - before.end
     }
 
-    if move > furthest and after.length() - before.length() >= merging_growth {
+    has_grown = after.length() - before.length() >= merging_growth
+    if move > furthest and has_grown and are_neighbors(dropped, other, regular) {
       best = index
       furthest = move
     }
   }
 
   best
+}
+
+// Two naps are neighbors unless a third came between them on one of the dropped one's last days.
+fn are_neighbors(dropped: Track, other: Track, regular: [Track]) -> Bool {
+  claim if result { were_side_by_side(dropped, other, regular) }
+
+  dropped.sightings.last_items(habit.memory).all(own => {
+    (one, two) = (own.nap.middle(), other.time_on(own.day).middle())
+    not regular.any(third => {
+      third.seen_on(own.day) is some(nap) and min(one, two) < nap.middle() < max(one, two)
+    })
+  })
 }
 
 // A nap's usual time over these days, if it was seen on at least half of them.

@@ -26,6 +26,17 @@ pub data Track { sightings: List<Sighting> } where sightings.size > 0
 pub fn Track.habit(self) -> Habit { Habit(@sightings) }
 pub fn Track.is_regular(self) -> Bool { @sightings.size >= sightings_to_be_regular }
 
+pub fn Track.seen_on(self, day: Int) -> Span? {
+  @sightings.first_where(seen => seen.day == day)?.nap
+}
+
+// When the nap was taken on a day, or else its usual time as of then. That's the time of its first
+// sighting if it hadn't begun.
+pub fn Track.time_on(self, day: Int) -> Span {
+  so_far = @sightings.partition_point(seen => seen.day <= day)
+  @seen_on(day) else Habit(@sightings[..max(so_far, 1)]).usual
+}
+
 // Returns the tracks in the order that they began.
 pub fn follow(calendar: [Day], needed: Several) -> List<Track> {
   var tracks = List<Track>(), open = List<Int>()
