@@ -23,6 +23,20 @@ test "a nap that only moves into the gap hasn't merged" {
   expect fates(two_naps() + watched_days(9, [(750, 90)])) == [:dropped(16, none), :continuing]
 }
 
+test "a nap doesn't merge across one that nobody was there to see" {
+  three_naps = watched_days(5, [(510, 60), (735, 90), (990, 30)])
+  with_catnap = "awake 06:00, asleep 08:30, woke 09:30, until 11:30, awake 14:30, asleep 16:30, woke 17:00, until 21:00"
+  without = "awake 06:00, asleep 09:30, woke 11:00, until 11:30, awake 14:30, until 21:00"
+  expect fates(three_naps + List.filled(5, with_catnap) + List.filled(7, without))
+    == [:continuing, :out_of_sight, :dropped(16, none)]
+}
+
+test "a nap doesn't merge across one that begins as it goes" {
+  three_naps = watched_days(5, [(510, 60), (990, 30), (1110, 30)])
+  expect fates(three_naps + watched_days(7, [(570, 90), (750, 30)]))
+    == [:continuing, :dropped(11, none), :dropped(11, none), :continuing]
+}
+
 test "the last nap can be dropped too" {
   expect fates(watched_days(5, [afternoon]) + watched_days(7, [])) == [:dropped(11, none)]
 }
