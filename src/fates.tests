@@ -1,7 +1,7 @@
 import ./clock
 import ./helpers {
   Break, NapMinute, Plan, Reach, afternoon, between_nights, charted, diary, late, midday, morning,
-  nap_like, watched_day, watched_days,
+  nap_like, watched_days,
 }
 
 fn fates(lines: [Text]) -> List<Fate> { charted(diary(lines)).stories.map(story => story.fate) }
@@ -188,11 +188,14 @@ test "of two naps that are taken at their usual times, neither is missed when th
 }
 
 // A made-up child has three slots for naps, too far apart for one to be taken for another. Its naps
-// change on day 10, so one that goes then has days 5 to 9 as its last five.
+// change on day 10, so one that goes then has days 5 to 9 as its last five, and is dropped on 16.
 type Role =
   | empty
   | one_off
   | goes(last_seen: Int)
+  | begins(on: Int)
+  | pauses  // taken except on days 5 to 9
+  | unwatched(from: Int)  // last seen on day 4, and then nobody is there from this day on
   | stays(earlier: Int, later: Int)  // how far its start and its end move outward
 
 const all_roles: List<Role> = [
@@ -201,6 +204,12 @@ const all_roles: List<Role> = [
   :goes(4),
   :goes(5),
   :goes(9),
+  :begins(10),
+  :begins(16),
+  :begins(17),
+  :pauses,
+  :unwatched(5),
+  :unwatched(6),
   :stays(44, 44),
   :stays(45, -30),
   :stays(-30, 45),
@@ -211,33 +220,41 @@ const all_roles: List<Role> = [
 
 fn slot_start(slot: Int) -> Int { 9 * 60 + 210 * slot }
 
-// The naps that stay are all skipped on one of the last five days.
+// The naps that stay are all skipped on one of the last five days. Two evening dozes on day 6 leave
+// the later days short of a nap, even if others begin.
 fn line_for(roles: [Role], day: Int, skipped: Int) -> Text {
-  var naps = List<(Int, Int)>()
+  var line = "awake 06:00, "
   for slot, role in roles {
     is_taken = match role {
       :empty => false
       :one_off => day == 7
       :goes(last_seen) => day <= last_seen
+      :begins(on) => day >= on
+      :pauses => day is not 5..=9
+      :unwatched(_) => day <= 4
       :stays(_, _) => day != skipped
     }
 
-    if day >= 10 and role is :stays(earlier, later) {
-      naps.push((slot_start(slot) - earlier, 45 + earlier + later))
-    } else if is_taken {
-      naps.push((slot_start(slot), 45))
-    }
+    stretch = if day >= 10 and role is :stays(earlier, later) { (earlier, later) } else { (0, 0) }
+    start = clock.time_text(slot_start(slot) - stretch.0)
+    end = clock.time_text(slot_start(slot) + 45 + stretch.1)
+    if is_taken { line.add("asleep {start}, woke {end}, ") }
+    if role is :unwatched(from) and day >= from { line.add("until {start}, awake {end}, ") }
   }
 
-  watched_day(naps)
+  if day == 6 {
+    line.add("asleep 20:00, woke 20:10, asleep 20:40, woke 20:50, ")
+  }
+
+  line + "until 21:00"
 }
 
 // How far the neighbor on one side moved toward a slot, and its own slot, if it qualifies.
 fn offer(roles: [Role], from: Int, step: Int) -> (Int, Int)? {
   slot = from + step
   match try roles.get(slot) {
-    :empty | :one_off | :goes(4) => offer(roles, slot, step)
-    :goes(_) => none
+    :empty | :one_off | :goes(4) | :begins(17) | :unwatched(6) => offer(roles, slot, step)
+    :goes(_) | :begins(_) | :pauses | :unwatched(_) => none
     :stays(earlier, later) => {
       move = if step > 0 { earlier } else { later }
       if move >= 45 and earlier + later >= 15 { (move, slot) } else { none }
@@ -250,10 +267,10 @@ test "a dropped nap merges into the neighbor that moved furthest, and never acro
   var roles: List<Role> = [each(all_roles), each(all_roles)]
   roles.insert(gone, :goes(9))
   skipped = each(5, 9)
-  stories = charted(diary(List.filled_by(17, day => line_for(roles, day, skipped)))).stories
+  stories = charted(diary(List.filled_by(20, day => line_for(roles, day, skipped)))).stories
   slots = stories.map(story => (story.track.sightings[0].nap.start - slot_start(0)) / 210)
   story = stories[slots.find(gone) else panic("it has a letter")]
-  :dropped(_, merged_into) = story.fate else panic("its slot was always watched")
+  :dropped(16, merged_into) = story.fate else panic("its slot was always watched")
   offers = [-1, 1].filter_map(step => offer(roles, gone, step))
   expect merged_into.map(other => slots[other]) == offers.min_by(((move, slot)) => (-move, slot))?.1
 }
