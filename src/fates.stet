@@ -46,7 +46,7 @@ pub fn tell(regular: [Track], calendar: [Day], needed: Several) -> List<Story> {
   for track in regular {
     absences = absences_of(track, calendar, needed)
     fate: Fate = if dropping.drop_day(calendar, track.habit(), needed) is some(on) {
-      :dropped(on, absorber(track, absences.last_items(needed), regular))
+      :dropped(on, absorber(track, absences.last_items(needed), regular, calendar))
     } else {
       fate_so_far(track, absences, calendar[calendar.size - 1].number)
     }
@@ -103,13 +103,14 @@ fn fate_so_far(track: Track, absences: [Absence], today: Int) -> Fate {
 }
 
 // The neighbor that moved furthest to fill the place of a dropped one, if any did.
-fn absorber(dropped: Track, final_absences: [Absence], regular: [Track]) -> Int? {
+fn absorber(dropped: Track, final_absences: [Absence], regular: [Track], calendar: [Day]) -> Int? {
   claim if result is some(other) {
     0 <= other < regular.size and were_side_by_side(dropped, regular[other], regular)
   }
 
   days_with = dropped.sightings.last_items(habit.memory).map(sighting => sighting.day)
   days_without = final_absences.map(absence => absence.day)
+  confirmed = days_without[days_without.size - 1]
   gone = dropped.habit().usual
   var best: Int? = none, furthest = merging_move - 1
   for index, other in regular {
@@ -122,7 +123,9 @@ fn absorber(dropped: Track, final_absences: [Absence], regular: [Track]) -> Int?
     }
 
     has_grown = after.length() - before.length() >= merging_growth
-    if move > furthest and has_grown and are_neighbors(dropped, other, regular) {
+    if move > furthest
+        and has_grown
+        and are_neighbors(dropped, other, confirmed, regular, calendar) {
       best = index
       furthest = move
     }
@@ -131,14 +134,25 @@ fn absorber(dropped: Track, final_absences: [Absence], regular: [Track]) -> Int?
   best
 }
 
-// Two naps are neighbors unless a third came between them on one of the dropped one's last days.
-fn are_neighbors(dropped: Track, other: Track, regular: [Track]) -> Bool {
+// Two naps are neighbors unless a third lay between them on one of the dropped one's last days, or
+// on a later one until the drop was confirmed. The picture draws a merge over those later days.
+fn are_neighbors(
+  dropped: Track,
+  other: Track,
+  confirmed: Int,
+  regular: [Track],
+  calendar: [Day],
+) -> Bool {
   claim if result { were_side_by_side(dropped, other, regular) }
 
-  dropped.sightings.last_items(habit.memory).all(own => {
-    (one, two) = (own.nap.middle(), other.time_on(own.day).middle())
+  Habit { last_day, usual, .. } = dropped.habit()
+  last_times = dropped.sightings.last_items(habit.memory).map(seen => (seen.day, seen.nap))
+  times_since = List.filled_by(confirmed - last_day, nth => (last_day + 1 + nth, usual))
+  (last_times + times_since).all(((day, own)) => {
+    (one, two) = (own.middle(), other.time_on(day).middle())
     not regular.any(third => {
-      third.seen_on(own.day) is some(nap) and min(one, two) < nap.middle() < max(one, two)
+      third.is_current(day, calendar)
+        and min(one, two) < third.time_on(day).middle() < max(one, two)
     })
   })
 }

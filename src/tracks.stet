@@ -26,15 +26,23 @@ pub data Track { sightings: List<Sighting> } where sightings.size > 0
 pub fn Track.habit(self) -> Habit { Habit(@sightings) }
 pub fn Track.is_regular(self) -> Bool { @sightings.size >= sightings_to_be_regular }
 
-pub fn Track.seen_on(self, day: Int) -> Span? {
-  @sightings.first_where(seen => seen.day == day)?.nap
-}
-
 // When the nap was taken on a day, or else its usual time as of then. That's the time of its first
 // sighting if it hadn't begun.
 pub fn Track.time_on(self, day: Int) -> Span {
+  if @sightings.first_where(seen => seen.day == day) is some(seen) { return seen.nap }
   so_far = @sightings.partition_point(seen => seen.day <= day)
-  @seen_on(day) else Habit(@sightings[..max(so_far, 1)]).usual
+  Habit(@sightings[..max(so_far, 1)]).usual
+}
+
+// Whether the nap may be part of the child's routine on a day. It is from its first sighting to its
+// last, and after that while nobody has watched its usual time.
+pub fn Track.is_current(self, day: Int, calendar: [Day]) -> Bool {
+  if @sightings.all(seen => seen.day > day) { return false }
+  if @sightings.any(seen => seen.day >= day) { return true }
+  Habit { last_day, usual, .. } = @habit()
+  day - last_day <= habit.lifetime and not calendar.any(since => {
+    last_day < since.number <= day and since.states[usual.middle()].is_known
+  })
 }
 
 // Returns the tracks in the order that they began.

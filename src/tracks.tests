@@ -65,3 +65,15 @@ test "a nap that moves keeps its track, though a false start takes its old time"
     "awake 06:00, asleep 17:20, woke 18:00, asleep 19:00, woke 19:30, asleep 20:00, woke 23:59"
   expect sizes(usual + [moved]) == [4]
 }
+
+test "a nap that nobody watches stays current for two months" {
+  calendar = days_in(diary(watched_days(3, [afternoon])))
+  [track] = follow(calendar, 7) else panic("there's one nap")
+  expect [-1, 0, 62, 63].map(day => track.is_current(day, calendar)) == [false, true, true, false]
+}
+
+test "a day without a nap has its usual time as of then, and not a later one" {
+  lines = [""] + watched_days(3, [afternoon]) + [""] + watched_days(5, [midday])
+  [track] = tracks_in(lines) else panic("there's one nap")
+  expect [0, 4, 5, 10].map(day => track.time_on(day).start) == [840, 840, 720, 720]
+}
