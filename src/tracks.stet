@@ -39,10 +39,10 @@ pub fn Track.time_on(self, day: Int) -> Span {
 pub fn Track.is_current(self, day: Int, calendar: [Day]) -> Bool {
   if @sightings.all(seen => seen.day > day) { return false }
   if @sightings.any(seen => seen.day >= day) { return true }
-  Habit { last_day, usual, .. } = @habit()
-  day - last_day <= habit.lifetime and not calendar.any(since => {
-    last_day < since.number <= day and since.states[usual.middle()].is_known
-  })
+  last_day = @sightings[@sightings.size - 1].day
+  if day - last_day > habit.lifetime { return false }
+  middle = @habit().usual.middle()
+  not calendar.any(since => last_day < since.number <= day and since.states[middle].is_known)
 }
 
 // Returns the tracks in the order that they began.
