@@ -1,7 +1,7 @@
 # Notes
 
 ## Open questions
-- **Should possible naps extend the 60 days in which a nap can be dropped?** They don't, since they aren't sightings. So a nap that's only a possible nap for two months, and then goes, is never called dropped. The chart says when it was last seen.
+- **Should a third nap stop a merge if it wasn't seen on the dropped nap's last five days?** It does if nobody has watched its usual time since it was last seen, if it's seen again later, or if it begins before the drop is confirmed. Otherwise the merge would be said and drawn across a regular nap, against rule 8.
 
 ## Rules that must always hold
 1. A minute that several of us report asleep counts once, and no sleep that we agree on is lost.
@@ -11,6 +11,7 @@
 5. Every nap is on exactly one track, and no track has two naps on one day.
 6. The order of the files and of their lines, and notes that are given twice, make no difference.
 7. A line that can't be understood is pointed out. It's never skipped or guessed at.
+8. A nap is never said or drawn to merge across another regular nap. Two neighbors that really become one are still called merged.
 
 ## Other rules
 Reading and joining:
@@ -36,4 +37,5 @@ Naps and bedtime:
 - A track with a possible nap at its usual time doesn't take a nap from the usual time of a regular track that has none.
 - A one-off is forgotten after 7 days, and a regular nap after 60 days or once it's dropped. If it comes back after that, it gets a new letter.
 - A nap is fading if it was missed on 3 of the last 7 days that either had it or count against it, and the latest of those is within a week of the end of the notes. Otherwise, if it hasn't been seen for over a week, the chart says just when it was last seen.
-- A dropped nap has merged into another if that one moved at least 45 minutes toward it and grew by at least 15.
+- One nap is between two others if its middle is between theirs.
+- A neighbor's move is that of its nearer edge. If both neighbors moved equally far, the merge is into the one with the earlier letter.

@@ -48,6 +48,14 @@ Other sleeps can fit a nap's hours and length too: from 06:00 to 21:00, and at m
 
 A nap is still dropped when the night itself moves over its usual time.
 
+## When a nap is called merged
+
+A dropped nap has merged into a neighbor, earlier or later, that moved at least 45 minutes toward it and grew by at least 15. That compares the neighbor's usual time on the dropped nap's last five days with its usual time on the days that counted against it, and it has to be seen on at least half of each. If both neighbors did, it's the one that moved further. If neither did, the nap is just dropped, with no merge in the picture.
+
+Two naps aren't neighbors if a third with a letter came between them on any of the dropped nap's last five days, even if that one is dropped too. Nor are they if one came between them after that, up to the day that confirmed the drop. A one-off between them doesn't matter.
+
+On a day when a nap wasn't seen, its usual time stands in. For the third nap, that holds from its first sighting to its last, and for up to 60 days more while nobody has watched its usual time.
+
 ## What's proved, and what's tested
 
 The lines are first turned into reports, each of which says that the child was asleep, or awake, from one time to another. These are proved:
@@ -56,6 +64,7 @@ The lines are first turned into reports, each of which says that the child was a
 - A row's totals count each such minute once, and the stretches that it's split into for drawing give every minute its own state.
 - No other hour cuts through fewer sleeps than the one that's chosen. Counting the cuts is only tested.
 - A regular nap is called dropped exactly when enough days meet the four conditions above. Finding the naps and the possible naps, when each nap was last seen, its usual time and how many naps a day it went with are only tested, and so is the date of the drop.
+- A nap isn't found to merge into another if a third with a letter was seen between them on one of its last five days that had both. The rest of merging is only tested: days on which a nap wasn't seen, the days after its last, how far a neighbor moved and grew, and that real merges are found.
 - Matching a day's naps to the expected ones never uses a nap twice or changes their order.
 
-Only tested: reading the notes and turning them into reports, choosing the rows, telling naps from nights, that the matching is the best one, building the tracks, fading and merging, bedtime, and the SVG and text themselves. Indexes and arithmetic that aren't proved safe are checked at run time. Eighteen years of three people's notes take under a second.
+Only tested: reading the notes and turning them into reports, choosing the rows, telling naps from nights, that the matching is the best one, building the tracks, fading, bedtime, and the SVG and text themselves. Indexes and arithmetic that aren't proved safe are checked at run time. Eighteen years of three people's notes take under a second.
