@@ -2,6 +2,8 @@
 
 ## Open questions
 - **Should a third nap stop a merge if it wasn't seen on the dropped nap's last five days?** It does if nobody has watched its usual time since it was last seen, if it's seen again later, or if it begins before the drop is confirmed. Otherwise the merge would be said and drawn across a regular nap, against rule 8.
+- **Should a nap be called dropped if it was never seen on the same day as the nap that's left?** It isn't, as when one of us only ever writes mornings and another only afternoons, on different days. The notes can't tell that from one nap that moved, so the chart says just when it was last seen. The same goes if the other nap was unwatched for over 60 days.
+- **Should a nap merge into a neighbor that nobody watched on its last five days?** It's just called dropped, since README.md says that the neighbor has to be seen on at least half of them.
 
 ## Rules that must always hold
 1. A minute that several of us report asleep counts once, and no sleep that we agree on is lost.
@@ -36,6 +38,7 @@ Naps and bedtime:
 - A nap's usual time is the median of its last five sightings. A nap can continue a regular track up to about three hours from that, or two if the usual time is unknown that day.
 - A track with a possible nap at its usual time doesn't take a nap from the usual time of a regular track that has none.
 - A one-off is forgotten after 7 days, and a regular nap after 60 days or once it's dropped. If it comes back after that, it gets a new letter.
+- A nap that nobody watched counts toward the naps of another's last five days until it's dropped or forgotten. Watched means as for a drop: at most 10 minutes unknown from an hour before to an hour after, and no possible nap. It's left out when comparing with a later day that doesn't watch it either, and has no nap within those hours.
 - A nap is fading if it was missed on 3 of the last 7 days that either had it or count against it, and the latest of those is within a week of the end of the notes. Otherwise, if it hasn't been seen for over a week, the chart says just when it was last seen.
 - One nap is between two others if its middle is between theirs.
 - A neighbor's move is that of its nearer edge. If both neighbors moved equally far, the merge is into the one with the earlier letter.

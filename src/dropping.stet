@@ -1,7 +1,7 @@
 // Decides when a nap has been dropped. Only a day that would have shown the nap counts against it.
 import ./clock { Span, hour }
 import ./days { Day }
-import ./habit { Habit }
+import ./habit { Habit, NapCount }
 
 // How many well-recorded days without a nap it takes. They have to fit in a habit's lifetime.
 pub type Several = Int where 3 <= it <= 30
@@ -28,28 +28,63 @@ spec fn shares_a_minute(a: Span, b: Span) -> Bool {
   any minute in a.start..a.end { b.start <= minute < b.end }
 }
 
+spec fn would_show(day: Day, usual: Span) -> Bool {
+  (every sleep in day.possible_naps { not shares_a_minute(sleep, usual) })
+    and known(day, usual.start - 60, usual.end + 60) >= usual.end - usual.start + 110
+}
+
+spec fn accounts_for(day: Day, usual: Span) -> Bool {
+  would_show(day, usual) or any nap in day.naps {
+    max(nap.start, usual.start - 60) < min(nap.end, usual.end + 60)
+  }
+}
+
 // The rule as README.md gives it, with its own numbers.
 pub spec fn shows_absence(day: Day, nap: Habit) -> Bool {
   nap.last_day < day.number <= nap.last_day + 60
-    and day.naps.size < nap.naps_a_day
-    and (every sleep in day.possible_naps { not shares_a_minute(sleep, nap.usual) })
     and known(day, 420, 1140) >= 480
-    and known(day, nap.usual.start - 60, nap.usual.end + 60)
-      >= nap.usual.end - nap.usual.start + 110
+    and would_show(day, nap.usual)
+    and any count in nap.counts {
+      day.naps.size < count.seen + count.unwatched.count(other => accounts_for(day, other))
+    }
+}
+
+fn watch_around(usual: Span) -> Span {
+  Span { start: usual.start - watch_margin, end: usual.end + watch_margin }
+}
+
+// Whether a day would have shown a nap at this time. A possible nap there may be the nap itself,
+// so such a day can't tell.
+pub fn is_watched(day: Day, usual: Span) -> Bool {
+  claim result == would_show(day, usual)
+
+  watch = watch_around(usual)
+  not day.has_possible_nap(usual)
+    and watch.length() - known_minutes(day, watch.start, watch.end) <= most_unknown_in_watch
+}
+
+// Whether a day's own count of naps settles what became of one at this time.
+fn is_counted(day: Day, usual: Span) -> Bool {
+  claim result == accounts_for(day, usual)
+
+  is_watched(day, usual) or day.naps.any(nap => nap.overlaps(watch_around(usual)))
+}
+
+// Whether a day is short of a nap, beside an earlier one. A nap that was unwatched then is taken to
+// have gone on, unless it may be going on unseen now too.
+fn has_fewer_naps(day: Day, earlier: NapCount) -> Bool {
+  day.naps.size < earlier.seen + earlier.unwatched.count(usual => is_counted(day, usual))
 }
 
 // Whether a day after the last sighting is well recorded and lacks the nap. It has to be short of
-// a nap too, since otherwise this one may only have moved. A possible nap at its usual time may be
-// the nap itself, so such a day can't tell.
+// a nap too, since otherwise this one may only have moved.
 pub fn is_missed(day: Day, nap: Habit) -> Bool {
   claim result == shows_absence(day, nap)
 
-  if not (nap.last_day < day.number <= nap.last_day + habit.lifetime) { return false }
-  if day.has_possible_nap(nap.usual) { return false }
-  watch = Span { start: nap.usual.start - watch_margin, end: nap.usual.end + watch_margin }
-  day.naps.size < nap.naps_a_day
+  nap.last_day < day.number <= nap.last_day + habit.lifetime
+    and nap.counts.any(count => has_fewer_naps(day, count))
     and known_minutes(day, daytime.start, daytime.end) >= least_known_daytime
-    and watch.length() - known_minutes(day, watch.start, watch.end) <= most_unknown_in_watch
+    and is_watched(day, nap.usual)
 }
 
 pub fn missed_days(calendar: [Day], nap: Habit) -> List<Int> {
@@ -71,7 +106,7 @@ pub fn drop_day(calendar: [Day], nap: Habit, needed: Several) -> Int? {
   claim if result is not none {
     any day in calendar {
       day.number > nap.last_day
-        and day.naps.size < nap.naps_a_day
+        and (any count in nap.counts { day.naps.size < count.seen + count.unwatched.size })
         and day.states.any(state => state.is_known)
     }
   }

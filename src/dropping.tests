@@ -1,7 +1,11 @@
 import ./helpers { afternoon, days_in, diary, late, on_day_zero, watched_day, watched_days }
 
 // A morning nap, from 09:30 to 10:30, that was one of two until yesterday.
-const morning_nap = Habit { last_day: -1, usual: Span { start: 570, end: 630 }, naps_a_day: 2 }
+const morning_nap = Habit {
+  last_day: -1,
+  usual: Span { start: 570, end: 630 },
+  counts: [NapCount { seen: 2 }],
+}
 
 fn counts(lines: [Str]) -> Bool { is_missed(days_in(on_day_zero(lines))[0], morning_nap) }
 

@@ -1,7 +1,7 @@
 import ./clock
 import ./helpers {
   Break, NapMinute, Plan, Reach, afternoon, between_nights, charted, diary, late, midday, morning,
-  nap_like, watched_days,
+  nap_like, watched_day, watched_days,
 }
 
 fn fates(lines: [Text]) -> List<Fate> { charted(diary(lines)).stories.map(story => story.fate) }
@@ -48,6 +48,58 @@ test "a nap that nobody is there to see is never dropped" {
   expect fates(two_naps() + naps_alone) == [:out_of_sight, :continuing]
 }
 
+const morning_only = "awake 06:30, asleep 09:30, woke 10:30, until 12:00"
+
+test "a nap is dropped though its last days showed only part of the day" {
+  lines = watched_days(10, [morning, (14 * 60, 80)])
+    + List.filled(5, morning_only)
+    + watched_days(40, [(13 * 60, 120)])
+  expect fates(lines) == [:dropped(21, none), :continuing]
+}
+
+type PatchyDays = List<[Bool; 3]> where it.size <= 12
+
+test "a nap that has gone is dropped on the seventh day, whatever notes were lost before" (
+  kept: PatchyDays,
+) {
+  gone = each(0..3)
+  lines = watched_days(3, [morning, afternoon, late])
+    + kept.flat_map(parts => List.filled(4, parts_of_a_day(parts)))
+  var others: List<(Int, Int)> = [morning, afternoon, late]
+  others.remove(gone)
+  var expected = List.filled(3, Fate.continuing)
+  expected[gone] = :dropped(lines.size + 6, none)
+  expect fates(lines + watched_days(7, others)) == expected
+}
+
+test "a nap is dropped though the other was hidden on its last days in another way" {
+  evening = (18 * 60 + 30, 40)
+  hidden = each(
+    "awake 06:00, asleep 09:30, woke 10:30, until 18:55",
+    "awake 06:00, asleep 09:30, woke 10:30, asleep 18:30, woke 19:10, asleep 20:00, woke 23:59",
+  )
+  skipped = watched_days(each(0, 1), [morning])
+  lines = watched_days(5, [morning, evening]) + skipped + List.filled(5, hidden)
+  after = each(watched_day([evening]), "awake 06:00, asleep 18:30, woke 19:10")
+  expect fates(lines + List.filled(7, after)) == [:dropped(lines.size + 6, none), :continuing]
+}
+
+test "a nap that jumps isn't dropped on account of one that nobody watched" {
+  // The late nap is still unwatched, so the child may have two as before.
+  until_three = "awake 06:00, asleep 13:15, woke 14:15, until 15:00"
+  before = watched_days(5, [morning, late]) + List.filled(5, morning_only)
+  expect fates(before + List.filled(9, until_three)) == [:out_of_sight, :out_of_sight, :continuing]
+
+  // The late nap had been dropped.
+  one_left = watched_days(5, [morning, late]) + watched_days(7, [morning])
+  expect fates(one_left + List.filled(5, morning_only) + watched_days(9, [afternoon]))
+    == [:out_of_sight, :dropped(11, none), :continuing]
+
+  // The two were never seen on the same day, so they may be one nap.
+  expect fates(watched_days(5, [late]) + List.filled(5, morning_only) + watched_days(9, [late]))
+    == [:continuing, :out_of_sight]
+}
+
 test "a nap that jumps to another time isn't dropped" {
   expect fates(watched_days(5, [morning]) + watched_days(20, [late]))
     == [:out_of_sight, :continuing]
@@ -58,22 +110,24 @@ test "a nap that's only taken at weekends isn't dropped" {
   expect fates(two_naps() + one_week + one_week) == [:fading(5, 7), :continuing]
 }
 
-test "losing some of the notes never drops a nap that's taken every day" (plans: List<Plan>) {
-  // Here a plan's naps say which parts of the day anybody wrote about.
+// A line for a day with three naps, of which only some parts were written about.
+fn parts_of_a_day(is_kept: [Bool; 3]) -> Text {
   parts = [
     "awake 06:00, asleep 09:30, woke 10:30, until 11:59",
     "awake 12:00, asleep 14:00, woke 15:30, until 16:14",
     "awake 16:15, asleep 17:00, woke 17:30, until 21:00",
   ]
-  lines = plans.flat_map(plan => {
-    var written = List<Text>()
-    for index, part in parts {
-      if plan.naps[index] { written.push(part) }
-    }
+  var written = List<Text>()
+  for index, part in parts {
+    if is_kept[index] { written.push(part) }
+  }
 
-    List.filled(4, written.join(", "))
-  })
+  written.join(", ")
+}
 
+test "losing some of the notes never drops a nap that's taken every day" (plans: List<Plan>) {
+  // Here a plan's naps say which parts of the day anybody wrote about.
+  lines = plans.flat_map(plan => List.filled(4, parts_of_a_day(plan.naps)))
   told = fates(watched_days(3, [morning, afternoon, late]) + lines)
   expect told.all(fate => fate is :continuing | :out_of_sight)
 }

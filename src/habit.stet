@@ -7,10 +7,15 @@ pub const memory = 5
 // After this many days, a habit says nothing about what the child should be doing.
 pub const lifetime = 60
 
-// A nap on one day, with its times counted from that day's midnight.
-pub data Sighting { day: Int, nap: Span, naps_that_day: Int }
+// How many naps the child had on a day. A patchy day shows too few, so `unwatched` has the usual
+// times of the other regular naps that may have been taken with nobody to see.
+pub data NapCount { seen: Int, unwatched: List<Span> = [] }
 
-pub data Habit { last_day: Int, usual: Span, naps_a_day: Int }
+// A nap on one day, with its times counted from that day's midnight.
+pub data Sighting { day: Int, nap: Span, naps_that_day: NapCount }
+
+// `counts` has one for each of the latest sightings.
+pub data Habit { last_day: Int, usual: Span, counts: List<NapCount> }
 
 pub fn Habit.new(sightings: [Sighting]) -> Habit {
   require sightings.size > 0
@@ -19,8 +24,7 @@ pub fn Habit.new(sightings: [Sighting]) -> Habit {
   Habit {
     last_day: sightings[sightings.size - 1].day,
     usual: typical(recent),
-    // The most is used because a patchy day shows fewer naps than the child had.
-    naps_a_day: recent.map(sighting => sighting.naps_that_day).max() else panic("there's one"),
+    counts: recent.map(sighting => sighting.naps_that_day),
   }
 }
 

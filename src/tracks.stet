@@ -2,7 +2,7 @@
 import ./clock { Span }
 import ./days { Day }
 import ./dropping { Several }
-import ./habit { Habit, Sighting }
+import ./habit { Habit, NapCount, Sighting }
 import ./matching
 
 // A nap is regular once it's been seen this often. Until then it's a one-off, which is forgotten
@@ -57,10 +57,25 @@ pub fn follow(calendar: [Day], needed: Several) -> List<Track> {
     at_stake = usual_times.filter(usual => not day.has_possible_nap(usual))
     gains = open.map(index => day.naps.map(nap => gain(tracks[index], day, nap, at_stake)))
     pairs = matching.best_pairs(gains, day.naps.size)
+    unwatched = open.filter(index => {
+      tracks[index].is_regular()
+        and not pairs.any(pair => open[pair.expected] == index)
+        and not dropping.is_watched(day, tracks[index].habit().usual)
+    })
+
     for position, nap in day.naps {
-      sighting = Sighting { day: day.number, nap, naps_that_day: day.naps.size }
+      var sighting = Sighting {
+        day: day.number,
+        nap,
+        naps_that_day: NapCount { seen: day.naps.size },
+      }
+
       if pairs.first_where(pair => pair.actual == position) is some(pair) {
-        tracks[open[pair.expected]].sightings.push(sighting)
+        own = open[pair.expected]
+        sighting.naps_that_day.unwatched = unwatched
+          .filter(other => have_shared_a_day(tracks[own], tracks[other]))
+          .map(other => tracks[other].habit().usual)
+        tracks[own].sightings.push(sighting)
       } else {
         open.push(tracks.size)
         tracks.push(Track { sightings: [sighting] })
@@ -69,6 +84,14 @@ pub fn follow(calendar: [Day], needed: Several) -> List<Track> {
   }
 
   tracks
+}
+
+// Two naps that have never been seen on the same day may be one nap that moved.
+fn have_shared_a_day(one: Track, other: Track) -> Bool {
+  // Both searches are quick for a long track, since one is binary and the other starts at the end.
+  one.sightings.last_where(own => {
+    other.sightings.get(other.sightings.partition_point(seen => seen.day < own.day))?.day == own.day
+  }) is not none
 }
 
 // A track ends when its nap is dropped, so that an odd nap weeks later doesn't undo that.
