@@ -48,6 +48,12 @@ test "a nap that nobody is there to see is never dropped" {
   expect fates(two_naps() + naps_alone) == [:out_of_sight, :continuing]
 }
 
+test "a nap isn't dropped while somebody notes its start, even if nobody notes its end" {
+  without = diary(watched_days(3, [afternoon]) + watched_days(7, []))
+  starts = diary(List.filled(3, "") + List.filled(7, "asleep 14:00"))
+  expect charted(without + starts).stories.map(story => story.absences) == [[]]
+}
+
 const morning_only = "awake 06:30, asleep 09:30, woke 10:30, until 12:00"
 
 test "a nap is dropped though its last days showed only part of the day" {

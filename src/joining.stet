@@ -35,7 +35,7 @@ pub fn join(lines: [Line]) -> Joined {
   }
 
   sleeps = Set.of(reports.filter(report => report.is_asleep).map(report => report.span))
-  for sleep in sleeps { reports.append(objections(sleep, events)) }
+  for report in Set.of(reports) { reports.append(objections(report, events)) }
 
   // An end isn't loose if somebody else's note has tied up the same event.
   starts = Set.of(sleeps.map(sleep => sleep.start))
@@ -111,19 +111,32 @@ fn is_close(first: Entry, second: Entry) -> Bool {
   (first.at - second.at).abs() <= duplicate_window
 }
 
-// An event in the middle of a reported sleep contradicts it: by that account, the child was awake
-// after waking, or before falling asleep. Reporting those parts as awake makes them disputed.
-fn objections(sleep: Span, events: [Entry]) -> List<Report> {
-  first = events.partition_point(event => event.at <= sleep.start)
-  last = events.partition_point(event => event.at < sleep.end)
-  var reports = List<Report>(), previous = Entry { word: :asleep, at: sleep.start }
-  for event in events[first..last] + [Entry { word: :woke, at: sleep.end }] {
-    if previous.word != :asleep or event.word == :asleep {
-      reports.push(Report { span: Span { start: previous.at, end: event.at }, is_asleep: false })
+// Whether the child was asleep just before an event, if it says.
+table sleeps_before(word: Word) -> Bool? {
+  :asleep => false
+  :woke   => true
+  _       => none
+}
+
+// An event in the middle of a report contradicts it, back to the event before or on to the next.
+// Reporting the opposite for those parts makes them disputed.
+fn objections(report: Report, events: [Entry]) -> List<Report> {
+  Report { span, is_asleep } = report
+  first = events.partition_point(event => event.at < span.start)
+  last = events.partition_point(event => event.at < span.end)
+  var found = List<Report>()
+  for index in first..last {
+    event = events[index]
+    if sleeps_before(event.word) == (not is_asleep) {
+      start = if index > first { events[index - 1].at } else { span.start }
+      found.push(Report { span: Span { start, end: event.at }, is_asleep: not is_asleep })
     }
 
-    previous = event
+    if (event.word == :asleep) != is_asleep {
+      end = if index + 1 < last { events[index + 1].at } else { span.end }
+      found.push(Report { span: Span { start: event.at, end }, is_asleep: not is_asleep })
+    }
   }
 
-  reports
+  found
 }

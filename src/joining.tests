@@ -44,6 +44,19 @@ test "a waking that the other parent slept through is disputed" {
     == "19:30 asleep, 02:00 disputed, 02:20 asleep, 06:30 unrecorded"
 }
 
+test "an event with no other end disputes a line that says the child was awake" {
+  all_day = "awake 08:00, until 17:00"
+  expect day([all_day, "asleep 13:00"]) == "08:00 awake, 13:00 disputed, 17:00 unrecorded"
+  expect day([all_day, "woke 14:00"]) == "08:00 disputed, 14:00 awake, 17:00 unrecorded"
+  expect day([all_day, "asleep 13:00", "awake 15:00"])
+    == "08:00 awake, 13:00 disputed, 15:00 awake, 17:00 unrecorded"
+}
+
+test "an event at the minute that somebody leaves disputes nothing" {
+  expect day(["awake 08:00, until 17:00", "woke 17:00"]) == "08:00 awake, 17:00 unrecorded"
+  expect day(["asleep 13:00, until 14:00", "asleep 14:00"]) == "13:00 asleep, 14:00 unrecorded"
+}
+
 test "a forgotten event doesn't invent sleep or waking" {
   expect day(["asleep 13:00, asleep 19:30, woke 06:30"]) == "19:30 asleep, 06:30 unrecorded"
   expect day(["asleep 13:00", "awake 17:00, until 18:00"]) == "17:00 awake, 18:00 unrecorded"
