@@ -1,8 +1,10 @@
 // Turns everybody's lines into reports. One person often notes a bedtime and another the waking,
 // and two people often note the same event, so the lines can't be read one at a time.
+part meaning
+
 import ./clock { Span, hour }
 import ./notes { Entry, Line, Word }
-import ./timeline { Report }
+import ./timeline { Report, is_reported }
 
 // Two notes of falling asleep, or of waking, that are this close are about the same event.
 const duplicate_window = 30
@@ -16,34 +18,98 @@ pub data LooseEnd { file: Text, line_number: Int, entry: Entry }
 pub data Joined { reports: List<Report>, loose_ends: List<LooseEnd> }
 
 pub fn join(lines: [Line]) -> Joined {
-  events = events_in(lines)
-  var reports = List<Report>(), unpaired = List<LooseEnd>()
-  for line in lines {
-    for index, entry in line.entries {
-      next = line.entries.get(index + 1)
-      if next is some(following) and report_between(entry, following) is some(report) {
-        reports.push(report)
-      }
-
-      if not is_open(line.entries, index) { continue }
-      if sleep_at(entry, events) is some(span) {
-        reports.push(Report { span, is_asleep: true })
-      } else {
-        unpaired.push(LooseEnd { file: line.file, line_number: line.number, entry })
-      }
+  claim every minute: Int {
+    every is_asleep: Bool {
+      is_reported(result.reports, minute, is_asleep)
+        == notes_say(lines, events_in(lines), minute, is_asleep)
     }
   }
 
-  sleeps = Set.of(reports.filter(report => report.is_asleep).map(report => report.span))
-  for report in Set.of(reports) { reports.append(objections(report, events)) }
+  events = events_in(lines)
+  Joined { reports, loose_ends } = stated_in(lines, events)
+  Joined { reports: with_objections(reports, events), loose_ends: untied(loose_ends, reports) }
+}
 
-  // An end isn't loose if somebody else's note has tied up the same event.
+// What each line says, with its open ends joined to other lines where they can be.
+fn stated_in(lines: [Line], events: [Entry]) -> Joined {
+  proved require is_in_order(events)
+  claim every report: Report {
+    result.reports.has(report) == is_stated(lines, events, report)
+  }
+
+  var stated = Joined { reports: [], loose_ends: [] }
+  for done, line in lines {
+    invariant every report: Report {
+      stated.reports.has(report) == is_stated(lines[..done], events, report)
+    }
+
+    stated.add_line(line, events)
+  }
+
+  stated
+}
+
+fn Joined.add_line(edit self, line: Line, events: [Entry]) {
+  proved require is_in_order(events)
+  claim every report: Report {
+    @reports.has(report)
+      == ((old @reports).has(report) or line_states(line.entries, events, report))
+  }
+
+  for index, entry in line.entries {
+    invariant every report: Report {
+      @reports.has(report)
+        == ((old @reports).has(report)
+          or any done in 0..index { entry_states(line.entries, done, events, report) })
+    }
+
+    next = line.entries.get(index + 1)
+    if next is some(following) and report_between(entry, following) is some(report) {
+      @reports.push(report)
+    }
+
+    if not is_open(line.entries, index) { continue }
+    if sleep_at(entry, events) is some(span) {
+      @reports.push(Report { span, is_asleep: true })
+    } else {
+      @loose_ends.push(LooseEnd { file: line.file, line_number: line.number, entry })
+    }
+  }
+}
+
+fn with_objections(stated: [Report], events: [Entry]) -> List<Report> {
+  proved require is_in_order(events)
+  claim every minute: Int {
+    every is_asleep: Bool {
+      is_reported(result, minute, is_asleep)
+        == any report in stated { supports(report, events, minute, is_asleep) }
+    }
+  }
+
+  var reports = List<Report>()
+  for done, report in stated {
+    invariant every minute: Int {
+      every is_asleep: Bool {
+        is_reported(reports, minute, is_asleep)
+          == any earlier in stated[..done] { supports(earlier, events, minute, is_asleep) }
+      }
+    }
+
+    reports.push(report)
+    reports.append(objections(report, events))
+  }
+
+  reports
+}
+
+// An end isn't loose if somebody else's note has tied up the same event.
+fn untied(unpaired: [LooseEnd], reports: [Report]) -> List<LooseEnd> {
+  sleeps = reports.filter(report => report.is_asleep).map(report => report.span)
   starts = Set.of(sleeps.map(sleep => sleep.start))
   ends = Set.of(sleeps.map(sleep => sleep.end))
-  unpaired.retain(
+  unpaired.filter(
     end => not is_near(end.entry.at, if end.entry.word == :asleep { starts } else { ends })
   )
-  Joined { reports, loose_ends: unpaired }
 }
 
 fn is_near(minute: Int, others: Set<Int>) -> Bool {
@@ -79,6 +145,11 @@ fn is_open(entries: [Entry], index: Int) -> Bool {
 
 // Everything that anybody saw, in order and once each. In a tie, waking comes first.
 fn events_in(lines: [Line]) -> List<Entry> {
+  claim is_in_order(result)
+  claim every entry: Entry {
+    result.has(entry) == (entry.word != :until and is_noted(lines, entry))
+  }
+
   var events = List<Entry>()
   for line in lines {
     events.append(line.entries.filter(entry => entry.word != :until))
@@ -92,6 +163,16 @@ fn events_in(lines: [Line]) -> List<Entry> {
 // Finds the other end of an open entry's sleep, which has to be the nearest event that isn't a
 // duplicate. Anything else in between means that an event was missed.
 fn sleep_at(open: Entry, events: [Entry]) -> Span? {
+  proved require is_in_order(events)
+  claim every span: Span {
+    (result == span)
+      == if open.word == :asleep {
+        joins_forward(open, events, span)
+      } else {
+        joins_back(open, events, span)
+      }
+  }
+
   span = if open.word == :asleep {
     later = events[events.partition_point(event => event.at <= open.at)..]
     waking = try later.first_where(event => event.word != :asleep or not is_close(open, event))
@@ -111,31 +192,51 @@ fn is_close(first: Entry, second: Entry) -> Bool {
   (first.at - second.at).abs() <= duplicate_window
 }
 
-// Whether the child was asleep just before an event, if it says.
-table sleeps_before(word: Word) -> Bool? {
-  :asleep => false
-  :woke   => true
-  _       => none
-}
-
 // An event in the middle of a report contradicts it, back to the event before or on to the next.
 // Reporting the opposite for those parts makes them disputed.
 fn objections(report: Report, events: [Entry]) -> List<Report> {
+  proved require is_in_order(events)
+  claim every objection in result { objection.is_asleep != report.is_asleep }
+  claim every minute: Int {
+    is_reported(result, minute, not report.is_asleep)
+      == (covers(report, minute) and is_contradicted(report, events, minute))
+  }
+
   Report { span, is_asleep } = report
   first = events.partition_point(event => event.at < span.start)
   last = events.partition_point(event => event.at < span.end)
-  var found = List<Report>()
-  for index in first..last {
-    event = events[index]
-    if sleeps_before(event.word) == (not is_asleep) {
-      start = if index > first { events[index - 1].at } else { span.start }
-      found.push(Report { span: Span { start, end: event.at }, is_asleep: not is_asleep })
+  beginning: Word = if is_asleep { :asleep } else { :woke }
+  var found = List<Report>(), start = span.start
+  for index in first..last + 1 {
+    invariant start
+      == if index == first {
+        span.start
+      } else if index <= last {
+        events[index - 1].at
+      } else {
+        span.end
+      }
+
+    invariant every objection in found { objection.is_asleep != is_asleep }
+    invariant every minute: Int {
+      is_reported(found, minute, not is_asleep)
+        == (span.start <= minute < start and is_contradicted(report, events, minute))
     }
 
-    if (event.word == :asleep) != is_asleep {
-      end = if index + 1 < last { events[index + 1].at } else { span.end }
-      found.push(Report { span: Span { start: event.at, end }, is_asleep: not is_asleep })
+    end = if index < last { events[index].at } else { span.end }
+    has_ended = index > first and (events[index - 1].word == :asleep) != is_asleep
+    is_yet_to_begin = index < last and events[index].word == beginning
+    prove every minute in start..end {
+      is_contradicted(report, events, minute) == (has_ended or is_yet_to_begin)
+    } by {
+      only_neighbors_object(report, events, index, minute)
     }
+
+    if has_ended or is_yet_to_begin {
+      found.push(Report { span: Span { start, end }, is_asleep: not is_asleep })
+    }
+
+    start = end
   }
 
   found
