@@ -1,10 +1,10 @@
 // Turns everybody's lines into reports. One person often notes a bedtime and another the waking,
 // and two people often note the same event, so the lines can't be read one at a time.
-part meaning
+part meaning, promises, joining_lemmas
 
 import ./clock { Span, hour }
 import ./notes { Entry, Line, Word }
-import ./timeline { Report, is_reported }
+import ./timeline { Report, State, is_reported }
 
 // Two notes of falling asleep, or of waking, that are this close are about the same event.
 const duplicate_window = 30

@@ -108,19 +108,3 @@ spec fn notes_say(lines: [Line], events: [Entry], minute: Int, is_asleep: Bool) 
     is_stated(lines, events, report) and supports(report, events, minute, is_asleep)
   }
 }
-
-proof fn only_neighbors_object(report: Report, events: [Entry], index: Int, minute: Int) {
-  require is_in_order(events), 0 <= index <= events.size
-  require index == 0 or events[index - 1].at <= minute
-  require index == events.size or events[index].at > minute
-  claim is_contradicted(report, events, minute)
-    == ((index > 0
-        and covers(report, events[index - 1].at)
-        and (events[index - 1].word == :asleep) != report.is_asleep)
-      or (index < events.size
-        and covers(report, events[index].at)
-        and events[index].word == if report.is_asleep { Word.asleep } else { Word.woke }))
-
-  prove every at in 0..events.size { is_latest(events[at], events, minute) == (at == index - 1) }
-  prove every at in 0..events.size { is_next(events[at], events, minute) == (at == index) }
-}
