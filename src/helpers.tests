@@ -6,7 +6,7 @@ import ./notes { Notes }
 import ./timeline { Timeline }
 
 pub fn joined(text: Str) -> Joined {
-  var written = Notes {}
+  var written = Notes()
   written.read("notes", text)
   expect written.bad_lines == []
   joining.join(written.lines)

@@ -3,7 +3,7 @@
 part meaning, promises, joining_lemmas
 
 import ./clock { Span, hour }
-import ./notes { Entry, Line, Word }
+import ./notes { Entry, Line, Word, are_in_time_order }
 import ./timeline { Report, State, is_reported }
 
 // Two notes of falling asleep, or of waking, that are this close are about the same event.

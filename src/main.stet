@@ -30,7 +30,7 @@ Options is cli.Cli { files as "NOTES", out as "-o --out", start as "--start HOUR
 type Failure = bad_notes(Text) | unusable_file(Text) | write_failed(Text)
 
 fn read_notes(options: Options) -> Notes {
-  var written = Notes {}
+  var written = Notes()
   for file in options.files {
     if options.out is some(out) and io.is_same_file(out.path(), file.path()) {
       fail Failure.unusable_file("--out would overwrite the notes in {file.text()}")

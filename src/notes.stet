@@ -44,13 +44,29 @@ pub fn Mistake.message(self) -> Text {
 }
 
 pub data BadLine { file: Text, number: Int, mistake: Mistake }
-pub data Notes { lines: List<Line> = [], bad_lines: List<BadLine> = [] }
+
+pub type Notes { pub readonly lines: List<Line> = [], pub readonly bad_lines: List<BadLine> = [] }
+  claim are_in_time_order(@lines)
+
+pub fn Notes.new() -> Notes { Notes {} }
+
+pub spec fn are_in_time_order(lines: [Line]) -> Bool {
+  every line in lines { is_rising(line.entries) }
+}
+
+spec fn is_rising(entries: [Entry]) -> Bool {
+  every index in 1..entries.size { entries[index - 1].at < entries[index].at }
+}
 
 // Adds a file's lines. It reads on past a bad one, so that they can all be mended at once.
 pub fn Notes.read(edit self, file: Str, text: Str) {
-  for index, raw in text.trim_prefix("\u{feff}").lines() {
+  // No line is skipped: each that has something on it is either kept or pointed out.
+  claim (old @lines).is_prefix_of(@lines) and (old @bad_lines).is_prefix_of(@bad_lines)
+  claim @lines.size + @bad_lines.size
+    == old @lines.size + old @bad_lines.size + lines_of(text).count(line => not line.is_empty())
+
+  for index, written in lines_of(text) {
     number = index + 1
-    written = unicode.trim(raw.cut('#').0)
     if written.is_empty() { continue }
     entries = parse_line(written) catch mistake {
       @bad_lines.push(BadLine { file, number, mistake })
@@ -61,7 +77,14 @@ pub fn Notes.read(edit self, file: Str, text: Str) {
   }
 }
 
+// A file's lines, without their comments or the space around them.
+fn lines_of(text: Str) -> List<Str> {
+  text.trim_prefix("\u{feff}").lines().map(line => unicode.trim(line.cut('#').0))
+}
+
 fn parse_line(written: Str) -> List<Entry> {
+  claim if succeeds { is_rising(result) }
+
   plain = written.lower_ascii().replace(",", " ").replace(" am", "am").replace(" pm", "pm")
   words = plain.words().list()
   first = words.first() else fail Mistake.bad_date(written)

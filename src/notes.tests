@@ -36,7 +36,7 @@ expect parse_line("0000-01-01 woke 7am") fails :out_of_calendar
 expect parse_line("9999-12-31 asleep 7pm, woke 7am") fails :out_of_calendar
 
 test "comments and blank lines are passed over, and every bad line is kept" {
-  var notes = Notes {}
+  var notes = Notes()
   notes.read("dad", "\u{feff}# March\r\n\r\noops\n2026-03-02 woke 7am # teething\n2026-03-03")
   expect notes.lines.map(line => line.number) == [4]
   expect notes.bad_lines.map(line => line.number) == [3, 5]
@@ -45,7 +45,7 @@ test "comments and blank lines are passed over, and every bad line is kept" {
 test "a damaged line is read or refused, and never lost" (position: u8, typed: Char) {
   var letters = "2026-03-02 woke 06:30, until 8am, awake 17:00, asleep 7:30pm".char_list()
   letters[1 + Int(position) % (letters.size - 1)] = typed
-  var notes = Notes {}
+  var notes = Notes()
   notes.read("dad", letters.map(letter => "{letter}").join(""))
   expect notes.lines.size + notes.bad_lines.size >= 1
 }

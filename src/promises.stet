@@ -22,12 +22,6 @@ spec fn one_line_says(lines: [Line], minute: Int, is_asleep: Bool) -> Bool {
   }
 }
 
-spec fn are_in_time_order(lines: [Line]) -> Bool {
-  every line in lines {
-    every index in 1..line.entries.size { line.entries[index - 1].at < line.entries[index].at }
-  }
-}
-
 // Whether somebody noted a falling asleep and somebody a waking, at most 14 hours later.
 spec fn is_noted_sleep(lines: [Line], falling: Entry, waking: Entry) -> Bool {
   is_noted(lines, falling)
