@@ -12,6 +12,23 @@ pub data Chart { start: Hour, rows: List<Row>, days: List<Day>, stories: List<St
 
 // Returns none if the notes don't say what the child was doing at any time.
 pub fn make(joined: Joined, chosen_start: Hour?, drop_after: Several) -> Chart? {
+  // The rows show what the reports say, and hold each minute that has one exactly once.
+  claim if result is some(chart) {
+    rows.are_apart(chart.rows)
+      and every row in chart.rows { rows.is_true_to(row, timeline.merge(joined.reports)) }
+  }
+
+  claim every minute: Int {
+    if timeline.verdict(joined.reports, minute) != :unrecorded {
+      result is some(chart) and rows.is_in_a_row(chart.rows, minute)
+    }
+  }
+
+  claim if result is some(chart) {
+    chart.start == (chosen_start else rows.best_start(timeline.merge(joined.reports)))
+      and every row in chart.rows { row.start.floor_mod(1440) == chart.start * 60 }
+  }
+
   merged = timeline.merge(joined.reports)
   start = chosen_start else rows.best_start(merged)
   day_rows = rows.cut(merged, start)

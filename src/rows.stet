@@ -17,6 +17,67 @@ pub fn cuts(timeline: Timeline, start: Hour) -> Int {
   })
 }
 
+// Whether somebody says that the child was asleep on each side of an hour on some day.
+spec fn is_cut(reports: [Report], day: Int, start: Int) -> Bool {
+  edge = day * 1440 + start * 60
+  is_reported(reports, edge - 1, true) and is_reported(reports, edge, true)
+}
+
+// Over any run of days that holds the reports, no cut is missed, and none is counted twice.
+pub proof fn every_cut_is_counted(reports: [Report], start: Hour, first_day: Int, end_day: Int) {
+  require first_day <= end_day
+  require every report in reports {
+    first_day * 1440 <= report.span.start and report.span.end <= end_day * 1440
+  }
+
+  claim cuts(timeline.merge(reports), start)
+    == range_list(first_day, end_day).count(day => is_cut(reports, day, start))
+
+  merged = timeline.merge(reports)
+  recorded = merged.recorded_days()
+  prove cuts(merged, start) == recorded.count(day => is_cut(reports, day, start))
+  prove every day in first_day..end_day {
+    if is_cut(reports, day, start) { recorded.has(day) }
+  } by {
+    prove merged.at(day * 1440 + start * 60) != :unrecorded
+  }
+
+  all_days = range_list(first_day, end_day)
+  prove every day in recorded {
+    if is_cut(reports, day, start) { all_days.has(day) }
+  } by {
+    prove first_day <= day < end_day
+    prove all_days[day - first_day] == day
+  }
+
+  counts_agree(recorded, all_days, day => is_cut(reports, day, start))
+}
+
+proof fn counts_agree(days: [Int], others: [Int], is_kept: fn(Int) -> Bool) {
+  require days.strictly_sorted((one, other) => one < other),
+    others.strictly_sorted((one, other) => one < other)
+  require every day in days {
+    if is_kept(day) { others.has(day) }
+  }
+
+  require every day in others {
+    if is_kept(day) { days.has(day) }
+  }
+
+  claim days.count(is_kept) == others.count(is_kept)
+
+  filter_keeps_order(days, is_kept)
+  filter_keeps_order(others, is_kept)
+  filter_is(days, is_kept)
+  filter_is(others, is_kept)
+  same_members_sorted(days.filter(is_kept), others.filter(is_kept), (one, other) => one < other)
+}
+
+proof fn filter_keeps_order(days: [Int], is_kept: fn(Int) -> Bool) {
+  require days.strictly_sorted((one, other) => one < other)
+  claim days.filter(is_kept).strictly_sorted((one, other) => one < other)
+}
+
 pub fn best_start(timeline: Timeline) -> Hour {
   claim every other: Hour { cuts(timeline, result) <= cuts(timeline, other) }
 
@@ -32,6 +93,8 @@ pub fn best_start(timeline: Timeline) -> Hour {
 pub data Row { start: Int, states: List<State> }
 
 fn row_from(timeline: Timeline, start: Int) -> Row {
+  claim result.start == start and is_true_to(result, timeline)
+
   Row { start, states: timeline.day_from(start) }
 }
 
@@ -86,25 +149,98 @@ pub proof fn totals_count_each_minute_once(reports: [Report], start: Int) {
     })
 }
 
+pub spec fn is_true_to(row: Row, timeline: Timeline) -> Bool {
+  row.states.size == 1440 and every minute: Int {
+    if row.start <= minute < row.start + 1440 {
+      row.states[minute - row.start] == timeline.at(minute)
+    }
+  }
+}
+
+pub spec fn are_apart(rows: [Row]) -> Bool {
+  every later in 0..rows.size {
+    every earlier in 0..later { rows[earlier].start + 1440 <= rows[later].start }
+  }
+}
+
+pub spec fn is_in_a_row(rows: [Row], minute: Int) -> Bool {
+  any row in rows { row.start <= minute < row.start + 1440 }
+}
+
 // The rows from the first that has a note to the last.
 pub fn cut(timeline: Timeline, start: Hour) -> List<Row> {
-  // A day's minutes are in the row that starts on it, and in the one before.
-  var days = timeline.recorded_days().flat_map(day => [day - 1, day])
-  days.dedup()
+  claim every row in result {
+    row.start.floor_mod(1440) == start * 60 and is_true_to(row, timeline)
+  }
 
+  // Each minute that has a note is in one row, and only one.
+  claim are_apart(result)
+  claim every minute: Int {
+    if timeline.at(minute) != :unrecorded { is_in_a_row(result, minute) }
+  }
+
+  days = days_with_rows(timeline)
   var rows = List<Row>()
-  for day in days {
-    row = row_from(timeline, clock.midnight(day) + start * hour)
-    if row.states.all(state => state == :unrecorded) { continue }
-    silence = Span { start: rows.last()?.span().end else row.start, end: row.start }
-    if silence.length() <= longest_drawn_silence * minutes_per_day {
-      for empty in silence.start..silence.end by minutes_per_day {
-        rows.push(row_from(timeline, empty))
+  for done, day in days {
+    invariant every row in rows {
+      row.start.floor_mod(1440) == start * 60 and is_true_to(row, timeline)
+    }
+
+    invariant are_apart(rows)
+    invariant every row in rows { done > 0 and row.start <= days[done - 1] * 1440 + start * 60 }
+    invariant every minute: Int {
+      if timeline.at(minute) != :unrecorded
+          and days[..done].has((minute - start * 60).floor_div(1440)) {
+        is_in_a_row(rows, minute)
       }
     }
 
-    rows.push(row)
+    row = row_from(timeline, clock.midnight(day) + start * hour)
+    if row.states.any(state => state != :unrecorded) { add_row(edit rows, row, timeline) }
   }
 
   rows
+}
+
+// The days on which a row with notes may start.
+fn days_with_rows(timeline: Timeline) -> List<Int> {
+  claim result.strictly_sorted((one, other) => one < other)
+  claim every day in timeline.recorded_days() { result.has(day - 1) and result.has(day) }
+
+  // A day's minutes are in the row that starts on it, and in the one before.
+  recorded = timeline.recorded_days()
+  var days = recorded + recorded.map(day => day - 1)
+  days.sort()
+  days.dedup()
+  days
+}
+
+// Adds a row, after an empty one for each day since the last, unless there are too many.
+fn add_row(edit rows: List<Row>, take row: Row, timeline: Timeline) {
+  proved require are_apart(rows), is_true_to(row, timeline)
+  proved require every earlier in rows {
+    earlier.start < row.start and earlier.start.floor_mod(1440) == row.start.floor_mod(1440)
+  }
+
+  claim are_apart(rows) and (old rows).is_prefix_of(rows) and rows.last()?.start == (old row).start
+  claim every added in rows[(old rows).size..] {
+    added.start.floor_mod(1440) == (old row).start.floor_mod(1440) and is_true_to(added, timeline)
+  }
+
+  var next = rows.last()?.span().end else row.start
+  if row.start - next <= longest_drawn_silence * minutes_per_day {
+    while next < row.start {
+      invariant next <= row.start and next.floor_mod(1440) == row.start.floor_mod(1440)
+      invariant are_apart(rows) and (old rows).is_prefix_of(rows)
+      invariant every earlier in rows { earlier.start + 1440 <= next }
+      invariant every added in rows[(old rows).size..] {
+        added.start.floor_mod(1440) == row.start.floor_mod(1440) and is_true_to(added, timeline)
+      }
+
+      rows.push(row_from(timeline, next))
+      next += minutes_per_day
+    }
+  }
+
+  rows.push(row)
 }

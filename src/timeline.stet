@@ -48,7 +48,17 @@ pub fn Timeline.day_from(self, start: Int) -> List<State> {
   List.filled_by(minutes_per_day, offset => @at(start + offset))
 }
 
-pub fn Timeline.recorded_days(self) -> List<Int> { @days.keys().sorted() }
+pub fn Timeline.recorded_days(self) -> List<Int> {
+  claim every later in 0..result.size {
+    every earlier in 0..later { result[earlier] < result[later] }
+  }
+
+  claim every minute: Int {
+    if @at(minute) != :unrecorded { result.has(minute.floor_div(1440)) }
+  }
+
+  @days.keys().sorted()
+}
 
 fn Timeline.record(edit self, minute: Int, is_asleep: Bool) {
   claim @at(minute) == with_report((old self).at(minute), is_asleep)
