@@ -33,9 +33,19 @@ pub fn Day.has_possible_nap(self, during: Span) -> Bool {
   @possible_naps.any(sleep => sleep.overlaps(during))
 }
 
+pub spec fn are_in_order(calendar: [Day]) -> Bool {
+  every later in 0..calendar.size {
+    every earlier in 0..later { calendar[earlier].number < calendar[later].number }
+  }
+}
+
 // Returns the days that have notes, in order. `loose_ends` has the times of events that belong to
 // a sleep which isn't on the timeline.
 pub fn find(timeline: Timeline, loose_ends: [Int]) -> List<Day> {
+  claim are_in_order(result)
+  claim result.map(day => day.number) == timeline.recorded_days()
+  claim every day in result { day.states == timeline.day_from(clock.midnight(day.number)) }
+
   var naps = Map<Int, List<Span>>(), possible_naps = Map<Int, List<Span>>()
   var bedtimes = Map<Int, Int>()
   all_sleeps = sleeps(timeline)

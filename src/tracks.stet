@@ -45,45 +45,168 @@ pub fn Track.is_current(self, day: Int, calendar: [Day]) -> Bool {
   not calendar.any(since => last_day < since.number <= day and since.states[middle].is_known)
 }
 
+// Whether a track has at most one nap a day, in order.
+pub spec fn is_daily(track: Track) -> Bool {
+  every later in 0..track.sightings.size {
+    every earlier in 0..later { track.sightings[earlier].day < track.sightings[later].day }
+  }
+}
+
+pub data Dated { day: Int, nap: Span }
+
+spec fn times_on(track: Track, dated: Dated) -> Int {
+  track.sightings.count(seen => seen.day == dated.day and seen.nap == dated.nap)
+}
+
+spec fn times_tracked(tracks: [Track], dated: Dated) -> Int {
+  tracks.sum(track => times_on(track, dated))
+}
+
+spec fn times_taken(calendar: [Day], dated: Dated) -> Int {
+  calendar.sum(day => if day.number == dated.day { day.naps.count_of(dated.nap) } else { 0 })
+}
+
 // Returns the tracks in the order that they began.
 pub fn follow(calendar: [Day], needed: Several) -> List<Track> {
+  proved require days.are_in_order(calendar)
+
+  // Every nap is on exactly one track, and nothing else is on any.
+  claim every dated: Dated { times_tracked(result, dated) == times_taken(calendar, dated) }
+  claim every track in result { is_daily(track) }
+
   var tracks = List<Track>(), open = List<Int>()
   for today, day in calendar {
+    invariant every dated: Dated {
+      times_tracked(tracks, dated) == times_taken(calendar[..today], dated)
+    }
+
+    invariant every track in tracks {
+      is_daily(track) and today > 0 and ends_by(track, calendar[today - 1].number)
+    }
+
+    invariant are_distinct_below(open, tracks.size)
+
     lately = calendar[..today].last_items(habit.lifetime)
     open.retain(index => is_expected(tracks[index], day, lately, needed))
     open.sort_by(index => tracks[index].habit().usual.middle())
-    usual_times =
-      open.filter(index => tracks[index].is_regular()).map(index => tracks[index].habit().usual)
-    at_stake = usual_times.filter(usual => not day.has_possible_nap(usual))
-    gains = open.map(index => day.naps.map(nap => gain(tracks[index], day, nap, at_stake)))
-    pairs = matching.best_pairs(gains, day.naps.size)
-    unwatched = open.filter(index => {
-      tracks[index].is_regular()
-        and not pairs.any(pair => open[pair.expected] == index)
-        and not dropping.is_watched(day, tracks[index].habit().usual)
-    })
+    known = tracks.size
+    add_naps(edit tracks, day, continued_tracks(tracks, open, day), open)
+    for index in known..tracks.size {
+      invariant are_distinct_below(open, index)
 
-    for position, nap in day.naps {
-      var sighting = Sighting {
-        day: day.number,
-        nap,
-        naps_that_day: NapCount { seen: day.naps.size },
-      }
-
-      if pairs.first_where(pair => pair.actual == position) is some(pair) {
-        own = open[pair.expected]
-        sighting.naps_that_day.unwatched = unwatched
-          .filter(other => have_shared_a_day(tracks[own], tracks[other]))
-          .map(other => tracks[other].habit().usual)
-        tracks[own].sightings.push(sighting)
-      } else {
-        open.push(tracks.size)
-        tracks.push(Track { sightings: [sighting] })
-      }
+      open.push(index)
     }
   }
 
   tracks
+}
+
+spec fn ends_by(track: Track, number: Int) -> Bool {
+  every seen in track.sightings { seen.day <= number }
+}
+
+spec fn are_distinct_below(positions: [Int], end: Int) -> Bool {
+  (every position in positions { 0 <= position < end }) and every later in 0..positions.size {
+    every earlier in 0..later { positions[earlier] != positions[later] }
+  }
+}
+
+spec fn has_no_repeat(continued: [Int?]) -> Bool {
+  every later in 0..continued.size {
+    every earlier in 0..later {
+      continued[later] is none or continued[earlier] != continued[later]
+    }
+  }
+}
+
+// For each of a day's naps, the position of the open track that it continues, if any.
+fn continued_tracks(tracks: [Track], open: [Int], day: Day) -> List<Int?> {
+  proved require are_distinct_below(open, tracks.size)
+  claim result.size == day.naps.size and has_no_repeat(result)
+  claim every own in result {
+    if own is some(index) { 0 <= index < tracks.size }
+  }
+
+  usual_times =
+    open.filter(index => tracks[index].is_regular()).map(index => tracks[index].habit().usual)
+  at_stake = usual_times.filter(usual => not day.has_possible_nap(usual))
+  gains = open.map(index => day.naps.map(nap => gain(tracks[index], day, nap, at_stake)))
+  var continued: List<Int?> = List.filled(day.naps.size, none)
+  pairs = matching.best_pairs(gains, day.naps.size)
+  for done, pair in pairs {
+    invariant continued.size == day.naps.size and has_no_repeat(continued)
+    invariant every own in continued {
+      if own is some(index) {
+        any earlier in pairs[..done] { index == open[earlier.expected] }
+      }
+    }
+
+    continued[pair.actual] = open[pair.expected]
+  }
+
+  continued
+}
+
+// Puts each of a day's naps on the track that it continues, or else on a new one.
+fn add_naps(edit tracks: List<Track>, day: Day, continued: [Int?], open: [Int]) {
+  proved require continued.size == day.naps.size and has_no_repeat(continued)
+  proved require every own in continued {
+    if own is some(index) { 0 <= index < tracks.size }
+  }
+
+  proved require every track in tracks { is_daily(track) and ends_by(track, day.number - 1) }
+  claim tracks.size >= old tracks.size
+  claim every track in tracks { is_daily(track) and ends_by(track, day.number) }
+  claim every dated: Dated {
+    times_tracked(tracks, dated)
+      == times_tracked(old tracks, dated)
+        + if day.number == dated.day { day.naps.count_of(dated.nap) } else { 0 }
+  }
+
+  unwatched = open.filter(index => {
+    tracks[index].is_regular()
+      and not continued.has(index)
+      and not dropping.is_watched(day, tracks[index].habit().usual)
+  })
+
+  for position, nap in day.naps {
+    invariant tracks.size >= old tracks.size
+    invariant every track in tracks { is_daily(track) and ends_by(track, day.number) }
+    invariant every own in continued[position..] {
+      if own is some(index) { ends_by(tracks[index], day.number - 1) }
+    }
+
+    invariant every dated: Dated {
+      times_tracked(tracks, dated)
+        == times_tracked(old tracks, dated)
+          + if day.number == dated.day { day.naps[..position].count_of(dated.nap) } else { 0 }
+    }
+
+    own = continued[position]
+    companions = unwatched.filter(
+      other => own is some(index) and have_shared_a_day(tracks[index], tracks[other])
+    )
+    naps_that_day = NapCount {
+      seen: day.naps.size,
+      unwatched: companions.map(other => tracks[other].habit().usual),
+    }
+
+    add_sighting(edit tracks, own, Sighting { day: day.number, nap, naps_that_day })
+  }
+}
+
+fn add_sighting(edit tracks: List<Track>, own: Int?, take sighting: Sighting) {
+  claim every dated: Dated {
+    times_tracked(tracks, dated)
+      == times_tracked(old tracks, dated)
+        + if (old sighting).day == dated.day and (old sighting).nap == dated.nap { 1 } else { 0 }
+  }
+
+  if own is some(index) {
+    tracks[index].sightings.push(sighting)
+  } else {
+    tracks.push(Track { sightings: [sighting] })
+  }
 }
 
 // Two naps that have never been seen on the same day may be one nap that moved.
