@@ -29,6 +29,20 @@ pub fn make(joined: Joined, chosen_start: Hour?, drop_after: Several) -> Chart? 
       and every row in chart.rows { row.start.floor_mod(1440) == chart.start * 60 }
   }
 
+  // The findings are about the same minutes, whatever hour the rows start at.
+  claim if result is some(chart) {
+    chart.days.map(day => day.number) == timeline.merge(joined.reports).recorded_days()
+      and every day in chart.days {
+        day.states == timeline.merge(joined.reports).day_from(clock.midnight(day.number))
+      }
+  }
+
+  claim if result is some(chart) {
+    every story in chart.stories {
+      tracks.is_daily(story.track) and fates.is_dropped_on_time(story, chart.days, drop_after)
+    }
+  }
+
   merged = timeline.merge(joined.reports)
   start = chosen_start else rows.best_start(merged)
   day_rows = rows.cut(merged, start)

@@ -87,11 +87,61 @@ pub fn is_missed(day: Day, nap: Habit) -> Bool {
     and is_watched(day, nap.usual)
 }
 
+// Whether a day shows the nap absent, and is the nth to do so.
+pub spec fn is_nth_absence(calendar: [Day], nap: Habit, number: Int, nth: Int) -> Bool {
+  (any day in calendar { day.number == number and shows_absence(day, nap) })
+    and calendar.count(day => day.number <= number and shows_absence(day, nap)) == nth
+}
+
+proof fn absences_so_far(calendar: [Day], nap: Habit, today: Int) {
+  require 0 <= today < calendar.size
+  claim if days.are_in_order(calendar) and shows_absence(calendar[today], nap) {
+    is_nth_absence(
+      calendar,
+      nap,
+      calendar[today].number,
+      calendar[..today].count(day => shows_absence(day, nap)) + 1,
+    )
+  }
+
+  if days.are_in_order(calendar) {
+    number = calendar[today].number
+    count_join(
+      calendar[..today + 1],
+      calendar[today + 1..],
+      day => day.number <= number and shows_absence(day, nap),
+    )
+    prove calendar[today + 1..].count(day => day.number <= number and shows_absence(day, nap)) == 0
+    count_same(
+      calendar[..today + 1],
+      day => day.number <= number and shows_absence(day, nap),
+      day => shows_absence(day, nap),
+    )
+  }
+}
+
 pub fn missed_days(calendar: [Day], nap: Habit) -> List<Int> {
   claim result.size == calendar.count(day => shows_absence(day, nap))
+  claim if days.are_in_order(calendar) {
+    every earlier, number in result {
+      is_nth_absence(calendar, nap, number, earlier + 1) and nap.last_day + earlier < number
+    }
+  }
 
   var missed = List<Int>()
-  for day in calendar {
+  for done, day in calendar {
+    invariant missed.size == calendar[..done].count(past => shows_absence(past, nap))
+    invariant if days.are_in_order(calendar) {
+      every earlier, number in missed {
+        is_nth_absence(calendar, nap, number, earlier + 1) and nap.last_day + earlier < number
+      }
+    }
+
+    invariant if days.are_in_order(calendar) and missed.size > 0 {
+      done > 0 and nap.last_day + missed.size <= calendar[done - 1].number
+    }
+
+    proof absences_so_far(calendar, nap, done)
     if is_missed(day, nap) { missed.push(day.number) }
   }
 
@@ -101,6 +151,11 @@ pub fn missed_days(calendar: [Day], nap: Habit) -> List<Int> {
 // The day on which the nap can first be called dropped, if it can.
 pub fn drop_day(calendar: [Day], nap: Habit, needed: Several) -> Int? {
   claim (result is not none) == (calendar.count(day => shows_absence(day, nap)) >= needed)
+  claim if result is some(on) and days.are_in_order(calendar) {
+    is_nth_absence(calendar, nap, on, needed)
+  }
+
+  claim if result is some(on) and days.are_in_order(calendar) { nap.last_day + needed <= on }
 
   // No nap is dropped on days that nobody recorded, or while the child naps as often as before.
   claim if result is not none {

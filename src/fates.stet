@@ -27,12 +27,15 @@ pub data Story { track: Track, absences: List<Absence>, fate: Fate }
 
 // Tells the story of each of the regular tracks.
 pub fn tell(regular: [Track], calendar: [Day], needed: Several) -> List<Story> {
+  proved require days.are_in_order(calendar)
   claim result.map(story => story.track) == regular
+  claim every story in result { is_dropped_on_time(story, calendar, needed) }
 
-  // A nap is called dropped when enough days since its last sighting show it absent, and only then.
+  // A drop is never dated before the nap's last sighting, or too soon after it.
   claim every story in result {
-    (story.fate is :dropped(_, _))
-      == (calendar.count(day => dropping.shows_absence(day, story.track.habit())) >= needed)
+    if story.fate is :dropped(on, _) and tracks.is_daily(story.track) {
+      every seen in story.track.sightings { seen.day + needed <= on }
+    }
   }
 
   // No nap is said to merge across one that came between them on any of its last five days.
@@ -55,6 +58,17 @@ pub fn tell(regular: [Track], calendar: [Day], needed: Several) -> List<Story> {
   }
 
   stories
+}
+
+// A nap is called dropped when enough days since its last sighting show it absent, and only then.
+// The date is that of the day which made them enough.
+pub spec fn is_dropped_on_time(story: Story, calendar: [Day], needed: Int) -> Bool {
+  nap = story.track.habit()
+  if story.fate is :dropped(on, _) {
+    dropping.is_nth_absence(calendar, nap, on, needed)
+  } else {
+    calendar.count(day => dropping.shows_absence(day, nap)) < needed
+  }
 }
 
 // Whether no regular nap was seen between two, on those of the first one's last five days that had

@@ -19,6 +19,8 @@ pub data Habit { last_day: Int, usual: Span, counts: List<NapCount> }
 
 pub fn Habit.new(sightings: [Sighting]) -> Habit {
   require sightings.size > 0
+  claim result.last_day == sightings[sightings.size - 1].day
+  claim result.counts == sightings.last_items(5).map(sighting => sighting.naps_that_day)
 
   recent = sightings.last_items(memory)
   Habit {
