@@ -85,3 +85,61 @@ pub fn nap_like(minute: NapMinute, back: Reach, on: Reach) -> Span {
   end = min(minute + 1 + on, 21 * 60)
   Span { start, end: if start >= 18 * 60 { min(end, start + 90) } else { end } }
 }
+
+// A generated child starts with three naps, and then goes through some phases.
+pub type Childhood = List<Phase> where it.size <= 5
+pub data Phase { routine: Routine, notes: Coverage, length: PhaseLength, delay: Delay }
+pub type PhaseLength = Int where 1 <= it <= 6
+pub type Delay = Int where 0 <= it <= 40
+
+pub type Routine =
+  | one_at_midday
+  | one_early
+  | two_naps
+  | long_afternoon
+  | three_naps
+  | with_doze
+  | no_naps
+
+pub type Coverage = whole_days | handed_over | disagreeing | mornings | no_notes | long_silence
+
+fn Routine.naps(self) -> List<(Int, Int)> {
+  match self {
+    :one_at_midday => [(735, 135)]
+    :one_early => [(630, 120)]
+    :two_naps => [morning, afternoon]
+    :long_afternoon => [morning, (870, 130)]
+    :three_naps => [morning, afternoon, late]
+    :with_doze => [(700, 20), afternoon, (1130, 25)]
+    :no_naps => []
+  }
+}
+
+pub fn notes_of(child: Childhood) -> Text {
+  var text = diary(watched_days(3, [morning, afternoon, late])), day = 3
+  for phase in child {
+    if phase.notes == :long_silence { day += 35 }
+    for _ in 0..phase.length + 2 {
+      for line in phase.lines(day) { text.add("{clock.date(day)} {line}\n") }
+      day += 1
+    }
+  }
+
+  text
+}
+
+// Times vary a little from day to day, so that a nap's middle falls on both sides of an hour.
+fn Phase.lines(self, day: Int) -> List<Text> {
+  naps = @routine.naps().map(((start, length)) => (start + @delay - day % 3 * 4, length))
+  bedtime = clock.time_text(20 * 60 + @delay - day % 4 * 7)
+  whole = watched_day(naps).replace("until 21:00", "asleep {bedtime}")
+  match @notes {
+    :whole_days | :long_silence => ["{whole}, woke 06:00"]
+    :handed_over => ["woke 05:55", whole]
+    :disagreeing => ["{whole}, woke 06:00", "woke 02:00, asleep 02:20", "woke 14:50, asleep 14:58"]
+    :mornings => [
+      watched_day(naps.filter(((start, length)) => start + length < 720)).replace("21:00", "12:00"),
+    ]
+    :no_notes => []
+  }
+}
