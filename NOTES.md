@@ -27,6 +27,7 @@ Reading and joining:
 Rows:
 - Of equally good hours, the rows start at the first from 05:00. Disputed sleep counts as sleep for this.
 - A row is named for the date that holds most of it, and its totals are for its own 24 hours. Naps and bedtimes go by calendar day, so `--start` changes no finding.
+- A merge line passes the times of day between its two naps. If the rows start between them, it goes out at one edge and comes in at the other. The lines that link a nap's days and follow bedtime are left out where they would cross that edge.
 - More than 31 days in a row without notes are drawn as one band, and left out of the text.
 
 Naps and bedtime:

@@ -31,7 +31,11 @@ pub fn draw(chart: Chart, page: Layout) -> Html {
   }
 
   parts.push(bedtime_trend(chart, page))
-  parts.push(margin_notes(chart, page))
+  for note in margin_notes(chart, page) {
+    font = Font { size: 10, color: nap_color(note.nap), is_bold: true }
+    parts.push(shapes.label(F64(layout.notes_left), note.baseline, note.text, font))
+  }
+
   Html.join(parts)
 }
 
@@ -90,13 +94,27 @@ fn track_lines(chart: Chart, page: Layout, story: Story, color: Str) -> Html {
   if story.fate is :dropped(on, some(other)) {
     later = chart.stories[other].track.sightings
     joined = later.last_where(sighting => sighting.day <= on) else panic("it took the nap in")
-    last = middle_of(sightings[sightings.size - 1])
-    if segment(chart, page, last, middle_of(joined)) is some((from, to)) {
-      parts.push(shapes.merging(from, to, color))
-    }
+    parts.push(merge_line(chart, page, sightings[sightings.size - 1], joined, color))
   }
 
   Html.join(parts)
+}
+
+// The line passes the times of day between the two naps, even if the rows' edge is among them. The
+// other way round would take it through the night, and across any other naps.
+fn merge_line(chart: Chart, page: Layout, last: Sighting, joined: Sighting, color: Str) -> Html {
+  from = page.locate(chart.rows, middle_of(last)) else panic("a nap has a row")
+  to = page.locate(chart.rows, middle_of(joined)) else panic("a nap has a row")
+  is_later = joined.nap.middle() > last.nap.middle()
+  curve = if is_later == (to.x > from.x) {
+    shapes.curve(from, to)
+  } else if is_later {
+    shapes.wrapped_curve(from, to, out: layout.plot_right, back: layout.plot_left)
+  } else {
+    shapes.wrapped_curve(from, to, out: layout.plot_left, back: layout.plot_right)
+  }
+
+  shapes.merging(curve, to, color)
 }
 
 // The ends of a line between two times, or none if the shorter way round leaves the rows' edge.
@@ -121,8 +139,15 @@ fn bedtime_trend(chart: Chart, page: Layout) -> Html {
   Html.join(parts)
 }
 
+// Stacked margin notes can reach below the last row.
+pub fn bottom(chart: Chart, page: Layout) -> Int {
+  margin_notes(chart, page).last()?.baseline else page.bottom
+}
+
+data MarginNote { nap: Int, baseline: Int, text: Text }
+
 // Names each drop beside the row that confirmed it.
-fn margin_notes(chart: Chart, page: Layout) -> Html {
+fn margin_notes(chart: Chart, page: Layout) -> List<MarginNote> {
   var notes = List<(Int, Int, Text)>()
   for index, story in chart.stories {
     :dropped(on, merged_into) = story.fate else continue
@@ -138,13 +163,12 @@ fn margin_notes(chart: Chart, page: Layout) -> Html {
   }
 
   // Notes on the same row are stacked.
-  var parts = List<Html>(), free = 0
-  for (y, index, text) in notes.sorted() {
+  var placed = List<MarginNote>(), free = 0
+  for (y, nap, text) in notes.sorted() {
     baseline = max(y + 3, free)
-    font = Font { size: 10, color: nap_color(index), is_bold: true }
-    parts.push(shapes.label(F64(layout.notes_left), baseline, text, font))
+    placed.push(MarginNote { nap, baseline, text })
     free = baseline + layout.row_height
   }
 
-  Html.join(parts)
+  placed
 }

@@ -28,7 +28,7 @@ pub fn svg(chart: Chart, title: Str) -> Text {
 
   parts.push(axes(chart, page))
   parts.push(overlay.draw(chart, page))
-  height = page.bottom + 16 + margin
+  height = max(page.bottom + 16, overlay.bottom(chart, page)) + margin
   image: Html = """
     <svg xmlns="http://www.w3.org/2000/svg" width="{page_width}" height="{height}" viewBox="0 0 {page_width} {height}" font-family="Helvetica, Arial, sans-serif">
     <rect width="100%" height="100%" fill="#ffffff"/>

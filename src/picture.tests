@@ -1,7 +1,12 @@
+import ./bedtime
 import ./clock { Hour, Span }
 import ./dropping
-import ./helpers { Childhood, charted, joined, merged, notes_of, on_day_zero }
-import ./viewer { Picture }
+import ./fates
+import ./helpers {
+  Childhood, afternoon, charted, diary, joined, merged, morning, notes_of, on_day_zero,
+  watched_days,
+}
+import ./viewer { Finding, Picture }
 
 test "each stretch is drawn at its time, and unknown time is hatched" {
   image = svg(charted(on_day_zero(["asleep 08:00, woke 10:00", "awake 09:00, until 11:00"])), "")
@@ -111,12 +116,150 @@ fn expect_true_totals(notes: Str, made: Chart, picture: Picture) {
   }
 }
 
+// The minutes that are painted in a color, or else outlined in it.
+fn minutes_in(picture: Picture, attribute: Str, color: Str) -> List<Int> {
+  spans = picture.bars().filter(((_, bar)) => bar.get(attribute) == color).map(((span, _)) => span)
+  spans.flat_map(span => span_minutes(span)).sorted()
+}
+
+fn span_minutes(span: Span) -> List<Int> { List.filled_by(span.length(), nth => span.start + nth) }
+
+// There's an outline for each absence. After a dropped nap's last bar there are as many as it takes
+// to drop it, at its usual time, and the last is on the date in the text.
+fn expect_true_outlines(made: Chart, picture: Picture, findings: [Finding], drop_after: Int) {
+  for finding in findings {
+    // Colors are used again after the sixth nap.
+    var absent = List<Int>()
+    for index, story in made.stories {
+      if findings[index].color != finding.color { continue }
+      for gap in story.absences {
+        absent.append(span_minutes(gap.usual.shifted(gap.day * 1440)))
+      }
+    }
+
+    outlined = minutes_in(picture, "stroke", finding.color)
+    expect outlined == absent.sorted()
+    if findings.count(other => other.color == finding.color) > 1 { continue }
+
+    taken = minutes_in(picture, "fill", finding.color).map(minute => clock.day_of(minute))
+    expect not Set.of(outlined.map(minute => clock.day_of(minute))).has_any(Set.of(taken))
+    last_seen = taken[taken.size - 1]
+    since = outlined.filter(minute => clock.day_of(minute) > last_seen)
+    days = Set.of(since.map(minute => clock.day_of(minute))).keys()
+    expect since == days.flat_map(day => span_minutes(finding.usual.shifted(day * 1440)))
+    if finding.drop is some(drop) {
+      expect (last_seen, days.size, days[days.size - 1])
+        == (drop.last_seen, drop_after, drop.confirmed)
+    } else {
+      expect days.size < drop_after
+    }
+  }
+}
+
+// Each merge in the text has one line, from the nap's last bar to the other's. It passes the times
+// of day between the two, and so never the night.
+fn expect_true_merge_lines(made: Chart, picture: Picture, findings: [Finding]) {
+  (paths, dots) = (picture.tagged("path"), picture.tagged("circle"))
+  var drawn = 0
+  for index, finding in findings {
+    drop = finding.drop else continue
+    name = drop.merged_into else continue
+    other = findings.find_where(each_one => each_one.name == name) else panic("it has a finding")
+    path = paths.get(drawn) else panic("a merge has no line")
+    pieces = path.pieces()
+    (first, last) = (pieces[0].0, pieces[pieces.size - 1].1)
+    (from, to) = (picture.minute_at(first.0, first.1), picture.minute_at(last.0, last.1))
+    expect path.color("stroke") == finding.color
+    expect (dots[drawn].number("cx"), dots[drawn].number("cy")) == last
+    expect clock.day_of(from) == drop.last_seen
+      and drop.last_seen < clock.day_of(to) <= drop.confirmed
+    expect middles(made.stories[index]).has(from) and middles(made.stories[other]).has(to)
+    expect pieces.sum(((start, end)) => picture.offset(end.0) - picture.offset(start.0))
+      == clock.time_of_day(to) - clock.time_of_day(from)
+
+    // It's broken only where it goes out at one edge and comes in at the other.
+    for nth in 1..pieces.size {
+      (out, back) = (pieces[nth - 1].1, pieces[nth].0)
+      expect (min(out.0, back.0), max(out.0, back.0), out.1)
+        == (picture.left, picture.right, back.1)
+    }
+
+    drawn += 1
+  }
+
+  expect paths.size == drawn and dots.size == drawn
+}
+
+fn middles(story: fates.Story) -> List<Int> {
+  story.track.sightings.map(seen => seen.day * 1440 + (seen.nap.start + seen.nap.end) / 2)
+}
+
+// Each drop in the text has a note beside its last outline, or as near below as there's room.
+fn expect_true_margin_notes(picture: Picture, findings: [Finding]) {
+  var expected = List<(F64, Int, Text)>()
+  for index, finding in findings {
+    drop = finding.drop else continue
+    minute = drop.confirmed * 1440 + finding.usual.middle()
+    row = picture.rows.last_where(each_one => each_one.start <= minute) else panic("it has a row")
+    outcome = if drop.merged_into is some(name) { "merged into {name}" } else { "dropped" }
+    expected.push((row.top + 9.0, index, "{finding.name} {outcome}"))
+  }
+
+  expected.sort_by(((y, index, _)) => (y, index))
+  notes = picture.tagged("text")
+    .filter(text => text.number("x") > picture.right and text.words().starts_with("Nap"))
+  expect notes.map(note => note.words()) == expected.map(note => note.2)
+  for nth, note in notes {
+    (y, index, _) = expected[nth]
+    expect note.color("fill") == findings[index].color
+    expect note.number("y") == max(y, (notes.get(nth - 1)?.number("y") else 0.0) + 12.0)
+    expect note.number("y") + 3.0 <= picture.tagged("svg")[0].number("height")
+  }
+}
+
+// Lines join each sighting to the next, and follow bedtime's trend, except across the rows' edge.
+fn expect_true_trend_lines(made: Chart, picture: Picture) {
+  bedtime_key = picture.key(summary.bedtime_finding(made))
+  var links = List<(Int, Int)>(), bedtimes = List<(Int, Int)>()
+  for line in picture.tagged("line") {
+    if picture.row_at(line.number("y1")) is none { continue }
+    from = picture.minute_at(line.number("x1"), line.number("y1"))
+    to = picture.minute_at(line.number("x2"), line.number("y2"))
+    if line.color("stroke") == bedtime_key {
+      bedtimes.push((from, to))
+    } else {
+      links.push((from, to))
+      expect (line.get("stroke-dasharray") == "none")
+        == (clock.day_of(to) == clock.day_of(from) + 1)
+    }
+  }
+
+  expect links == made.stories.flat_map(story => steps_within_rows(middles(story), made.start))
+  trend = bedtime.trend(made.days).map(night => night.day * 1440 + night.at)
+  expect bedtimes
+    == steps_within_rows(trend, made.start).filter(((from, to)) => to - from < 3 * 1440 + 720)
+}
+
+fn steps_within_rows(times: [Int], start: Hour) -> List<(Int, Int)> {
+  List
+    .filled_by(max(times.size - 1, 0), nth => (times[nth], times[nth + 1]))
+    .filter(((from, to)) => {
+      ((to - start * 60).floor_mod(1440) - (from - start * 60).floor_mod(1440)).abs() < 720
+    })
+}
+
 fn expect_true_picture(notes: Str, start: Hour, drop_after: dropping.Several) {
   made = chart.make(joined(notes), start, drop_after) else panic("there are notes")
   picture = Picture(svg(made, ""))
   expect picture.rows.all(row => row.start.floor_mod(1440) == start * 60)
   expect_true_colors(notes, made, picture)
   expect_true_totals(notes, made, picture)
+  findings = picture.findings(summary.text(made))
+  expect findings.size == made.stories.size
+  expect_true_outlines(made, picture, findings, drop_after)
+  expect_true_merge_lines(made, picture, findings)
+  expect_true_margin_notes(picture, findings)
+  expect_true_trend_lines(made, picture)
 }
 
 test "the picture of any child's notes is true, whatever hour it starts at" (
@@ -128,4 +271,19 @@ test "the picture of any child's notes is true, whatever hour it starts at" (
 
 test "the picture of the examples is true" {
   expect_true_picture(concat([mum, dad, daycare]).utf8_lossy(), each(0, 8, 13, 20), 7)
+}
+
+test "a merge has its line whatever hour the rows start at" {
+  // The last two naps are over 12 hours apart, so the shorter way round is through the night.
+  two_naps = [morning, afternoon]
+  (before, after) =
+    each((two_naps, (735, 135)), (two_naps, (630, 120)), ([(420, 20), (1200, 40)], (1150, 85)))
+  notes = diary(watched_days(10, before) + watched_days(9, [after]))
+  expect summary.text(charted(notes)).contains("merging into")
+  expect_true_picture(notes, each(0..24), 7)
+}
+
+test "the notes of many naps that are dropped on the last day stay on the page" {
+  six_naps = List.filled_by(6, nth => (480 + nth * 105, 30))
+  expect_true_picture(diary(watched_days(3, six_naps) + watched_days(3, [])), 7, 3)
 }

@@ -72,14 +72,25 @@ pub fn stroke(from: Point, to: Point, color: Str) -> Html {
     """
 }
 
-// Leads from one track into another.
-pub fn merging(from: Point, to: Point, color: Str) -> Html {
+pub fn curve(from: Point, to: Point) -> Text {
   halfway = (from.y + to.y) / 2
   (from_x, to_x) = (from.x.to_fixed(1), to.x.to_fixed(1))
-  curve = "M {from_x} {from.y} C {from_x} {halfway} {to_x} {halfway} {to_x} {to.y}"
+  "M {from_x} {from.y} C {from_x} {halfway} {to_x} {halfway} {to_x} {to.y}"
+}
+
+// A curve that goes out at one edge of the rows, and comes back in at the other.
+pub fn wrapped_curve(from: Point, to: Point, out: Int, back: Int) -> Text {
+  halfway = (from.y + to.y) / 2
+  (from_x, to_x) = (from.x.to_fixed(1), to.x.to_fixed(1))
+  "M {from_x} {from.y} Q {from_x} {halfway} {out} {halfway} "
+    + "M {back} {halfway} Q {to_x} {halfway} {to_x} {to.y}"
+}
+
+// Leads from one track into another, along a curve that ends at `to`.
+pub fn merging(path: Str, to: Point, color: Str) -> Html {
   """
-    <path d="{curve}" fill="none" stroke="{color}" stroke-width="2.5"/>
-    <circle cx="{to_x}" cy="{to.y}" r="4" fill="{color}" stroke="#ffffff"/>
+    <path d="{path}" fill="none" stroke="{color}" stroke-width="2.5"/>
+    <circle cx="{to.x.to_fixed(1)}" cy="{to.y}" r="4" fill="{color}" stroke="#ffffff"/>
 
     """
 }

@@ -112,3 +112,39 @@ pub fn Picture.bars(self) -> List<(Span, Element)> {
     (Span { start: row.start + from, end: row.start + to }, bar)
   })
 }
+
+// The first and the last point of each unbroken piece of a path.
+pub fn Element.pieces(self) -> List<((F64, F64), (F64, F64))> {
+  (@get("d") else panic("it's no path")).split('M')
+    .filter(piece => not piece.is_empty())
+    .map(piece => {
+      numbers = piece.words().filter_map(word => word.to_float())
+      last = numbers.last_items(2)
+      ((numbers[0], numbers[1]), (last[0], last[1]))
+    })
+}
+
+// What a line of the text says of a nap.
+pub data Finding { name: Text, color: Text, usual: Span, drop: Drop? }
+pub data Drop { last_seen: Int, confirmed: Int, merged_into: Text? }
+
+pub fn Picture.findings(self, text: Str) -> List<Finding> {
+  text.lines().filter(line => line.starts_with("Nap ")).map(line => {
+    times = line.cut('.').0.last_bytes(11)
+    Finding {
+      name: line.cut(':').0,
+      color: @key(line),
+      usual: Span { start: minutes_of(times), end: minutes_of(times[6..]) },
+      drop: line.cut_text(". Dropped").1.map(rest => Drop {
+        last_seen: date_after("last seen ", rest),
+        confirmed: date_after("confirmed ", rest),
+        merged_into: rest.cut(':').0.strip_prefix(", merging into ").map(name => "{name}"),
+      }),
+    }
+  })
+}
+
+fn date_after(words: Str, text: Str) -> Int {
+  date = (text.cut_text(words).1 else panic("no '{words}'")).words().list()
+  day_number(date[0], date[1], date[2][..4])
+}
