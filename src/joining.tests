@@ -114,3 +114,35 @@ test "a minute is known only if the events around it agree" (jottings: List<Jott
     }
   }
 }
+
+// How an event gets written down, and how long the state before it lasted.
+type Writing = same_line | new_line | after_leaving | twice
+type Lasted = Int where 2 <= it <= 14 * 60
+type Events = List<(Lasted, Writing)> where it.size <= 10
+
+test "true notes give all the sleep and invent nothing, however they're shared out" (
+  events: Events,
+) {
+  var text = "1970-01-01 woke 00:00", truth = List<State>()
+  for index, (lasted, writing) in events {
+    was_asleep = index % 2 == 1
+    truth.grow_by(
+      lasted,
+      if was_asleep { :asleep } else if writing == :new_line { :unrecorded } else { :awake },
+    )
+    if writing == :after_leaving and not was_asleep { truth[truth.size - 1] = :unrecorded }
+    entry = "{if was_asleep { "woke" } else { "asleep" }} {clock.time_text(truth.size)}"
+    new_line = "\n{clock.date(clock.day_of(truth.size))} {entry}"
+    text.add(match writing {
+      :same_line => ", {entry}"
+      :new_line => new_line
+      :after_leaving => ", until {clock.time_text(truth.size - 1)}{new_line}"
+      :twice => ", {entry}{new_line}"
+    })
+  }
+
+  timeline = merged(text)
+  for minute in -60..truth.size + 60 {
+    expect (minute, timeline.at(minute)) == (minute, truth.get(minute) else :unrecorded)
+  }
+}

@@ -1,3 +1,4 @@
+import random
 import ./bedtime
 import ./clock { Hour, Span }
 import ./dropping
@@ -286,4 +287,18 @@ test "a merge has its line whatever hour the rows start at" {
 test "the notes of many naps that are dropped on the last day stay on the page" {
   six_naps = List.filled_by(6, nth => (480 + nth * 105, 30))
   expect_true_picture(diary(watched_days(3, six_naps) + watched_days(3, [])), 7, 3)
+}
+
+test "the order of the lines, and lines that are given twice, don't change the picture" (
+  child: Childhood,
+  seed: u8,
+) {
+  notes = notes_of(child)
+  var lines = notes.lines()
+  var rng = random.new(seed)
+  lines.append(notes.lines().filter(_ => rng.below(3) == 0))
+  rng.shuffle(edit lines)
+  shuffled = chart.make(joined(lines.join("\n")), none, 3) else panic("there are notes")
+  in_order = chart.make(joined(notes), none, 3) else panic("there are notes")
+  expect svg(shuffled, "") == svg(in_order, "")
 }
