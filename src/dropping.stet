@@ -93,33 +93,6 @@ pub spec fn is_nth_absence(calendar: [Day], nap: Habit, number: Int, nth: Int) -
     and calendar.count(day => day.number <= number and shows_absence(day, nap)) == nth
 }
 
-proof fn absences_so_far(calendar: [Day], nap: Habit, today: Int) {
-  require 0 <= today < calendar.size
-  claim if days.are_in_order(calendar) and shows_absence(calendar[today], nap) {
-    is_nth_absence(
-      calendar,
-      nap,
-      calendar[today].number,
-      calendar[..today].count(day => shows_absence(day, nap)) + 1,
-    )
-  }
-
-  if days.are_in_order(calendar) {
-    number = calendar[today].number
-    count_join(
-      calendar[..today + 1],
-      calendar[today + 1..],
-      day => day.number <= number and shows_absence(day, nap),
-    )
-    prove calendar[today + 1..].count(day => day.number <= number and shows_absence(day, nap)) == 0
-    count_same(
-      calendar[..today + 1],
-      day => day.number <= number and shows_absence(day, nap),
-      day => shows_absence(day, nap),
-    )
-  }
-}
-
 pub fn missed_days(calendar: [Day], nap: Habit) -> List<Int> {
   claim result.size == calendar.count(day => shows_absence(day, nap))
   claim if days.are_in_order(calendar) {
@@ -141,7 +114,6 @@ pub fn missed_days(calendar: [Day], nap: Habit) -> List<Int> {
       done > 0 and nap.last_day + missed.size <= calendar[done - 1].number
     }
 
-    proof absences_so_far(calendar, nap, done)
     if is_missed(day, nap) { missed.push(day.number) }
   }
 

@@ -38,13 +38,7 @@ fn stated_in(lines: [Line], events: [Entry]) -> Joined {
   }
 
   var stated = Joined { reports: [], loose_ends: [] }
-  for done, line in lines {
-    invariant every report: Report {
-      stated.reports.has(report) == is_stated(lines[..done], events, report)
-    }
-
-    stated.add_line(line, events)
-  }
+  for line in lines { stated.add_line(line, events) }
 
   stated
 }
@@ -87,14 +81,7 @@ fn with_objections(stated: [Report], events: [Entry]) -> List<Report> {
   }
 
   var reports = List<Report>()
-  for done, report in stated {
-    invariant every minute: Int {
-      every is_asleep: Bool {
-        is_reported(reports, minute, is_asleep)
-          == any earlier in stated[..done] { supports(earlier, events, minute, is_asleep) }
-      }
-    }
-
+  for report in stated {
     reports.push(report)
     reports.append(objections(report, events))
   }
@@ -217,7 +204,6 @@ fn objections(report: Report, events: [Entry]) -> List<Report> {
         span.end
       }
 
-    invariant every objection in found { objection.is_asleep != is_asleep }
     invariant every minute: Int {
       is_reported(found, minute, not is_asleep)
         == (span.start <= minute < start and is_contradicted(report, events, minute))
@@ -226,11 +212,6 @@ fn objections(report: Report, events: [Entry]) -> List<Report> {
     end = if index < last { events[index].at } else { span.end }
     has_ended = index > first and (events[index - 1].word == :asleep) != is_asleep
     is_yet_to_begin = index < last and events[index].word == beginning
-    prove every minute in start..end {
-      is_contradicted(report, events, minute) == (has_ended or is_yet_to_begin)
-    } by {
-      only_neighbors_object(report, events, index, minute)
-    }
 
     if has_ended or is_yet_to_begin {
       found.push(Report { span: Span { start, end }, is_asleep: not is_asleep })

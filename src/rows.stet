@@ -36,17 +36,11 @@ pub proof fn every_cut_is_counted(reports: [Report], start: Hour, first_day: Int
   merged = timeline.merge(reports)
   recorded = merged.recorded_days()
   prove cuts(merged, start) == recorded.count(day => is_cut(reports, day, start))
-  prove every day in first_day..end_day {
-    if is_cut(reports, day, start) { recorded.has(day) }
-  } by {
-    prove merged.at(day * 1440 + start * 60) != :unrecorded
-  }
 
   all_days = range_list(first_day, end_day)
   prove every day in recorded {
     if is_cut(reports, day, start) { all_days.has(day) }
   } by {
-    prove first_day <= day < end_day
     prove all_days[day - first_day] == day
   }
 
@@ -186,7 +180,6 @@ pub fn cut(timeline: Timeline, start: Hour) -> List<Row> {
       row.start.floor_mod(1440) == start * 60 and is_true_to(row, timeline)
     }
 
-    invariant are_apart(rows)
     invariant every row in rows { done > 0 and row.start <= days[done - 1] * 1440 + start * 60 }
     invariant every minute: Int {
       if timeline.at(minute) != :unrecorded
@@ -230,12 +223,7 @@ fn add_row(edit rows: List<Row>, take row: Row, timeline: Timeline) {
   var next = rows.last()?.span().end else row.start
   if row.start - next <= longest_drawn_silence * minutes_per_day {
     while next < row.start {
-      invariant next <= row.start and next.floor_mod(1440) == row.start.floor_mod(1440)
-      invariant are_apart(rows) and (old rows).is_prefix_of(rows)
       invariant every earlier in rows { earlier.start + 1440 <= next }
-      invariant every added in rows[(old rows).size..] {
-        added.start.floor_mod(1440) == row.start.floor_mod(1440) and is_true_to(added, timeline)
-      }
 
       rows.push(row_from(timeline, next))
       next += minutes_per_day

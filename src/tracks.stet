@@ -80,10 +80,6 @@ pub fn follow(calendar: [Day], needed: Several) -> List<Track> {
       times_tracked(tracks, dated) == times_taken(calendar[..today], dated)
     }
 
-    invariant every track in tracks {
-      is_daily(track) and today > 0 and ends_by(track, calendar[today - 1].number)
-    }
-
     invariant are_distinct_below(open, tracks.size)
 
     lately = calendar[..today].last_items(habit.lifetime)
@@ -91,11 +87,7 @@ pub fn follow(calendar: [Day], needed: Several) -> List<Track> {
     open.sort_by(index => tracks[index].habit().usual.middle())
     known = tracks.size
     add_naps(edit tracks, day, continued_tracks(tracks, open, day), open)
-    for index in known..tracks.size {
-      invariant are_distinct_below(open, index)
-
-      open.push(index)
-    }
+    for index in known..tracks.size { open.push(index) }
   }
 
   tracks
@@ -134,7 +126,6 @@ fn continued_tracks(tracks: [Track], open: [Int], day: Day) -> List<Int?> {
   var continued: List<Int?> = List.filled(day.naps.size, none)
   pairs = matching.best_pairs(gains, day.naps.size)
   for done, pair in pairs {
-    invariant continued.size == day.naps.size and has_no_repeat(continued)
     invariant every own in continued {
       if own is some(index) {
         any earlier in pairs[..done] { index == open[earlier.expected] }
@@ -170,16 +161,8 @@ fn add_naps(edit tracks: List<Track>, day: Day, continued: [Int?], open: [Int]) 
   })
 
   for position, nap in day.naps {
-    invariant tracks.size >= old tracks.size
-    invariant every track in tracks { is_daily(track) and ends_by(track, day.number) }
     invariant every own in continued[position..] {
       if own is some(index) { ends_by(tracks[index], day.number - 1) }
-    }
-
-    invariant every dated: Dated {
-      times_tracked(tracks, dated)
-        == times_tracked(old tracks, dated)
-          + if day.number == dated.day { day.naps[..position].count_of(dated.nap) } else { 0 }
     }
 
     own = continued[position]
