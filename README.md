@@ -58,13 +58,27 @@ On a day when a nap wasn't seen, its usual time stands in. For the third nap, th
 
 ## What's proved, and what's tested
 
-The lines are first turned into reports, each of which says that the child was asleep, or awake, from one time to another. These are proved:
+These are proved, for every run that doesn't stop at a run-time check.
 
-- A minute is asleep exactly if a report says so and none says awake, and the other way round. Otherwise it's unknown. Repeating or reordering reports changes nothing.
-- A row's totals count each such minute once, and the stretches that it's split into for drawing give every minute its own state.
-- No other hour cuts through fewer sleeps than the one that's chosen. Counting the cuts is only tested.
-- A regular nap is called dropped exactly when enough days meet the four conditions above. Finding the naps and the possible naps, when each nap was last seen, its usual time and how many naps a day it went with are only tested, and so is the date of the drop.
+**From the lines to each minute,** once the words and times have been read:
+
+- A minute is asleep only if one line has the child asleep across it, or it lies between a falling asleep and a waking at most 14 hours apart. No line may have the child awake then, and nobody may have seen the child awake since the last falling asleep.
+- A minute is awake only if one line has the child awake across it, no line has the child asleep, and nobody has noted a falling asleep since the child was last seen awake. Every other minute is unknown.
+- Sleep that's noted on two lines isn't lost. All the time from a falling asleep to a waking at most 14 hours later is asleep, if no other event was noted between them and no line has the child awake.
+- Each minute has exactly the state that the rules for joining and disputing in NOTES.md give it. Repeating or reordering lines changes no minute.
+- Each line that has more than a comment is either kept or listed as bad. Splitting a file into lines, understanding a line and printing the bad ones are only tested.
+
+**The rows:**
+
+- Each minute that's asleep, awake or disputed is in exactly one row, with that state. A row's totals count each minute once, and the stretches that it's split into for drawing give every minute its own state.
+- Unless you choose the hour, no other cuts through fewer sleeps. A cut is counted once for each day on which somebody reports sleep on both sides of the hour.
+
+**The naps,** once each day's naps and possible naps have been found:
+
+- Every nap is on exactly one track, and no track has two on one day. Matching a day's naps to the expected ones never changes their order. That a nap is put on the right track is only tested.
+- A nap with a letter is called dropped exactly when enough days meet the four conditions above. The date is that of the day which made them enough, and is at least that many days after every sighting. Its usual time, and how many naps the child had on its last five days, counting unwatched ones, are only tested. So it's only tested that a nap which has really gone meets the conditions.
 - A nap isn't found to merge into another if a third with a letter was seen between them on one of its last five days that had both. The rest of merging is only tested: days on which a nap wasn't seen, the days after its last, how far a neighbor moved and grew, and that real merges are found.
-- Matching a day's naps to the expected ones never uses a nap twice or changes their order.
 
-Only tested: reading the notes and turning them into reports, choosing the rows, telling naps from nights, that the matching is the best one, building the tracks, fading, bedtime, and the SVG and text themselves. Indexes and arithmetic that aren't proved safe are checked at run time. Eighteen years of three people's notes take under a second.
+**The picture and the text are only tested.** The tests read the SVG back by its own legend, axis and dates, for generated children at any start hour. They check each minute's color, the totals and the lines along each track and bedtime, and that the outlines, merge lines and margin notes agree with the text.
+
+Also only tested: the warnings, which days without notes get a row, telling naps from nights, that the matching is the best one, which tracks get a letter, fading, bedtime, and that the order of the lines changes no finding. Indexes and arithmetic that aren't proved safe are checked at run time. Eighteen years of three people's notes take under a second.

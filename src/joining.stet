@@ -1,5 +1,7 @@
 // Turns everybody's lines into reports. One person often notes a bedtime and another the waking,
 // and two people often note the same event, so the lines can't be read one at a time.
+// meaning.stet has the rules that `join` is proved to follow, and promises.stet what follows from
+// them.
 part meaning, promises, joining_lemmas
 
 import ./clock { Span, hour }

@@ -52,6 +52,7 @@ pub spec fn is_daily(track: Track) -> Bool {
   }
 }
 
+// A nap on one day, as the claims count it.
 pub data Dated { day: Int, nap: Span }
 
 spec fn times_on(track: Track, dated: Dated) -> Int {
