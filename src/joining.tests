@@ -146,3 +146,9 @@ test "true notes give all the sleep and invent nothing, however they're shared o
     expect (minute, timeline.at(minute)) == (minute, truth.get(minute) else :unrecorded)
   }
 }
+
+test "an end is loose though a short sleep begins or ends near it" {
+  for line in ["asleep 21:00, woke 21:10, asleep 21:25", "woke 22:30, asleep 22:35, woke 22:55"] {
+    expect joined(on_day_zero([line])).loose_ends.size == 1
+  }
+}
