@@ -152,3 +152,25 @@ test "an end is loose though a short sleep begins or ends near it" {
     expect joined(on_day_zero([line])).loose_ends.size == 1
   }
 }
+
+type Gap = Int where 1 <= it <= 45
+type ShortEvents = List<(Gap, Bool)> where it.size <= 6
+
+test "in true notes, the warnings are for a first waking and a last falling asleep, and no more" (
+  starts_asleep: Bool,
+  later: ShortEvents,
+) {
+  var entries: List<Entry> = [Entry { word: if starts_asleep { :woke } else { :asleep }, at: 0 }]
+  var text = "1970-01-01 {entries[0].word.name} 00:00"
+  for (gap, is_on_new_line) in later {
+    previous = entries[entries.size - 1]
+    word: Word = if previous.word == :asleep { :woke } else { :asleep }
+    text.add(if is_on_new_line { "\n1970-01-01 " } else { ", " })
+    text.add("{word.name} {clock.time_text(previous.at + gap)}")
+    entries.push(Entry { word, at: previous.at + gap })
+  }
+
+  expect joined(text).loose_ends.map(end => end.entry)
+    == entries.first_items(1).filter(entry => entry.word == :woke)
+      + entries.last_items(1).filter(entry => entry.word == :asleep)
+}
