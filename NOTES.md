@@ -20,7 +20,7 @@ Reading and joining:
 - Words may be in any case, and commas are optional. `6:40` is refused, since it could be morning or evening. Years run from 0001 to 9998.
 - A time that's earlier than the one before it on its line is on the next day. It's refused as out of order if that makes it 18 or more hours later, or if the two are equal.
 - `awake` straight after `asleep` on a line ends that sleep. Two `asleep`s in a row, or a `woke` with no `asleep` just before it, mean that an event was missed, so the line says nothing of the time between.
-- Two notes of the same kind of event within 30 minutes are duplicates. A falling asleep is joined to a waking on another line if they're at most 14 hours apart, with only duplicates between them.
+- Two notes of the same kind of event within 30 minutes are duplicates, unless the opposite event comes between them. A falling asleep is joined to a waking on another line if they're at most 14 hours apart, with only duplicates between them.
 - An event in the middle of somebody's reported sleep disputes it: from a waking to the next event, and from the previous event to a falling asleep. Time that's reported awake is disputed in the same way: from a falling asleep to the next event, and from the previous event to a `woke`. An event at the minute that a report ends disputes none of it. A majority doesn't settle a dispute.
 - One bad line stops the chart. `--out` may not be one of the notes.
 

@@ -91,22 +91,29 @@ fn with_objections(stated: [Report], events: [Entry]) -> List<Report> {
   reports
 }
 
-// An end isn't loose if somebody else's note has tied up the same event.
+// An end isn't loose if somebody else's note has tied up the same event. A sleep that was over
+// before a falling asleep, or began after a waking, is another one however near it is.
 fn untied(unpaired: [LooseEnd], reports: [Report]) -> List<LooseEnd> {
   sleeps = reports.filter(report => report.is_asleep).map(report => report.span)
-  starts = Set.of(sleeps.map(sleep => sleep.start))
-  ends = Set.of(sleeps.map(sleep => sleep.end))
-  unpaired.filter(
-    end => not is_near(end.entry.at, if end.entry.word == :asleep { starts } else { ends })
-  )
+  by_start = sleeps.group_by(sleep => sleep.start)
+  by_end = sleeps.group_by(sleep => sleep.end)
+  unpaired.filter(end => {
+    Entry { word, at } = end.entry
+    if word == :asleep {
+      not sleeps_near(at, by_start).any(sleep => at < sleep.end)
+    } else {
+      not sleeps_near(at, by_end).any(sleep => sleep.start < at)
+    }
+  })
 }
 
-fn is_near(minute: Int, others: Set<Int>) -> Bool {
+fn sleeps_near(minute: Int, by_minute: Map<Int, List<Span>>) -> List<Span> {
+  var found = List<Span>()
   for other in minute - duplicate_window..=minute + duplicate_window {
-    if others.has(other) { return true }
+    if by_minute.get(other) is some(sleeps) { found.extend(sleeps) }
   }
 
-  false
+  found
 }
 
 // Whether the child was asleep between two neighbors on a line, or none if an event is missing.
