@@ -49,3 +49,12 @@ test "a damaged line is read or refused, and never lost" (position: u8, typed: C
   notes.read("dad", letters.map(letter => "{letter}").join(""))
   expect notes.lines.size + notes.bad_lines.size >= 1
 }
+
+test "a comment ends with its line, in a file whose lines end in CR" {
+  var notes = Notes()
+  notes.read(
+    "dad",
+    "2026-03-02 asleep 1pm, woke 2pm # in the car\r2026-03-03 asleep 1pm, woke 2pm\r",
+  )
+  expect notes.lines.map(line => line.number) == [1, 2]
+}
