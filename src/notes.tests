@@ -58,3 +58,38 @@ test "a comment ends with its line, in a file whose lines end in CR" {
   )
   expect notes.lines.map(line => line.number) == [1, 2]
 }
+
+table Ending          | characters: Str {
+  lf                  | "\n"
+  cr_lf               | "\r\n"
+  cr                  | "\r"
+  vertical_tab        | "\u{b}"
+  form_feed           | "\u{c}"
+  next_line           | "\u{85}"
+  line_separator      | "\u{2028}"
+  paragraph_separator | "\u{2029}"
+}
+
+table Written | words: Str {
+  good        | "2026-03-02 woke 7am"
+  commented   | "2026-03-02 woke 7am # café"
+  bad         | "oops # 2026-03-02 woke 7am"
+  comment     | "# March"
+  blank       | " "
+}
+
+test "every line is kept or pointed out by its number, however it ends" (
+  lines: List<(Written, Ending)>,
+) {
+  var text = "", good = List<Int>(), bad = List<Int>()
+  for index, (line, ending) in lines {
+    text.add("{line.words}{ending.characters}")
+    if line is :good | :commented { good.push(index + 1) }
+    if line == :bad { bad.push(index + 1) }
+  }
+
+  var notes = Notes()
+  notes.read("dad", text)
+  expect (notes.lines.map(line => line.number), notes.bad_lines.map(line => line.number))
+    == (good, bad)
+}
