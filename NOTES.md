@@ -17,6 +17,7 @@
 
 ## Other rules
 Reading and joining:
+- A line, and so a comment, ends at any of Unicode's line breaks, such as a CR alone.
 - Words may be in any case, and commas are optional. `6:40` is refused, since it could be morning or evening. Years run from 0001 to 9998.
 - A time that's earlier than the one before it on its line is on the next day. It's refused as out of order if that makes it 18 or more hours later, or if the two are equal.
 - `awake` straight after `asleep` on a line ends that sleep. Two `asleep`s in a row, or a `woke` with no `asleep` just before it, mean that an event was missed, so the line says nothing of the time between.

@@ -77,9 +77,14 @@ pub fn Notes.read(edit self, file: Str, text: Str) {
   }
 }
 
+// Unicode's line breaks, other than LF.
+const line_breaks: List<Text> = ["\r\n", "\r", "\u{b}", "\u{c}", "\u{85}", "\u{2028}", "\u{2029}"]
+
 // A file's lines, without their comments or the space around them.
-fn lines_of(text: Str) -> List<Str> {
-  text.trim_prefix("\u{feff}").lines().map(line => unicode.trim(line.cut('#').0))
+fn lines_of(text: Str) -> List<Text> {
+  var plain: Text = text.trim_prefix("\u{feff}")
+  for line_break in line_breaks { plain = plain.replace(line_break, "\n") }
+  plain.lines().map(line => "{unicode.trim(line.cut('#').0)}")
 }
 
 fn parse_line(written: Str) -> List<Entry> {
