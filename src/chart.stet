@@ -5,6 +5,7 @@ import ./dropping { Several }
 import ./fates { Story }
 import ./joining { Joined }
 import ./rows { Row }
+import ./sleeps
 import ./timeline
 import ./tracks
 
@@ -47,7 +48,7 @@ pub fn make(joined: Joined, chosen_start: Hour?, drop_after: Several) -> Chart? 
   start = chosen_start else rows.best_start(merged)
   day_rows = rows.cut(merged, start)
   if day_rows.is_empty() { return none }
-  calendar = days.find(merged, joined.loose_ends.map(end => end.entry.at))
+  calendar = days.find(merged, sleeps.find(merged), joined.loose_ends.map(end => end.entry.at))
   regular = tracks.follow(calendar, drop_after).filter(track => track.is_regular())
   Chart {
     start,
