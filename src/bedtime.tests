@@ -15,3 +15,20 @@ test "a bedtime after midnight counts, though the day before has no notes" {
   expect summary.bedtime_finding(charted("2026-03-02 asleep 00:30, woke 08:00"))
     == "Bedtime: usually 00:30."
 }
+
+// From 16:00 until 01:00.
+type BedMinute = Int where 16 * 60 <= it < 25 * 60
+type Nights = List<BedMinute?> where it.size <= 8
+
+test "each night that's noted has its bedtime, whatever else has notes" (nights: Nights) {
+  var text = "1969-01-01 asleep 13:00, woke 14:00\n", expected = List<Bedtime>()
+  for day, night in nights {
+    at = night else continue
+    text.add("{clock.date(day + at / 1440)} asleep {clock.time_text(at)}, woke 08:00\n")
+    expected.push(Bedtime { day, at })
+  }
+
+  calendar = days_in(text)
+  expect calendar.filter_map(day => day.bedtime.map(at => Bedtime { day: day.number, at }))
+    == expected
+}
