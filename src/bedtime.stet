@@ -1,6 +1,10 @@
-// Follows bedtime as it drifts.
-import ./days { Day }
+// Finds each night's bedtime, and follows it as it drifts.
+import ./clock { hour }
 import ./habit
+import ./sleeps { Sleep }
+
+const earliest_bedtime = 16 * hour
+const latest_bedtime = 25 * hour
 
 // The trend is the median of the bedtimes within this many days each side.
 pub const smoothing = 3
@@ -8,8 +12,29 @@ pub const smoothing = 3
 // `at` is counted from the midnight that began the day.
 pub data Bedtime { day: Int, at: Int }
 
-pub fn trend(calendar: [Day]) -> List<Bedtime> {
-  noted = calendar.filter_map(day => day.bedtime.map(at => Bedtime { day: day.number, at }))
+// Returns the bedtimes in order. `loose_ends` has the times of events that belong to a sleep which
+// isn't on the timeline.
+pub fn find(all_sleeps: [Sleep], loose_ends: [Int]) -> List<Bedtime> {
+  var by_day = Map<Int, Int>()
+  for sleep in all_sleeps {
+    if sleep.kind == :nap { continue }
+    day = clock.day_of(sleep.span.start - earliest_bedtime)
+    _ = by_day.get_or_insert(day, sleep.span.start - clock.midnight(day))
+  }
+
+  // After a loose end in the evening, the first sleep on record may be the night's second.
+  for at in loose_ends {
+    day = clock.day_of(at - sleeps.evening)
+    if by_day.get(day) is some(bedtime) and at < clock.midnight(day) + bedtime {
+      _ = by_day.swap_remove(day)
+    }
+  }
+
+  by_day.retain((_, at) => at < latest_bedtime)
+  by_day.map((day, at) => Bedtime { day, at }).sorted_by(night => night.day)
+}
+
+pub fn trend(noted: [Bedtime]) -> List<Bedtime> {
   noted.map(night => {
     first = noted.partition_point(other => other.day < night.day - smoothing)
     last = noted.partition_point(other => other.day <= night.day + smoothing)

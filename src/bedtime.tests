@@ -1,10 +1,10 @@
 import ./clock
-import ./helpers { charted, days_in, diary }
+import ./helpers { charted, diary }
 import ./summary
 
 fn trend_of(times: [Str]) -> List<Text> {
   lines = times.map(at => if at.is_empty() { "" } else { "awake 18:00, asleep {at}, woke 06:00" })
-  trend(days_in(diary(lines))).map(night => clock.time_text(night.at))
+  trend(charted(diary(lines)).bedtimes).map(night => clock.time_text(night.at))
 }
 
 expect trend_of(["19:00", "19:00", "23:00", "19:00"]) == ["19:00", "19:00", "19:00", "19:00"]
@@ -28,7 +28,5 @@ test "each night that's noted has its bedtime, whatever else has notes" (nights:
     expected.push(Bedtime { day, at })
   }
 
-  calendar = days_in(text)
-  expect calendar.filter_map(day => day.bedtime.map(at => Bedtime { day: day.number, at }))
-    == expected
+  expect charted(text).bedtimes == expected
 }

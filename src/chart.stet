@@ -1,4 +1,5 @@
 // Everything that's worked out from the notes, ready to be drawn or printed.
+import ./bedtime { Bedtime }
 import ./clock { Hour }
 import ./days { Day }
 import ./dropping { Several }
@@ -9,7 +10,13 @@ import ./sleeps
 import ./timeline
 import ./tracks
 
-pub data Chart { start: Hour, rows: List<Row>, days: List<Day>, stories: List<Story> }
+pub data Chart {
+  start: Hour,
+  rows: List<Row>,
+  days: List<Day>,
+  bedtimes: List<Bedtime>,
+  stories: List<Story>,
+}
 
 // Returns none if the notes don't say what the child was doing at any time.
 pub fn make(joined: Joined, chosen_start: Hour?, drop_after: Several) -> Chart? {
@@ -48,12 +55,14 @@ pub fn make(joined: Joined, chosen_start: Hour?, drop_after: Several) -> Chart? 
   start = chosen_start else rows.best_start(merged)
   day_rows = rows.cut(merged, start)
   if day_rows.is_empty() { return none }
-  calendar = days.find(merged, sleeps.find(merged), joined.loose_ends.map(end => end.entry.at))
+  all_sleeps = sleeps.find(merged)
+  calendar = days.find(merged, all_sleeps)
   regular = tracks.follow(calendar, drop_after).filter(track => track.is_regular())
   Chart {
     start,
     rows: day_rows,
     days: calendar,
+    bedtimes: bedtime.find(all_sleeps, joined.loose_ends.map(end => end.entry.at)),
     stories: fates.tell(regular, calendar, drop_after),
   }
 }

@@ -1,9 +1,13 @@
-import ./helpers { Break, NapMinute, Reach, between_nights, days_in, nap_like, on_day_zero }
+import ./helpers {
+  Break, NapMinute, Reach, between_nights, charted, days_in, nap_like, on_day_zero,
+}
 
 fn naps(lines: [Str]) -> List<Text> { days_in(on_day_zero(lines))[0].naps.map(nap => nap.text()) }
 
 fn bedtime(lines: [Str]) -> Text? {
-  days_in(on_day_zero(lines))[0].bedtime.map(minute => clock.time_text(minute))
+  charted(on_day_zero(lines)).bedtimes
+    .first_where(night => night.day == 0)
+    .map(night => clock.time_text(night.at))
 }
 
 test "a short stir doesn't end a nap" {
@@ -49,11 +53,12 @@ test "a near night only takes in a sleep that goes outside 07:00-19:00" (
   after: Break,
 ) {
   sleep = nap_like(minute, back, on)
-  day = days_in(on_day_zero([between_nights(sleep, before, after)]))[0]
+  line = between_nights(sleep, before, after)
+  day = days_in(on_day_zero([line]))[0]
   if (sleep.start >= 7 * 60 and sleep.end <= 19 * 60) or min(before, after) >= 60 {
     night = sleep.end + after
     expect day.naps == [sleep]
-    expect day.bedtime == if night >= 16 * 60 { night } else { none }
+    expect bedtime([line]) == if night >= 16 * 60 { clock.time_text(night) } else { none }
   } else {
     expect day.naps == []
   }

@@ -126,7 +126,7 @@ fn segment(chart: Chart, page: Layout, first: Int, second: Int) -> (Point, Point
 
 fn bedtime_trend(chart: Chart, page: Layout) -> Html {
   var parts = List<Html>()
-  trend = bedtime.trend(chart.days)
+  trend = bedtime.trend(chart.bedtimes)
   for index in 1..trend.size {
     (before, after) = (trend[index - 1], trend[index])
     if after.day - before.day > bedtime.smoothing { continue }

@@ -236,7 +236,7 @@ fn expect_true_trend_lines(made: Chart, picture: Picture) {
   }
 
   expect links == made.stories.flat_map(story => steps_within_rows(middles(story), made.start))
-  trend = bedtime.trend(made.days).map(night => night.day * 1440 + night.at)
+  trend = bedtime.trend(made.bedtimes).map(night => night.day * 1440 + night.at)
   expect bedtimes
     == steps_within_rows(trend, made.start).filter(((from, to)) => to - from < 3 * 1440 + 720)
 }

@@ -57,7 +57,7 @@ pub fn nap_finding(index: Int, story: Story) -> Text {
 }
 
 pub fn bedtime_finding(chart: Chart) -> Text {
-  trend = bedtime.trend(chart.days)
+  trend = bedtime.trend(chart.bedtimes)
   first = trend.first() else return "Bedtime: not recorded."
   last = trend[trend.size - 1]
   times = trend.map(night => night.at)
