@@ -63,3 +63,24 @@ test "a near night only takes in a sleep that goes outside 07:00-19:00" (
     expect day.naps == []
   }
 }
+
+test "the first of two false starts is night, if the night is within an hour" {
+  lines = ["asleep 19:20, woke 19:40, asleep 19:56, woke 20:10, asleep 20:30, woke 06:30"]
+  expect naps(lines) == []
+  expect bedtime(lines) == "19:20"
+}
+
+test "a night isn't a nap because whoever noted it left" {
+  expect naps(["asleep 19:30, until 20:30"]) == []
+  expect bedtime(["asleep 19:30, until 20:30"]) == "19:30"
+}
+
+test "a night isn't a nap because most of it is disputed" {
+  expect naps(["asleep 19:30, woke 06:30", "woke 20:30"]) == []
+  expect naps(["asleep 01:00, woke 07:30", "asleep 06:10"]) == []
+}
+
+test "a false start or a lie-in isn't a nap because the night lacks its other end" {
+  expect naps(["asleep 19:10, woke 19:40, asleep 20:00"]) == []
+  expect naps(["woke 05:50, asleep 06:20, woke 07:00"]) == []
+}
