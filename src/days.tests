@@ -84,3 +84,75 @@ test "a false start or a lie-in isn't a nap because the night lacks its other en
   expect naps(["asleep 19:10, woke 19:40, asleep 20:00"]) == []
   expect naps(["woke 05:50, asleep 06:20, woke 07:00"]) == []
 }
+
+// How a night is written down. The last two say how far into it the dispute or the leaving comes.
+type NightNotes = whole | one_end | disputed(Reach) | left(Reach)
+type Dozes = List<(Break, Reach)> where it.size <= 3
+type Lateness = Int where 0 <= it < 4 * 60
+
+fn written(sleep: Span) -> Text {
+  "asleep {clock.time_text(sleep.start)}, woke {clock.time_text(sleep.end)}"
+}
+
+// README.md's rule, for a sleep that's this far from the night.
+fn should_be_nap(sleep: Span, from_night: Int) -> Bool {
+  (sleep.start >= 7 * 60 and sleep.end <= 19 * 60) or from_night >= 60
+}
+
+test "the evening's naps are the same, however little is known of the night" (
+  lateness: Lateness,
+  dozes: Dozes,
+  notes: NightNotes,
+) {
+  night = 18 * 60 + lateness
+  begun = "asleep {clock.time_text(night)}"
+  var lines: List<Text> = match notes {
+    :whole => ["{begun}, woke 05:00"]
+    :one_end => [begun]
+    :disputed(after) => [
+      "{begun}, woke 05:00",
+      "woke {clock.time_text(max(night + after, 19 * 60) + 1)}",
+    ]
+    :left(after) => ["{begun}, until {clock.time_text(night + after + 1)}"]
+  }
+
+  var next = night, expected = List<Text>()
+  for (gap, length) in dozes {
+    end = min(next - gap, 21 * 60)
+    doze = Span { start: end - length - 1, end }
+    lines.push(written(doze))
+    if should_be_nap(doze, night - doze.end) { expected.insert(0, doze.text()) }
+    next = doze.start
+  }
+
+  expect naps(lines.map(line => line[..])) == expected
+}
+
+test "the morning's naps are the same, however little is known of the night" (
+  lateness: Lateness,
+  dozes: Dozes,
+  notes: NightNotes,
+) {
+  night = 4 * 60 + lateness
+  ended = "woke {clock.time_text(night)}"
+  var lines: List<Text> = match notes {
+    :whole => ["asleep 01:00, {ended}"]
+    :one_end => [ended]
+    :disputed(before) => [
+      "asleep 01:00, {ended}",
+      "asleep {clock.time_text(min(night - before, 7 * 60) - 1)}",
+    ]
+    :left(after) => ["asleep 01:00, until {clock.time_text(61 + after)}", ended]
+  }
+
+  var previous = night, expected = List<Text>()
+  for (gap, length) in dozes {
+    start = max(previous + gap, 6 * 60)
+    doze = Span { start, end: start + length + 1 }
+    lines.push(written(doze))
+    if should_be_nap(doze, doze.start - night) { expected.push(doze.text()) }
+    previous = doze.end
+  }
+
+  expect naps(lines.map(line => line[..])) == expected
+}
