@@ -35,7 +35,9 @@ Naps and bedtime:
 - A break of up to 15 minutes, or a disputed stretch, doesn't split a sleep.
 - A sleep that starts at or after 07:00 and ends by 19:00 that day is a nap, however near the night's sleep it is. It's never bedtime.
 - Any other nap lies between 06:00 and 21:00, lasts at most 90 minutes if it starts from 18:00, and is at least an hour from any sleep that doesn't fit those times. All other sleep is night.
-- A possible nap, which is night only because of that hour, isn't a sighting of any nap, or one of the day's naps, and it spares only the naps whose usual time it shares a minute with.
+- For that hour, a sleep is also night if it doesn't fit those times once disputed minutes count as sleep, and so is an event from 18:00 to 07:00 with no other end.
+- A sleep that starts from 18:00 or lasts past 19:00, and whose waking nobody saw, is night unless it would be short and early enough for a nap had it gone on to the next event. Leaving a sleep with `until` gets no warning.
+- A possible nap, which is night though what's agreed of it fits a nap's times, isn't a sighting of any nap, or one of the day's naps, and it spares only the naps whose usual time it shares a minute with.
 - Bedtime is the first night sleep that starts from 16:00 and before 01:00. There's none if an event with no other end comes between 18:00 and it. Its line is the median over three days each side.
 - A nap's usual time is the median of its last five sightings. A nap can continue a regular track up to about three hours from that, or two if the usual time is unknown that day.
 - A track with a possible nap at its usual time doesn't take a nap from the usual time of a regular track that has none.

@@ -46,6 +46,8 @@ A sleep that starts at or after 07:00 and ends by 19:00 that day is a nap, howev
 
 Other sleeps can fit a nap's hours and length too: from 06:00 to 21:00, and at most 90 minutes if they start from 18:00. If one is less than an hour from the night's sleep, **the notes can't tell it from a nap.** Such a *possible nap* is drawn as night, and may be taken for bedtime. If it shares a minute or more with a nap's usual time, that day has no dashed outline for the nap, and is no step toward its fading or being dropped. Nor does it start the count again, so if it happens every day the chart says just when the nap was last seen. The 60 days still run from then.
 
+The night counts for this even if it's disputed, or only one end of it was noted. An evening sleep that you leave with `until` is a possible nap too, unless a later note shows that it ended in time to be a nap.
+
 A nap is still dropped when the night itself moves over its usual time.
 
 ## When a nap is called merged

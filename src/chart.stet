@@ -55,14 +55,15 @@ pub fn make(joined: Joined, chosen_start: Hour?, drop_after: Several) -> Chart? 
   start = chosen_start else rows.best_start(merged)
   day_rows = rows.cut(merged, start)
   if day_rows.is_empty() { return none }
-  all_sleeps = sleeps.find(merged)
+  loose_ends = joined.loose_ends.map(end => end.entry.at)
+  all_sleeps = sleeps.find(merged, joined.event_times, loose_ends)
   calendar = days.find(merged, all_sleeps)
   regular = tracks.follow(calendar, drop_after).filter(track => track.is_regular())
   Chart {
     start,
     rows: day_rows,
     days: calendar,
-    bedtimes: bedtime.find(all_sleeps, joined.loose_ends.map(end => end.entry.at)),
+    bedtimes: bedtime.find(all_sleeps, loose_ends),
     stories: fates.tell(regular, calendar, drop_after),
   }
 }

@@ -108,7 +108,7 @@ test "the evening's naps are the same, however little is known of the night" (
   begun = "asleep {clock.time_text(night)}"
   var lines: List<Text> = match notes {
     :whole => ["{begun}, woke 05:00"]
-    :one_end => [begun]
+    :one_end => ["awake 05:00, until 05:01", begun]
     :disputed(after) => [
       "{begun}, woke 05:00",
       "woke {clock.time_text(max(night + after, 19 * 60) + 1)}",
@@ -137,7 +137,7 @@ test "the morning's naps are the same, however little is known of the night" (
   ended = "woke {clock.time_text(night)}"
   var lines: List<Text> = match notes {
     :whole => ["asleep 01:00, {ended}"]
-    :one_end => [ended]
+    :one_end => [ended, "awake 23:00, until 23:01"]
     :disputed(before) => [
       "asleep 01:00, {ended}",
       "asleep {clock.time_text(min(night - before, 7 * 60) - 1)}",
@@ -155,4 +155,16 @@ test "the morning's naps are the same, however little is known of the night" (
   }
 
   expect naps(lines.map(line => line[..])) == expected
+}
+
+test "a sleep that was left is a nap if it's in the day, or is known to have ended in time" {
+  expect naps(["asleep 17:59, until 19:00"]) == ["17:59-19:00"]
+  expect naps(["asleep 17:59, until 19:01"]) == []
+  expect naps(["asleep 18:30, until 18:45", "awake 20:00"]) == ["18:30-18:45"]
+  expect naps(["asleep 18:30, until 18:45", "awake 20:01"]) == []
+}
+
+test "a loose end in the day isn't taken for the night" {
+  expect naps(["woke 17:59", "asleep 18:30, woke 19:10"]) == ["18:30-19:10"]
+  expect naps(["asleep 06:10, woke 06:40, asleep 07:00"]) == ["06:10-06:40"]
 }

@@ -17,7 +17,8 @@ const longest_joined_sleep = 14 * hour
 // A falling asleep with no waking, or a waking with no falling asleep.
 pub data LooseEnd { file: Text, line_number: Int, entry: Entry }
 
-pub data Joined { reports: List<Report>, loose_ends: List<LooseEnd> }
+// `event_times` says when anybody saw the child wake, fall asleep or be awake, in order.
+pub data Joined { reports: List<Report>, loose_ends: List<LooseEnd>, event_times: List<Int> = [] }
 
 pub fn join(lines: [Line]) -> Joined {
   claim every minute: Int {
@@ -28,8 +29,12 @@ pub fn join(lines: [Line]) -> Joined {
   }
 
   events = events_in(lines)
-  Joined { reports, loose_ends } = stated_in(lines, events)
-  Joined { reports: with_objections(reports, events), loose_ends: untied(loose_ends, reports) }
+  Joined { reports, loose_ends, .. } = stated_in(lines, events)
+  Joined {
+    reports: with_objections(reports, events),
+    loose_ends: untied(loose_ends, reports),
+    event_times: events.map(event => event.at),
+  }
 }
 
 // What each line says, with its open ends joined to other lines where they can be.

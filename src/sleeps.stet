@@ -18,34 +18,45 @@ const shortest_break_from_night = hour
 
 pub type Kind =
   | nap
-  | possible_nap  // night, but only because it's near the night's sleep
+  | possible_nap  // night, though it has a nap's hours and length
   | night
 
 pub data Sleep { span: Span, kind: Kind }
 
-// Returns the sleeps in order.
-pub fn find(timeline: Timeline) -> List<Sleep> {
-  spans = agreed_spans(timeline)
-  List.filled_by(spans.size, index => Sleep {
-    span: spans[index],
-    kind: if is_nap(spans, index) {
-      :nap
-    } else if is_by_day(spans[index]) {
-      :possible_nap
-    } else {
-      :night
-    },
+// Returns the sleeps in order. `events` has the time of everything that anybody saw, in order, and
+// `loose_ends` the times of those that belong to a sleep which isn't on the timeline.
+pub fn find(timeline: Timeline, events: [Int], loose_ends: [Int]) -> List<Sleep> {
+  agreed = spans(timeline, with_disputes: false)
+
+  // The notes may show a night only in part: by its start, by one end, or as disputed.
+  nights = [
+    agreed.filter(sleep => not is_by_day(sleep) or is_left_in_evening(sleep, events)),
+    spans(timeline, with_disputes: true).filter(sleep => not is_by_day(sleep)),
+    loose_ends.filter(at => not is_daytime(at)).sorted().map(at => Span { start: at, end: at }),
+  ]
+
+  agreed.map(span => {
+    is_nap = not is_left_in_evening(span, events)
+      and (is_always_a_nap(span) or not nights.any(some_nights => is_near(span, some_nights)))
+    Sleep {
+      span,
+      kind: if is_nap { :nap } else if is_by_day(span) { :possible_nap } else { :night },
+    }
   })
 }
 
-// Each sleep runs from one agreed minute to another. A dispute in its middle doesn't split it,
-// since that would make two naps of one.
-fn agreed_spans(timeline: Timeline) -> List<Span> {
+// Each sleep runs from one agreed minute to another, unless disputed minutes count as sleep too. A
+// dispute in its middle never splits it, since that would make two naps of one.
+fn spans(timeline: Timeline, with_disputes: Bool) -> List<Span> {
   var found = List<Span>(), disputed_since_last = 0
   for day in timeline.recorded_days() {
     for offset, state in timeline.day_from(clock.midnight(day)) {
-      if state == :disputed { disputed_since_last += 1 }
-      if state != :asleep { continue }
+      if state == :disputed and not with_disputes {
+        disputed_since_last += 1
+        continue
+      }
+
+      if state is :awake | :unrecorded { continue }
       minute = clock.midnight(day) + offset
       if edit found.last() is some(last)
           and minute - last.end - disputed_since_last <= longest_stir {
@@ -61,17 +72,25 @@ fn agreed_spans(timeline: Timeline) -> List<Span> {
   found
 }
 
-fn is_nap(all_sleeps: [Span], index: Int) -> Bool {
-  sleep = all_sleeps[index]
+// Whether a sleep in the evening may have gone on into the night, after whoever noted it had left.
+fn is_left_in_evening(sleep: Span, events: [Int]) -> Bool {
   start = clock.time_of_day(sleep.start)
-  if start >= always_a_nap.start and start + sleep.length() <= always_a_nap.end { return true }
-  follows_night = all_sleeps.get(index - 1) is some(before)
-    and not is_by_day(before)
-    and sleep.start - before.end < shortest_break_from_night
-  leads_into_night = all_sleeps.get(index + 1) is some(after)
-    and not is_by_day(after)
-    and after.start - sleep.end < shortest_break_from_night
-  is_by_day(sleep) and not follows_night and not leads_into_night
+  if start < evening and start + sleep.length() <= always_a_nap.end { return false }
+  next_event = events.get(events.partition_point(at => at < sleep.end)) else return true
+  not is_by_day(Span { start: sleep.start, end: next_event })
+}
+
+// The nights have to be in order, and mustn't overlap.
+fn is_near(sleep: Span, nights: [Span]) -> Bool {
+  too_early = nights.partition_point(night => sleep.start - night.end >= shortest_break_from_night)
+  nights.get(too_early) is some(night) and night.start - sleep.end < shortest_break_from_night
+}
+
+fn is_daytime(minute: Int) -> Bool { always_a_nap.start <= clock.time_of_day(minute) < evening }
+
+fn is_always_a_nap(sleep: Span) -> Bool {
+  start = clock.time_of_day(sleep.start)
+  start >= always_a_nap.start and start + sleep.length() <= always_a_nap.end
 }
 
 fn is_by_day(sleep: Span) -> Bool {
