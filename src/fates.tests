@@ -106,6 +106,12 @@ test "a nap that jumps isn't dropped on account of one that nobody watched" {
     == [:continuing, :out_of_sight]
 }
 
+test "a nap that jumps isn't dropped because the notes stop before the other nap" {
+  until_three = "awake 06:00, asleep 13:15, woke 14:15, until 15:00"
+  expect fates(watched_days(5, [morning, late]) + List.filled(9, until_three))
+    == [:out_of_sight, :out_of_sight, :continuing]
+}
+
 test "a nap that jumps to another time isn't dropped" {
   expect fates(watched_days(5, [morning]) + watched_days(20, [late]))
     == [:out_of_sight, :continuing]
