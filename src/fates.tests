@@ -112,6 +112,47 @@ test "a nap that jumps isn't dropped because the notes stop before the other nap
     == [:out_of_sight, :out_of_sight, :continuing]
 }
 
+// What became of the notes of a nap that was taken, and of this much time on each side.
+type Margin = Int where 0 <= it <= 30
+type NapNotes = kept | lost(Margin) | denied
+type PatchyWeek = [[NapNotes; 2]; 7]
+
+// The lines for a day with naps of 45 minutes, which start at these times.
+fn with_patchy_naps(day: Int, naps: [(Int, NapNotes)]) -> Text {
+  var text = "{clock.date(day)} awake 06:00", denials = ""
+  for (start, notes) in naps.sorted_by(nap => nap.0) {
+    if notes is :lost(margin) {
+      text.add(
+        ", until {clock.time_text(start - margin)}, awake {clock.time_text(start + 45 + margin)}"
+      )
+      continue
+    }
+
+    (from, to) = (clock.time_text(start), clock.time_text(start + 45))
+    text.add(", asleep {from}, woke {to}")
+    if notes == :denied { denials.add("{clock.date(day)} awake {from}, until {to}\n") }
+  }
+
+  "{text}, until 21:00\n{denials}"
+}
+
+test "lost notes of the other naps neither drop one that jumps, nor save one that has gone" (
+  is_first: Bool,
+  has_gone: Bool,
+  later: PatchyWeek,
+) {
+  (own, moved, others) = if is_first { (480, 720, [930, 1065]) } else { (1065, 825, [480, 615]) }
+  var text = diary(watched_days(5, [own, others[0], others[1]].sorted().map(start => (start, 45))))
+  for nth, notes in later {
+    var naps: List<(Int, NapNotes)> = [(others[0], notes[0]), (others[1], notes[1])]
+    if not has_gone { naps.push((moved, :kept)) }
+    text.add(with_patchy_naps(5 + nth, naps))
+  }
+
+  expect charted(text).stories[if is_first { 0 } else { 2 }].fate
+    == if has_gone { Fate.dropped(11, none) } else { Fate.continuing }
+}
+
 test "a nap that jumps to another time isn't dropped" {
   expect fates(watched_days(5, [morning]) + watched_days(20, [late]))
     == [:out_of_sight, :continuing]
