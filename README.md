@@ -35,7 +35,7 @@ A nap that's been seen three times gets a letter and a color. It's called droppe
 
 - At least 8 of the hours from 07:00 to 19:00 are known.
 - At most 10 minutes are unknown from an hour before its usual time to an hour after.
-- The child had fewer naps than the most on its last five days. Patchy notes don't lower that: a lettered nap that nobody watched on one of those days counts as taken then, if the two have ever been seen on the same day.
+- The child had fewer naps than the most on its last five days. Patchy notes don't lower that: a lettered nap that nobody watched on one of those days counts as taken then, if the two have ever been seen on the same day. Nor do they make this day look short: another nap is left out of the comparison if its time is unknown now.
 - No possible nap, as described below, shares a minute with its usual time.
 
 Those days are drawn as dashed outlines. Other days neither count nor start the count again.

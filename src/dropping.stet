@@ -1,7 +1,7 @@
 // Decides when a nap has been dropped. Only a day that would have shown the nap counts against it.
 import ./clock { Span, hour }
 import ./days { Day }
-import ./habit { Habit, NapCount }
+import ./habit { Habit, OtherNaps }
 
 // How many well-recorded days without a nap it takes. They have to fit in a habit's lifetime.
 pub type Several = Int where 3 <= it <= 30
@@ -33,10 +33,18 @@ spec fn would_show(day: Day, usual: Span) -> Bool {
     and known(day, usual.start - 60, usual.end + 60) >= usual.end - usual.start + 110
 }
 
-spec fn accounts_for(day: Day, usual: Span) -> Bool {
-  would_show(day, usual) or any nap in day.naps {
-    max(nap.start, usual.start - 60) < min(nap.end, usual.end + 60)
+spec fn naps_within_an_hour(day: Day, times: Span) -> Bool {
+  any nap in day.naps {
+    max(nap.start, times.start - 60) < min(nap.end, times.end + 60)
   }
+}
+
+spec fn accounts_for(day: Day, usual: Span) -> Bool {
+  would_show(day, usual) or naps_within_an_hour(day, usual)
+}
+
+spec fn says_something_of(day: Day, times: Span) -> Bool {
+  known(day, times.middle(), times.middle() + 1) == 1 or naps_within_an_hour(day, times)
 }
 
 // The rule as README.md gives it, with its own numbers.
@@ -44,8 +52,10 @@ pub spec fn shows_absence(day: Day, nap: Habit) -> Bool {
   nap.last_day < day.number <= nap.last_day + 60
     and known(day, 420, 1140) >= 480
     and would_show(day, nap.usual)
-    and any count in nap.counts {
-      day.naps.size < count.seen + count.unwatched.count(other => accounts_for(day, other))
+    and any others in nap.others {
+      day.naps.size
+        <= others.seen.count(other => says_something_of(day, other))
+          + others.unwatched.count(other => accounts_for(day, other))
     }
 }
 
@@ -67,13 +77,28 @@ pub fn is_watched(day: Day, usual: Span) -> Bool {
 fn is_counted(day: Day, usual: Span) -> Bool {
   claim result == accounts_for(day, usual)
 
-  is_watched(day, usual) or day.naps.any(nap => nap.overlaps(watch_around(usual)))
+  is_watched(day, usual) or has_nap_near(day, usual)
 }
 
-// Whether a day is short of a nap, beside an earlier one. A nap that was unwatched then is taken to
-// have gone on, unless it may be going on unseen now too.
-fn has_fewer_naps(day: Day, earlier: NapCount) -> Bool {
-  day.naps.size < earlier.seen + earlier.unwatched.count(usual => is_counted(day, usual))
+// Whether a nap at this time would have left no trace in a day's notes.
+fn is_hidden(day: Day, times: Span) -> Bool {
+  claim result == not says_something_of(day, times)
+
+  known_minutes(day, times.middle(), times.middle() + 1) == 0 and not has_nap_near(day, times)
+}
+
+fn has_nap_near(day: Day, times: Span) -> Bool {
+  claim result == naps_within_an_hour(day, times)
+
+  day.naps.any(nap => nap.overlaps(watch_around(times)))
+}
+
+// Whether a day is short of a nap, beside an earlier one that had it and these others. One that was
+// unwatched then is taken to have gone on. Any that may be going on unseen now is left out.
+fn has_fewer_naps(day: Day, others: OtherNaps) -> Bool {
+  day.naps.size
+    <= others.seen.count(times => not is_hidden(day, times))
+      + others.unwatched.count(usual => is_counted(day, usual))
 }
 
 // Whether a day after the last sighting is well recorded and lacks the nap. It has to be short of
@@ -82,7 +107,7 @@ pub fn is_missed(day: Day, nap: Habit) -> Bool {
   claim result == shows_absence(day, nap)
 
   nap.last_day < day.number <= nap.last_day + habit.lifetime
-    and nap.counts.any(count => has_fewer_naps(day, count))
+    and nap.others.any(others => has_fewer_naps(day, others))
     and known_minutes(day, daytime.start, daytime.end) >= least_known_daytime
     and is_watched(day, nap.usual)
 }
@@ -133,7 +158,7 @@ pub fn drop_day(calendar: [Day], nap: Habit, needed: Several) -> Int? {
   claim if result is not none {
     any day in calendar {
       day.number > nap.last_day
-        and (any count in nap.counts { day.naps.size < count.seen + count.unwatched.size })
+        and (any others in nap.others { day.naps.size <= others.seen.size + others.unwatched.size })
         and day.states.any(state => state.is_known)
     }
   }

@@ -4,7 +4,7 @@ import ./helpers { afternoon, days_in, diary, late, on_day_zero, watched_day, wa
 const morning_nap = Habit {
   last_day: -1,
   usual: Span { start: 570, end: 630 },
-  counts: [NapCount { seen: 2 }],
+  others: [OtherNaps { seen: [Span { start: 840, end: 930 }] }],
 }
 
 fn counts(lines: [Str]) -> Bool { is_missed(days_in(on_day_zero(lines))[0], morning_nap) }

@@ -7,26 +7,26 @@ pub const memory = 5
 // After this many days, a habit says nothing about what the child should be doing.
 pub const lifetime = 60
 
-// How many naps the child had on a day. A patchy day shows too few, so `unwatched` has the usual
-// times of the other regular naps that may have been taken with nobody to see.
-pub data NapCount { seen: Int, unwatched: List<Span> = [] }
+// The other naps on a day that had this one. A patchy day shows too few, so `unwatched` has the
+// usual times of the regular naps that may have been taken with nobody to see.
+pub data OtherNaps { seen: List<Span>, unwatched: List<Span> = [] }
 
 // A nap on one day, with its times counted from that day's midnight.
-pub data Sighting { day: Int, nap: Span, naps_that_day: NapCount }
+pub data Sighting { day: Int, nap: Span, others: OtherNaps }
 
-// `counts` has one for each of the latest sightings.
-pub data Habit { last_day: Int, usual: Span, counts: List<NapCount> }
+// `others` has one for each of the latest sightings.
+pub data Habit { last_day: Int, usual: Span, others: List<OtherNaps> }
 
 pub fn Habit.new(sightings: [Sighting]) -> Habit {
   require sightings.size > 0
   claim result.last_day == sightings[sightings.size - 1].day
-  claim result.counts == sightings.last_items(5).map(sighting => sighting.naps_that_day)
+  claim result.others == sightings.last_items(5).map(sighting => sighting.others)
 
   recent = sightings.last_items(memory)
   Habit {
     last_day: sightings[sightings.size - 1].day,
     usual: typical(recent),
-    counts: recent.map(sighting => sighting.naps_that_day),
+    others: recent.map(sighting => sighting.others),
   }
 }
 

@@ -2,7 +2,7 @@
 import ./clock { Span }
 import ./days { Day }
 import ./dropping { Several }
-import ./habit { Habit, NapCount, Sighting }
+import ./habit { Habit, OtherNaps, Sighting }
 import ./matching
 
 // A nap is regular once it's been seen this often. Until then it's a one-off, which is forgotten
@@ -170,12 +170,12 @@ fn add_naps(edit tracks: List<Track>, day: Day, continued: [Int?], open: [Int]) 
     companions = unwatched.filter(
       other => own is some(index) and have_shared_a_day(tracks[index], tracks[other])
     )
-    naps_that_day = NapCount {
-      seen: day.naps.size,
+    others = OtherNaps {
+      seen: day.naps[..position] + day.naps[position + 1..],
       unwatched: companions.map(other => tracks[other].habit().usual),
     }
 
-    add_sighting(edit tracks, own, Sighting { day: day.number, nap, naps_that_day })
+    add_sighting(edit tracks, own, Sighting { day: day.number, nap, others })
   }
 }
 
