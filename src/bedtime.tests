@@ -30,3 +30,9 @@ test "each night that's noted has its bedtime, whatever else has notes" (nights:
 
   expect charted(text).bedtimes == expected
 }
+
+test "bedtimes stay in order when a loose end takes one away" {
+  night = "asleep 19:00, woke 06:00"
+  made = charted(diary(["woke 22:30, asleep 22:45, woke 06:00", night, night, night]))
+  expect made.bedtimes.map(bedtime => bedtime.day) == [1, 2, 3]
+}

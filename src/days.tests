@@ -168,3 +168,8 @@ test "a loose end in the day isn't taken for the night" {
   expect naps(["woke 17:59", "asleep 18:30, woke 19:10"]) == ["18:30-19:10"]
   expect naps(["asleep 06:10, woke 06:40, asleep 07:00"]) == ["06:10-06:40"]
 }
+
+test "nights that have only one end count in whatever order they were written" {
+  lines = List.filled_by(4, day => "{clock.date(3 - day)} asleep 19:10, woke 19:40, asleep 20:00\n")
+  expect days_in(lines.join("")).all(day => day.naps == [])
+}

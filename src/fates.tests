@@ -14,6 +14,13 @@ test "a nap fades, and is dropped on the seventh day without it" {
   expect fates(two_naps() + watched_days(7, [afternoon])) == [:dropped(16, none), :continuing]
 }
 
+test "a nap stops being called fading a week after the last day that could tell" {
+  faded = two_naps() + watched_days(3, [afternoon])
+  unwatched = "asleep 14:00, woke 15:30"
+  expect fates(faded + List.filled(7, unwatched)) == [:fading(3, 7), :continuing]
+  expect fates(faded + List.filled(8, unwatched)) == [:out_of_sight, :continuing]
+}
+
 test "two naps merge into one, whichever of them is nearer to it" {
   expect fates(two_naps() + watched_days(9, [midday])) == [:dropped(16, 1), :continuing]
   expect fates(two_naps() + watched_days(9, [(630, 120)])) == [:continuing, :dropped(16, 0)]

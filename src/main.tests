@@ -46,6 +46,15 @@ test "--drop-after sets how many days it takes to drop a nap" with scenarios {
   })
 }
 
+test "a nap that comes back keeps its letter, unless --drop-after has dropped it" with scenarios {
+  with_notes(() => {
+    usual = watched_days(3, [afternoon])
+    write_file("gran", diary(usual + watched_days(4, []) + usual))
+    expect run_command("--text gran --drop-after 5").stdout.count("Nap ") == 1
+    expect run_command("--text gran --drop-after 4").stdout.count("Nap ") == 2
+  })
+}
+
 test "a loose end is a warning" with scenarios {
   with_notes(() => {
     result = run_command("mum daycare")

@@ -77,3 +77,11 @@ test "a day without a nap has its usual time as of then, and not a later one" {
   [track] = tracks_in(lines) else panic("there's one nap")
   expect [0, 4, 5, 10].map(day => track.time_on(day).start) == [840, 840, 720, 720]
 }
+
+test "a one-off is forgotten after a week, or after as many missed days as drop a nap" {
+  once = watched_days(1, [afternoon])
+  expect sizes(once + List.filled(6, "") + once) == [2]
+  expect sizes(once + List.filled(7, "") + once) == [1, 1]
+  expect follow(days_in(diary(once + watched_days(2, []) + once)), 3).size == 1
+  expect follow(days_in(diary(once + watched_days(3, []) + once)), 3).size == 2
+}
