@@ -4,6 +4,15 @@
 - **Should a third nap stop a merge if it wasn't seen on the dropped nap's last five days?** It does if nobody has watched its usual time since it was last seen, if it's seen again later, or if it begins before the drop is confirmed. Otherwise the merge would be said and drawn across a regular nap, against rule 8.
 - **Should a nap be called dropped if it was never seen on the same day as the nap that's left?** It isn't, as when one of us only ever writes mornings and another only afternoons, on different days. The notes can't tell that from one nap that moved, so the chart says just when it was last seen. The same goes if the other nap was unwatched for over 60 days.
 - **Should a nap merge into a neighbor that nobody watched on its last five days?** It's just called dropped, since README.md says that the neighbor has to be seen on at least half of them.
+- **Should a few minutes' doubt near a nap's time keep it from ever being dropped?** It does. If a 09:00 nap has gone and the only notes start at 08:30, or two of us always differ by 15 minutes on a sleep within an hour of it, the chart says just when it was last seen. The alternative is to watch less than an hour on each side, or to let duplicates' disputes pass.
+- **Should a day count against a nap when another nap may have slipped past the end of the notes?** It does, if the middle of that other nap's old time is known. So a nap that moved by over three hours can then be called dropped. Asking for more would leave real drops unsaid when only the daycare writes.
+- **Should there be a bedtime when the night's start is disputed?** There is: the first agreed minute. So "asleep 19:30, woke 06:30" and somebody else's lone "asleep 23:30" give 23:30. The alternative is no bedtime if the two are over 30 minutes apart.
+- **Should `10:30`, `11:30` or `12:30` be refused on a line that uses am and pm?** They're read on the 24-hour clock, so "asleep 7:30pm, woke 11:30" is 16 hours of sleep, with no warning.
+- **Should clock changes be understood?** They aren't. That night's total is an hour out, and "woke 01:50, asleep 01:10" as the clocks go back is refused. The notes would need a time zone.
+- **Should a track's line and bedtime's be drawn across the rows' edge?** They're left out there, which shows when `--start` falls within a nap's or bedtime's hours. They could go out and come back in, as a merge line does.
+- **Should the picture tell more than six naps apart?** The seventh has the first's color, even if both are still taken, and no bar shows its letter.
+- **Should a note that's far in the future change the findings?** It does. One mistyped year is the end of the notes, so each nap that's still taken is just "last seen".
+- **Should `--out` refuse to replace anything but a chart?** It refuses only the notes that are being read, so `-o *.txt` overwrites the first of them.
 
 ## Rules that must always hold
 1. A minute that several of us report asleep counts once, and no sleep that we agree on is lost.

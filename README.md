@@ -77,8 +77,8 @@ These are proved, for every run that doesn't stop at a run-time check.
 
 **The naps,** once each day's naps and possible naps have been found:
 
-- Every nap is on exactly one track, and no track has two on one day. Matching a day's naps to the expected ones never changes their order. That a nap is put on the right track is only tested.
-- A nap with a letter is called dropped exactly when enough days meet the four conditions above. The date is that of the day which made them enough, and is at least that many days after every sighting. Its usual time, and how many naps the child had on its last five days, counting unwatched ones, are only tested. So it's only tested that a nap which has really gone meets the conditions.
+- Every nap is on exactly one track, and no track has two on one day. Matching a day's naps to the expected ones never changes the order of either. That the expected ones are in order of time, and that a nap is put on the right track, are only tested.
+- A nap with a letter is called dropped exactly when enough days meet the four conditions above. The date is that of the day which made them enough, and is at least that many days after every sighting. Its usual time, and which other naps the child had on its last five days, seen or unwatched, are only tested. So it's only tested that a nap which has really gone meets the conditions.
 - A nap isn't found to merge into another if a third with a letter was seen between them on one of its last five days that had both. The rest of merging is only tested: days on which a nap wasn't seen, the days after its last, how far a neighbor moved and grew, and that real merges are found.
 
 **The picture and the text are only tested.** The tests read the SVG back by its own legend, axis and dates, for generated children at any start hour. They check each minute's color, the totals and the lines along each track and bedtime, and that the outlines, merge lines and margin notes agree with the text.

@@ -1,5 +1,5 @@
-// Finds each calendar day's naps. This doesn't look at the rows, so the hour at which
-// they start can't change a finding.
+// Finds each calendar day's naps. This doesn't look at the rows, so the hour at which they start
+// can't change a finding.
 import ./clock { Span }
 import ./sleeps { Sleep }
 import ./timeline { State, Timeline }
