@@ -1,17 +1,9 @@
 # Notes
 
 ## Open questions
-- **Should a third nap stop a merge if it wasn't seen on the dropped nap's last five days?** It does if nobody has watched its usual time since it was last seen, if it's seen again later, or if it begins before the drop is confirmed. Otherwise the merge would be said and drawn across a regular nap, against rule 8.
-- **Should a nap be called dropped if it was never seen on the same day as the nap that's left?** It isn't, as when one of us only ever writes mornings and another only afternoons, on different days. The notes can't tell that from one nap that moved, so the chart says just when it was last seen. The same goes if the other nap was unwatched for over 60 days.
-- **Should a nap merge into a neighbor that nobody watched on its last five days?** It's just called dropped, since README.md says that the neighbor has to be seen on at least half of them.
-- **Should a few minutes' doubt near a nap's time keep it from ever being dropped?** It does. If a 09:00 nap has gone and the only notes start at 08:30, or two of us always differ by 15 minutes on a sleep within an hour of it, the chart says just when it was last seen. The alternative is to watch less than an hour on each side, or to let duplicates' disputes pass.
-- **Should a day count against a nap when another nap may have slipped past the end of the notes?** It does, if the middle of that other nap's old time is known. So a nap that moved by over three hours can then be called dropped. Asking for more would leave real drops unsaid when only the daycare writes.
 - **Should there be a bedtime when the night's start is disputed?** There is: the first agreed minute. So "asleep 19:30, woke 06:30" and somebody else's lone "asleep 23:30" give 23:30. The alternative is no bedtime if the two are over 30 minutes apart.
 - **Should `10:30`, `11:30` or `12:30` be refused on a line that uses am and pm?** They're read on the 24-hour clock, so "asleep 7:30pm, woke 11:30" is 16 hours of sleep, with no warning.
-- **Should clock changes be understood?** They aren't. That night's total is an hour out, and "woke 01:50, asleep 01:10" as the clocks go back is refused. The notes would need a time zone.
-- **Should a track's line and bedtime's be drawn across the rows' edge?** They're left out there, which shows when `--start` falls within a nap's or bedtime's hours. They could go out and come back in, as a merge line does.
 - **Should the picture tell more than six naps apart?** The seventh has the first's color, even if both are still taken, and no bar shows its letter.
-- **Should a note that's far in the future change the findings?** It does. One mistyped year is the end of the notes, so each nap that's still taken is just "last seen".
 - **Should `--out` refuse to replace anything but a chart?** It refuses only the notes that are being read, so `-o *.txt` overwrites the first of them.
 
 ## Rules that must always hold
@@ -28,7 +20,7 @@
 Reading and joining:
 - A line, and so a comment, ends at any of Unicode's line breaks, such as a CR alone.
 - Words may be in any case, and commas are optional. `6:40` is refused, since it could be morning or evening. Years run from 0001 to 9998.
-- A time that's earlier than the one before it on its line is on the next day. It's refused as out of order if that makes it 18 or more hours later, or if the two are equal.
+- A time that's earlier than the one before it on its line is on the next day. It's refused as out of order if that makes it 18 or more hours later, or if the two are equal. So "woke 01:50, asleep 01:10" is refused even as the clocks go back.
 - `awake` straight after `asleep` on a line ends that sleep. Two `asleep`s in a row, or a `woke` with no `asleep` just before it, mean that an event was missed, so the line says nothing of the time between.
 - Two notes of the same kind of event within 30 minutes are duplicates, unless the opposite event comes between them. A falling asleep is joined to a waking on another line if they're at most 14 hours apart, with only duplicates between them.
 - An event in the middle of somebody's reported sleep disputes it: from a waking to the next event, and from the previous event to a falling asleep. Time that's reported awake is disputed in the same way: from a falling asleep to the next event, and from the previous event to a `woke`. An event at the minute that a report ends disputes none of it. A majority doesn't settle a dispute.
@@ -53,6 +45,12 @@ Naps and bedtime:
 - A one-off is forgotten after 7 days and a regular nap after 60, or either one once it's been missed on enough days to drop a nap. If it comes back after that, it gets a new letter.
 - A nap that nobody watched counts toward the naps of another's last five days until it's dropped or forgotten. Watched means as for a drop: at most 10 minutes unknown from an hour before to an hour after, and no possible nap. It's left out when comparing with a later day that doesn't watch it either, and has no nap within those hours.
 - Another nap that was seen on one of those five days is left out when comparing with a later day on which its middle minute is unknown, and which has no nap within an hour of it.
+- So if the middle of that other nap's old time is known, the day can count, even though that nap may have slipped past the end of the notes.
+- Two naps that were never seen on the same day may be one that moved, so neither is dropped for the other's being the only one left. The same goes if the other was unwatched for over 60 days. The chart says just when the nap was last seen.
+- Minutes that are disputed between duplicates count toward the 10 unknown minutes near a nap's time, like any others. If there are always more, the nap is never dropped.
+- The end of the notes is their latest day, however far off. After a mistyped year, each nap that's still taken is just "last seen".
 - A nap is fading if it was missed on 3 of the last 7 days that either had it or count against it, and the latest of those is within a week of the end of the notes. Otherwise, if it hasn't been seen for over a week, the chart says just when it was last seen.
 - One nap is between two others if its middle is between theirs.
+- A third nap that wasn't seen on the dropped nap's last five days still stops a merge if nobody has watched its usual time since it was last seen, if it's seen again later, or if it begins before the drop is confirmed.
+- A nap doesn't merge into a neighbor that nobody watched on its last five days. It's just dropped.
 - A neighbor's move is that of its nearer edge. If both neighbors moved equally far, the merge is into the one with the earlier letter.

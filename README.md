@@ -27,7 +27,6 @@ Each person keeps a file. A line is a date, and then what they saw, in order:
 - **A line says that you were there between its entries.** `woke 06:30, asleep 19:30` says that there was no nap, so write `until` when you leave, or start a new line. Time between lines is unknown.
 - One person can note the falling asleep and another the waking. If nobody noted the other end, you get a warning and the time stays unknown.
 - The date is that of the line's first entry. A line may run on past midnight.
-- Times are as the wall clock showed them, so the total is an hour out when the clocks change.
 
 ## When a nap is dropped
 
@@ -57,6 +56,13 @@ A dropped nap has merged into a neighbor, earlier or later, that moved at least 
 Two naps aren't neighbors if a third with a letter came between them on any of the dropped nap's last five days, even if that one is dropped too. Nor are they if one came between them after that, up to the day that confirmed the drop. A one-off between them doesn't matter.
 
 On a day when a nap wasn't seen, its usual time stands in. For the third nap, that holds from its first sighting to its last, and for up to 60 days more while nobody has watched its usual time.
+
+## Limits
+
+- A nap isn't dropped if it was never seen on the same day as the nap that's left, or if the hour on each side of it isn't watched.
+- A nap that moved by over three hours can be called dropped when the notes stop early.
+- Clock changes aren't understood. Times are as the wall clock showed them, so that night's total is an hour out.
+- A mistyped year can become the end of the notes.
 
 ## What's proved, and what's tested
 
