@@ -103,6 +103,17 @@ test "the notes are never overwritten" with scenarios {
   })
 }
 
+test "leaving out the chart's name, as in -o *.txt, loses no notes" with scenarios {
+  with_notes(() => {
+    write_file("dad.txt", "# Robin\n{daycare}")
+    write_file("mum.txt", "2026-03-02 awake 17:00, asleep 19:30, woke 06:30\n")
+    result = run_command("-o dad.txt mum.txt")
+    expect (result.exit_code, result.stdout) == (2, "") and result.stderr.contains("dad.txt")
+    expect read_file("dad.txt") == "# Robin\n{daycare}"
+    expect run_command("dad.txt --text").stdout.ends_with("2026-03-02    1h30    15h30\n")
+  })
+}
+
 test "whatever fails, the saved chart is the old one or the new one" with scenarios {
   with_notes(() => check_all_or_nothing("daycare -o chart"))
 }
