@@ -1,6 +1,6 @@
 // These tests run the real main on a simulated machine.
 import server/scenarios { CommandResult, check_all_or_nothing, read_file, run_command, write_file }
-import ./helpers { afternoon, diary, watched_days }
+import ./helpers { Childhood, afternoon, diary, notes_of, watched_days }
 
 const mum = "2026-03-02 woke 06:30, until 08:30, awake 17:00, asleep 19:30\n"
 const dad = "2026-03-01 asleep 7:15pm\n2026-03-03 woke 6:40am\n"
@@ -111,6 +111,68 @@ test "leaving out the chart's name, as in -o *.txt, loses no notes" with scenari
     expect (result.exit_code, result.stdout) == (2, "") and result.stderr.contains("dad.txt")
     expect read_file("dad.txt") == "# Robin\n{daycare}"
     expect run_command("dad.txt --text").stdout.ends_with("2026-03-02    1h30    15h30\n")
+  })
+}
+
+table Form | option: Str {
+  picture  | ""
+  text     | "--text"
+}
+
+// Things that a person might keep in a file, some of which look like part of a chart.
+table Jotting | words: Str {
+  note        | "2026-03-02 asleep 19:30"
+  bad_note    | "2026-03-02 1h30 nap"
+  comment     | "# day         asleep  unknown"
+  about_naps  | "Nap at gran's: asleep 13:00, woke 14:00."
+  about_bed   | "Bedtime: late, after the party"
+  dated       | "2026-03-02    1h30    15h30  teething"
+  markup      | "<b>Robin</b> woke at 6"
+}
+
+fn expect_kept(contents: [u8], form: Form) {
+  write_file("kept", contents)
+  result = run_command("daycare {form.option} -o kept")
+  expect (result.exit_code, result.stdout) == (2, "") and result.stderr.contains("kept")
+  expect scenarios.read_file_bytes("kept") == contents
+}
+
+test "a file of anything but a chart is never replaced" (
+  jottings: List<Jotting>,
+  rest: List<u8>,
+  form: Form,
+) with scenarios {
+  contents = concat([jottings.map(line => "{line.words}\n").join(""), rest])
+  if contents.is_empty() { return }
+  with_notes(() => expect_kept(contents, form))
+}
+
+test "nor is somebody else's picture" with scenarios {
+  drawing = "<svg xmlns=\"http://www.w3.org/2000/svg\">\n<text>Robin</text>\n</svg>\n"
+  with_notes(() => expect_kept(drawing, each(Form.all)))
+}
+
+test "nor is a chart to which somebody has added a line" (
+  jotting: Jotting,
+  position: u8,
+  saved: Form,
+  form: Form,
+) with scenarios {
+  with_notes(() => {
+    var lines = run_command("mum dad daycare {saved.option}").stdout.lines().map(line => "{line}\n")
+    lines.insert(Int(position) % (lines.size + 1), "{jotting.words}\n")
+    expect_kept(lines.join(""), form)
+  })
+}
+
+test "any chart is replaced, by either form" (child: Childhood, saved: Form, form: Form)
+    with scenarios {
+  with_notes(() => {
+    write_file("gran", notes_of(child))
+    write_file("kept", "")
+    expect run_command("gran --drop-after 3 {saved.option} -o kept").exit_code == 0
+    expect run_command("daycare {form.option} -o kept") == CommandResult {}
+    expect read_file("kept") == run_command("daycare {form.option}").stdout
   })
 }
 

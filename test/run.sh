@@ -30,3 +30,39 @@ expect_text err 'no such file or folder'
 
 expect_exit 0 "$PROGRAM" --help
 expect_text out usage
+
+# Notes are kept by whatever name they're reached.
+echo '2026-03-02 asleep 19:30, woke 06:30' > dad
+cp dad dad.copy
+ln -s dad soft
+ln -s soft softer
+ln dad hard
+for name in dad soft softer hard; do
+  expect_exit 2 "$PROGRAM" daycare -o $name
+  expect_text err $name
+  cmp $name dad.copy
+done
+
+# A link to a chart, or to nothing yet, is followed.
+ln -s chart.svg to_chart
+ln -s new to_nothing
+"$PROGRAM" daycare --text > expected
+for name in to_chart to_nothing; do
+  expect_exit 0 "$PROGRAM" daycare --text -o $name
+  cmp "$(readlink $name)" expected
+done
+
+# Devices and pipes are written without being read.
+expect_exit 0 "$PROGRAM" daycare -o /dev/null
+mkfifo pipe
+timeout 60 cat pipe > piped &
+expect_exit 0 "$PROGRAM" daycare --text -o pipe
+wait
+cmp piped expected
+
+# So are the standard streams, even when the shell adds them to a file.
+for stream in /dev/stdout /dev/stderr /dev/fd/1 /dev/fd/2; do
+  cp dad log
+  "$PROGRAM" daycare --text -o $stream >> log 2>&1
+  cat dad expected | cmp - log
+done
