@@ -4,7 +4,6 @@
 - **Should there be a bedtime when the night's start is disputed?** There is: the first agreed minute. So "asleep 19:30, woke 06:30" and somebody else's lone "asleep 23:30" give 23:30. The alternative is no bedtime if the two are over 30 minutes apart.
 - **Should `10:30`, `11:30` or `12:30` be refused on a line that uses am and pm?** They're read on the 24-hour clock, so "asleep 7:30pm, woke 11:30" is 16 hours of sleep, with no warning.
 - **Should the picture tell more than six naps apart?** The seventh has the first's color, even if both are still taken, and no bar shows its letter.
-- **Should `--out` refuse to replace anything but a chart?** It refuses only the notes that are being read, so `-o *.txt` overwrites the first of them.
 
 ## Rules that must always hold
 1. A minute that several of us report asleep counts once, and no sleep that we agree on is lost.
@@ -15,6 +14,7 @@
 6. The order of the files and of their lines, and notes that are given twice, make no difference.
 7. A line that can't be understood is pointed out. It's never skipped or guessed at.
 8. A nap is never said or drawn to merge across another regular nap. Two neighbors that really become one are still called merged.
+9. Saving a chart never destroys anybody's notes.
 
 ## Other rules
 Reading and joining:
@@ -24,7 +24,9 @@ Reading and joining:
 - `awake` straight after `asleep` on a line ends that sleep. Two `asleep`s in a row, or a `woke` with no `asleep` just before it, mean that an event was missed, so the line says nothing of the time between.
 - Two notes of the same kind of event within 30 minutes are duplicates, unless the opposite event comes between them. A falling asleep is joined to a waking on another line if they're at most 14 hours apart, with only duplicates between them.
 - An event in the middle of somebody's reported sleep disputes it: from a waking to the next event, and from the previous event to a falling asleep. Time that's reported awake is disputed in the same way: from a falling asleep to the next event, and from the previous event to a `woke`. An event at the minute that a report ends disputes none of it. A majority doesn't settle a dispute.
-- One bad line stops the chart. `--out` may not be one of the notes.
+- One bad line stops the chart. `--out` may not be one of the notes, even an empty one.
+- The file that `--out` names is looked at just before it's replaced, so bad notes are reported first. One that can't be read is refused.
+- `/dev/stdout` and `/dev/stderr`, also by their numbers, are devices even when the shell has sent them to a file. A link of your own to one is judged by that file.
 
 Rows:
 - Of equally good hours, the rows start at the first from 05:00. Disputed sleep counts as sleep for this.

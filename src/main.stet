@@ -10,13 +10,14 @@ import ./dropping { Several }
 import ./joining { LooseEnd }
 import ./notes { Notes }
 import ./picture
+import ./saved
 import ./summary
 
 // Charts a child's sleep from several people's notes. Each line of a file is a date and what one
 // person saw, as in: 2026-03-02 awake 08:30, asleep 12:30, woke 14:00, until 17:00
 data Options {
   files: Files,
-  out: cli.File?,  // save to this file, in place of printing
+  out: cli.File?,  // save to this file, which has to be new, empty or a chart, in place of printing
   text: Bool,  // write the findings and the totals as text, in place of the SVG
   title: Text = "Sleep chart",  // the picture's heading
   start: Hour?,  // start the rows at this hour, and not the one that cuts the fewest sleeps
@@ -28,6 +29,13 @@ type Files = List<cli.File> where it.size > 0
 Options is cli.Cli { files as "NOTES", out as "-o --out", start as "--start HOUR" }
 
 type Failure = bad_notes(Text) | unusable_file(Text) | write_failed(Text)
+
+// No file is changed except by saving the chart, and then only one that was just found safe.
+claim never uses files except [files.read, io.save_or_print]
+
+claim before io.save_or_print(out, _) {
+  if out is some(path) { last is_safe_to_write(path) returned true }
+}
 
 fn read_notes(options: Options) -> Notes {
   var written = Notes()
@@ -48,6 +56,32 @@ fn warn(end: LooseEnd) {
   io.print_error("{end.file}:{end.line_number}: warning: nobody noted {missing} {event}")
 }
 
+// These are added to and never replaced, even when the shell has sent them to a file.
+const standard_streams: List<Text> = [
+  "/dev/stdout", "/dev/stderr", "/dev/fd/1", "/dev/fd/2", "/proc/self/fd/1", "/proc/self/fd/2",
+]
+
+// Whether writing there would lose nothing but an earlier chart.
+fn is_safe_to_write(path: Path) -> Bool {
+  if standard_streams.has(path.display()) { return true }
+  stat = io.stat(path) else return true
+  if stat.kind != :file or stat.size == 0 { return true }
+  file = io.open(path)
+  opening = file.read_exact(0, saved.opening_size) else return false
+  saved.may_open_a_chart(opening) and saved.is_chart(file.read_all())
+}
+
+fn write(out: Path?, output: Str) {
+  if out is some(path) {
+    is_safe = is_safe_to_write(path) catch e { fail Failure.unusable_file("{e}") }
+    if not is_safe {
+      fail Failure.unusable_file("--out would overwrite {path}, which isn't a chart")
+    }
+  }
+
+  io.save_or_print(out, add => add(output)) catch e { fail Failure.write_failed("{e}") }
+}
+
 fn run(options: Options) {
   written = read_notes(options) catch io.Error(e) { fail Failure.unusable_file("{e}") }
   for bad in written.bad_lines {
@@ -63,9 +97,7 @@ fn run(options: Options) {
   made = chart.make(joined, options.start, options.drop_after)
     else fail Failure.bad_notes("the notes don't cover any stretch of time")
   output = if options.text { summary.text(made) } else { picture.svg(made, options.title) }
-  io.save_or_print(options.out?.path(), add => add(output)) catch e {
-    fail Failure.write_failed("{e}")
-  }
+  write(options.out?.path(), output)
 }
 
 fn report_error(exit_code: u8, message: Str) -> u8 {

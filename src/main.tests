@@ -6,8 +6,17 @@ const mum = "2026-03-02 woke 06:30, until 08:30, awake 17:00, asleep 19:30\n"
 const dad = "2026-03-01 asleep 7:15pm\n2026-03-03 woke 6:40am\n"
 const daycare = "2026-03-02 awake 08:30, asleep 12:30, woke 14:00, until 17:00\n"
 
+const older_chart = """
+  Bedtime: not recorded.
+  Each day starts at 05:00.
+
+  day         asleep  unknown
+  2026-03-01    1h30    15h30
+
+  """
+
 fn with_notes(scene: fn()) {
-  files = [("mum", mum), ("dad", dad), ("daycare", daycare), ("chart", "an older chart")]
+  files = [("mum", mum), ("dad", dad), ("daycare", daycare), ("chart", older_chart)]
   scenarios.run(main, autostart: false, files: files.map(x => (x.0, x.1.bytes)), scene)
 }
 
@@ -76,7 +85,7 @@ test "every bad line is pointed out, and nothing is saved" with scenarios {
       "gran:3: expected asleep, woke, awake or until, but found 'dozed'",
       "sleepchart: 2 lines can't be read",
     ]
-    expect read_file("chart") == "an older chart"
+    expect read_file("chart") == older_chart
   })
 }
 
@@ -174,6 +183,30 @@ test "any chart is replaced, by either form" (child: Childhood, saved: Form, for
     expect run_command("daycare {form.option} -o kept") == CommandResult {}
     expect read_file("kept") == run_command("daycare {form.option}").stdout
   })
+}
+
+test "an empty file is replaced by a text, and that by a picture" with scenarios {
+  with_notes(() => {
+    write_file("gran", "2026-03-02 awake 17:00, asleep 19:30, woke 06:30\n")
+    write_file("chart", "")
+    expect run_command("gran --text -o chart") == CommandResult {}
+    expect run_command("gran -o chart") == CommandResult {}
+    expect read_file("chart") == run_command("gran").stdout
+  })
+}
+
+test "a file that can't be read isn't replaced" with scenarios {
+  with_notes(() => {
+    scenarios.main_host().edit_disk(disk => { disk.denied = ["dad"] })
+    result = run_command("daycare -o dad")
+    expect result.exit_code == 2 and result.stderr.contains("dad")
+    scenarios.main_host().edit_disk(disk => { disk.denied = [] })
+    expect read_file("dad") == dad
+  })
+}
+
+test "two runs can save the same chart at once" with scenarios {
+  with_notes(() => scenarios.check_concurrent("daycare -o chart", "daycare --text -o chart"))
 }
 
 test "whatever fails, the saved chart is the old one or the new one" with scenarios {
