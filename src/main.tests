@@ -89,6 +89,46 @@ test "every bad line is pointed out, and nothing is saved" with scenarios {
   })
 }
 
+test "a time that may lack its pm is pointed out" with scenarios {
+  with_notes(() => {
+    write_file(
+      "gran",
+      """
+        2026-03-02 asleep 7:30pm, woke 11:30
+        2026-03-04 asleep 11:30, woke 2am
+        2026-03-06 asleep 11pm, woke 11:00
+        2026-03-08 asleep 12:30, woke 2pm
+        """,
+    )
+    result = run_command("gran --text")
+    expect (result.exit_code, result.stdout) == (1, "")
+    expect result.stderr.lines() == [
+      "gran:1: 11:30 could be morning or evening: add am or pm",
+      "gran:2: 11:30 could be morning or evening: add am or pm",
+      "gran:3: 11:00 could be morning or evening: add am or pm",
+      "sleepchart: 3 lines can't be read",
+    ]
+  })
+}
+
+test "it needs none if it's near its neighbors, or only a comment has am or pm" with scenarios {
+  lines = """
+    2026-03-02 awake 8am, asleep 12:30, woke 2pm, asleep 11pm, woke 10:59
+    2026-03-03 asleep 23:00, woke 11:30 # slept until nearly 12pm
+    """
+  expected = """
+    Bedtime: usually 23:00.
+    Each day starts at 12:00.
+
+    day         asleep  unknown
+    2026-03-01    0h00    20h00
+    2026-03-02   13h29     1h01
+    2026-03-03   12h30    11h30
+
+    """
+  expect_output(lines, "--text --start 12", expected)
+}
+
 test "each other failure has its exit code" with scenarios {
   with_notes(() => {
     write_file("empty", "# nothing yet\n")
