@@ -12,8 +12,7 @@ expect times("1970-01-01 woke 0:05") == [5]
 test "every time of day reads back, on both clocks" {
   for minute in 0..1440 {
     expect parse_time(clock.time_text(minute)) == minute
-    twelve_hour = "{(minute / 60 + 11) % 12 + 1}:{(minute % 60).zero_pad(2)}"
-    expect parse_time(twelve_hour + if minute < 720 { "am" } else { "pm" }) == minute
+    expect parse_time(with_am_or_pm(minute)) == minute
   }
 }
 
@@ -92,4 +91,71 @@ test "every line is kept or pointed out by its number, however it ends" (
   notes.read("dad", text)
   expect (notes.lines.map(line => line.number), notes.bad_lines.map(line => line.number))
     == (good, bad)
+}
+
+type Minute = Int where 0 <= it < 1440
+type Step = Int where 0 < it < 18 * 60
+type Steps = List<(Step, Bool)> where it.size <= 5
+
+fn twelve_hour_digits(at: Int) -> Text { "{(at / 60 + 11) % 12 + 1}:{(at % 60).zero_pad(2)}" }
+
+fn with_am_or_pm(at: Int) -> Text {
+  twelve_hour_digits(at) + if at % 1440 < 720 { "am" } else { "pm" }
+}
+
+fn line_of(clock_times: [Text]) -> Text { "1970-01-01 awake {clock_times.join(", awake ")}" }
+
+test "a time that has lost its pm or am is never read as 12 hours from what was meant" {
+  for meant in 22 * 60..25 * 60 {
+    for gap in [1, 59, 240, 359, 360, 719] {
+      (before, bare) = (meant - gap, twelve_hour_digits(meant))
+      expect parse_line(line_of([with_am_or_pm(before), bare])) fails _
+      expect parse_line(line_of([bare, with_am_or_pm(meant + gap)])) fails _
+    }
+  }
+}
+
+test "a line on both clocks reads as written, unless a bare 10:00-12:59 is far from a neighbor" (
+  first: Minute,
+  is_first_marked: Bool,
+  steps: Steps,
+) {
+  var meant: List<Int> = [first], marked: List<Bool> = [is_first_marked]
+  for (step, is_marked) in steps {
+    meant.push(meant[meant.size - 1] + step)
+    marked.push(is_marked)
+  }
+
+  var written = List<Text>(), doubtful = List<Text>()
+  for index, at in meant {
+    written.push(if marked[index] { with_am_or_pm(at) } else { clock.time_text(at) })
+    is_far = [index - 1, index + 1].any(other => ((meant.get(other) else at) - at).abs() >= 720)
+    if marked.has(true) and not marked[index] and 600 <= at % 1440 <= 779 and is_far {
+      doubtful.push(written[index])
+    }
+  }
+
+  if doubtful.first() is some(bare) {
+    expect complaint(line_of(written)) == "{bare} could be morning or evening: add am or pm"
+  } else {
+    expect times(line_of(written)) == meant
+  }
+}
+
+fn complaint(written: Str) -> Text {
+  _ = parse_line(written) catch mistake { return mistake.message() }
+  ""
+}
+
+test "the rule's edges are 10:00, 12:59 and 12 hours" {
+  for line in ["awake 9pm, awake 10:00", "awake 9pm, awake 12:59", "awake 10:30, awake 10:30 PM"] {
+    expect complaint("2026-03-02 {line}").ends_with("add am or pm")
+  }
+
+  for line in ["awake 9pm, awake 09:59", "awake 9pm, awake 13:00", "awake 10:31, awake 10:30pm"] {
+    expect complaint("2026-03-02 {line}") == ""
+  }
+
+  // The am or pm may be anywhere on the line.
+  expect complaint("2026-03-02 asleep 19:30, woke 11:30, until 1pm").ends_with("add am or pm")
 }
