@@ -2,7 +2,6 @@
 
 ## Open questions
 - **Should there be a bedtime when the night's start is disputed?** There is: the first agreed minute. So "asleep 19:30, woke 06:30" and somebody else's lone "asleep 23:30" give 23:30. The alternative is no bedtime if the two are over 30 minutes apart.
-- **Should `10:30`, `11:30` or `12:30` be refused on a line that uses am and pm?** They're read on the 24-hour clock, so "asleep 7:30pm, woke 11:30" is 16 hours of sleep, with no warning.
 - **Should the picture tell more than six naps apart?** The seventh has the first's color, even if both are still taken, and no bar shows its letter.
 
 ## Rules that must always hold
@@ -21,6 +20,7 @@ Reading and joining:
 - A line, and so a comment, ends at any of Unicode's line breaks, such as a CR alone.
 - Words may be in any case, and commas are optional. `6:40` is refused, since it could be morning or evening. Years run from 0001 to 9998.
 - A time that's earlier than the one before it on its line is on the next day. It's refused as out of order if that makes it 18 or more hours later, or if the two are equal. So "woke 01:50, asleep 01:10" is refused even as the clocks go back.
+- If a line that uses am or pm is out of order beside a time from 10:00 to 12:59 that has neither, as in "asleep 11:30, woke 6am", the message gives both possible causes. An am or pm in a comment doesn't count.
 - `awake` straight after `asleep` on a line ends that sleep. Two `asleep`s in a row, or a `woke` with no `asleep` just before it, mean that an event was missed, so the line says nothing of the time between.
 - Two notes of the same kind of event within 30 minutes are duplicates, unless the opposite event comes between them. A falling asleep is joined to a waking on another line if they're at most 14 hours apart, with only duplicates between them.
 - An event in the middle of somebody's reported sleep disputes it: from a waking to the next event, and from the previous event to a falling asleep. Time that's reported awake is disputed in the same way: from a falling asleep to the next event, and from the previous event to a `woke`. An event at the minute that a report ends disputes none of it. A majority doesn't settle a dispute.

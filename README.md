@@ -29,6 +29,7 @@ Each person keeps a file. A line is a date, and then what they saw, in order:
 - **A line says that you were there between its entries.** `woke 06:30, asleep 19:30` says that there was no nap, so write `until` when you leave, or start a new line. Time between lines is unknown.
 - One person can note the falling asleep and another the waking. If nobody noted the other end, you get a warning and the time stays unknown.
 - The date is that of the line's first entry. A line may run on past midnight.
+- On a line that uses am or pm, a time from 10:00 to 12:59 needs one too if it would otherwise be 12 hours or more from the entry before or after it. So `asleep 7:30pm, woke 11:30` is refused, and `asleep 12:30, woke 2pm` is good.
 
 ## When a nap is dropped
 
@@ -61,6 +62,7 @@ On a day when a nap wasn't seen, its usual time stands in. For the third nap, th
 
 ## Limits
 
+- A line with no am or pm is read on the 24-hour clock, so `asleep 19:30, woke 11:30` is 16 hours of sleep.
 - A nap isn't dropped if it was never seen on the same day as the nap that's left, or if the hour on each side of it isn't watched.
 - A nap that moved by over three hours can be called dropped when the notes stop early.
 - Clock changes aren't understood. Times are as the wall clock showed them, so that night's total is an hour out.

@@ -9,6 +9,10 @@ import ./clock { hour, minutes_per_day }
 // much later, the two are more likely out of order.
 const implausible_step = 18 * hour
 
+// On a line that uses am or pm, a time that could have lost its own is doubted if it's this far
+// from the entry before or after it.
+const doubtful_step = 12 * hour
+
 pub type Word =
   | asleep  // fell asleep
   | woke    // woke up
@@ -25,7 +29,9 @@ pub type Mistake =
   | no_time(Text)
   | bad_time(Text)
   | ambiguous_time(Text)
+  | needs_am_or_pm(Text)
   | out_of_order(Text)
+  | out_of_order_or_needs_am_or_pm(Text, doubted: Text)
   | nothing_before_until
   | out_of_calendar
 
@@ -37,7 +43,10 @@ pub fn Mistake.message(self) -> Text {
     :no_time(word) => "'{word}' needs a time after it"
     :bad_time(text) => "expected a time such as 19:30 or 7:30pm, but found '{text}'"
     :ambiguous_time(text) => "{text} could be morning or evening: write 0{text} or {text}pm"
+    :needs_am_or_pm(text) => "{text} could be morning or evening: add am or pm"
     :out_of_order(text) => "{text} isn't later than the time before it"
+    :out_of_order_or_needs_am_or_pm(text, doubted) =>
+      "{text} isn't later than the time before it: mend the order, or add am or pm to {doubted}"
     :nothing_before_until => "'until' has to follow asleep, woke or awake"
     :out_of_calendar => "the year has to be from 0001 to 9998"
   }
@@ -96,6 +105,8 @@ fn parse_line(written: Str) -> List<Entry> {
   date = time.Date.parse(first) else fail Mistake.bad_date(first)
   if words.size == 1 { fail Mistake.no_entries }
 
+  clock_texts = words[1..].chunks(2).filter_map(pair => pair.get(1))
+  uses_am_or_pm = clock_texts.any(text => without_am_or_pm(text) is not none)
   var entries = List<Entry>()
   for pair in words[1..].chunks(2) {
     word = Word.from_name(pair[0]) else fail Mistake.bad_word(pair[0])
@@ -106,7 +117,14 @@ fn parse_line(written: Str) -> List<Entry> {
     }
 
     at = if entries.last() is some(previous) {
-      next_time(previous.at, time_of_day) else fail Mistake.out_of_order(clock_text)
+      both = [clock_texts[entries.size - 1], clock_text]
+      doubted = both.first_where(text => uses_am_or_pm and fits_both_clocks(text))
+      next = next_time(previous.at, time_of_day) else fail order_mistake(clock_text, doubted)
+      if doubted is some(text) and next - previous.at >= doubtful_step {
+        fail Mistake.needs_am_or_pm(text)
+      }
+
+      next
     } else {
       clock.midnight(date.day_number()) + time_of_day
     }
@@ -125,9 +143,19 @@ fn next_time(previous: Int, time_of_day: Int) -> Int? {
   if step == 0 or (crosses_midnight and step >= implausible_step) { none } else { previous + step }
 }
 
+fn order_mistake(clock_text: Str, doubted: Str?) -> Mistake {
+  text = doubted else return :out_of_order(clock_text)
+  :out_of_order_or_needs_am_or_pm(clock_text, text)
+}
+
+fn without_am_or_pm(text: Str) -> Str? { text.strip_suffix("am") else text.strip_suffix("pm") }
+
+// Whether a time is written the same on the 24-hour clock as on the 12-hour one without am or pm.
+fn fits_both_clocks(text: Str) -> Bool { hours_and_minutes(text) is some((10..=12, _)) }
+
 // Reads 19:30, 7:30pm or 7pm, as minutes since midnight.
 fn parse_time(text: Str) -> Int {
-  if (text.strip_suffix("am") else text.strip_suffix("pm")) is some(digits) {
+  if without_am_or_pm(text) is some(digits) {
     (hours, minutes) = hours_and_minutes(digits) else fail Mistake.bad_time(text)
     if not (1 <= hours <= 12) { fail Mistake.bad_time(text) }
     return (hours % 12 + if text.ends_with("pm") { 12 } else { 0 }) * hour + minutes

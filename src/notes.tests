@@ -29,6 +29,13 @@ expect parse_line("2026-03-02 asleep") fails :no_time("asleep")
 expect parse_line("2026-03-02 asleep 7:30") fails :ambiguous_time("7:30")
 expect parse_line("2026-03-02 asleep 13:30, woke 13:10") fails :out_of_order("13:10")
 expect parse_line("2026-03-02 asleep 13:30, woke 13:30") fails :out_of_order("13:30")
+
+expect parse_line("2026-03-02 asleep 11:30, woke 6am") fails :out_of_order_or_needs_am_or_pm(
+  "6am",
+  "11:30",
+)
+
+expect parse_line("2026-03-02 asleep 11:30, woke 11:10") fails :out_of_order("11:10")
 expect parse_line("2026-03-02 until 13:30") fails :nothing_before_until
 expect parse_line("2026-03-02 woke 7am, until 8am, until 9am") fails :nothing_before_until
 expect parse_line("0000-01-01 woke 7am") fails :out_of_calendar
