@@ -273,6 +273,42 @@ fn expect_output(lines: Str, options: Str, expected: Str) {
   })
 }
 
+test "settling the child again isn't bedtime, though it disputes the evening" with scenarios {
+  expected = """
+    Bedtime: not recorded.
+    Each day starts at 07:00.
+
+    day         asleep  unknown
+    2026-03-02    7h00    17h00
+
+    """
+  with_notes(() => {
+    write_file("mum", "2026-03-02 asleep 19:30, woke 06:30\n")
+    write_file("dad", "2026-03-02 asleep 23:30\n")
+    result = run_command("mum dad --text")
+    expect (result.exit_code, result.stdout[..]) == (0, expected)
+  })
+}
+
+test "a night has a bedtime after 30 disputed minutes, but not after 31" with scenarios {
+  lines = """
+    2026-03-02 asleep 19:30, woke 06:30
+    2026-03-03 asleep 21:00, woke 06:30
+    2026-03-02 awake 19:00, asleep 20:00, woke 06:30
+    2026-03-03 awake 19:00, asleep 21:31, woke 06:30
+    """
+  expected = """
+    Bedtime: usually 20:00.
+    Each day starts at 07:00.
+
+    day         asleep  unknown
+    2026-03-02   10h30    13h00
+    2026-03-03    8h59    13h01
+
+    """
+  expect_output(lines, "--text", expected)
+}
+
 test "a nap is still taken when bedtime comes within an hour of it" with scenarios {
   lines = in_march([
     (
