@@ -12,6 +12,11 @@ pub const smoothing = 3
 // `at` is counted from the midnight that began the day.
 pub data Bedtime { day: Int, at: Int }
 
+// The minutes from 18:00 up to a bedtime.
+pub spec fn evening_before(night: Bedtime) -> [Int] {
+  range_list(night.day * 1440 + 1080, night.day * 1440 + max(night.at, 1080))
+}
+
 // Returns the bedtimes in order. `loose_ends` has the times of events that belong to a sleep which
 // isn't on the timeline.
 pub fn find(all_sleeps: [Sleep], loose_ends: [Int]) -> List<Bedtime> {

@@ -36,3 +36,46 @@ test "bedtimes stay in order when a loose end takes one away" {
   made = charted(diary(["woke 22:30, asleep 22:45, woke 06:00", night, night, night]))
   expect made.bedtimes.map(bedtime => bedtime.day) == [1, 2, 3]
 }
+
+// Each is a time awake and then a doze, which one of two people saw and the other says didn't
+// happen.
+type Short = Int where 1 <= it <= 30
+type Dozes = List<(Short, Short)> where it.size <= 4
+
+test "a night keeps its bedtime exactly if at most 30 minutes of its evening are disputed" (
+  at: BedMinute,
+  dozes: Dozes,
+  lag: Short?,
+) {
+  // The two may also differ on when the night began, and both see it begin again at 03:00.
+  rest = "woke 02:00, asleep 03:00, woke 08:00"
+  var start = at - (lag else 0), disputed = max(at - max(start, 18 * 60), 0)
+  var seen = "asleep {clock.time_text(start)}, {rest}"
+  for (gap, length) in dozes {
+    end = start - gap
+    start = end - length
+    seen = "asleep {clock.time_text(start)}, woke {clock.time_text(end)}, {seen}"
+    disputed += max(end - max(start, 18 * 60), 0)
+  }
+
+  made = charted("""
+    1970-01-01 awake 11:00, {seen}
+    1970-01-01 awake 11:00, asleep {clock.time_text(at)}, {rest}
+    1970-01-02 asleep 19:00, woke 06:00
+    """)
+  next_night = Bedtime { day: 1, at: 19 * 60 }
+  expect made.bedtimes
+    == if disputed <= 30 { [Bedtime { day: 0, at }, next_night] } else { [next_night] }
+}
+
+test "no later sleep stands in for a bedtime that's disputed" {
+  night = "woke 21:00, asleep 22:00, woke 06:00"
+  lines = ["asleep 19:00, {night}", "awake 18:00, asleep 19:31, {night}"]
+  expect charted(lines.map(line => "1970-01-01 {line}\n").join("")).bedtimes == []
+}
+
+test "a dispute after bedtime leaves it alone" {
+  expect charted(
+    "1970-01-01 asleep 19:00, woke 06:00\n1970-01-01 woke 21:00, asleep 23:00"
+  ).bedtimes == [Bedtime { day: 0, at: 19 * 60 }]
+}

@@ -51,6 +51,15 @@ pub fn make(joined: Joined, chosen_start: Hour?, drop_after: Several) -> Chart? 
     }
   }
 
+  // No bedtime comes after more than half an hour of evening that the reports disagree about.
+  claim if result is some(chart) {
+    every night in chart.bedtimes {
+      bedtime.evening_before(night)
+          .count(minute => timeline.verdict(joined.reports, minute) == :disputed)
+        <= 30
+    }
+  }
+
   merged = timeline.merge(joined.reports)
   start = chosen_start else rows.best_start(merged)
   day_rows = rows.cut(merged, start)
