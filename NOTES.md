@@ -1,7 +1,6 @@
 # Notes
 
 ## Open questions
-- **Should there be a bedtime when the night's start is disputed?** There is: the first agreed minute. So "asleep 19:30, woke 06:30" and somebody else's lone "asleep 23:30" give 23:30. The alternative is no bedtime if the two are over 30 minutes apart.
 - **Should the picture tell more than six naps apart?** The seventh has the first's color, even if both are still taken, and no bar shows its letter.
 
 ## Rules that must always hold
@@ -14,6 +13,7 @@
 7. A line that can't be understood is pointed out. It's never skipped or guessed at.
 8. A nap is never said or drawn to merge across another regular nap. Two neighbors that really become one are still called merged.
 9. Saving a chart never destroys anybody's notes.
+10. A bedtime is never given after more than half an hour of evening that our notes disagree about.
 
 ## Other rules
 Reading and joining:
@@ -41,7 +41,7 @@ Naps and bedtime:
 - For that hour, a sleep is also night if it doesn't fit those times once disputed minutes count as sleep, and so is an event from 18:00 to 07:00 with no other end.
 - A sleep that starts from 18:00 or lasts past 19:00, and whose waking nobody saw, is night unless it would be short and early enough for a nap had it gone on to the next event. Leaving a sleep with `until` gets no warning.
 - A possible nap, which is night though what's agreed of it fits a nap's times, isn't a sighting of any nap, or one of the day's naps, and it spares only the naps whose usual time it shares a minute with.
-- Bedtime is the first night sleep that starts from 16:00 and before 01:00. There's none if an event with no other end comes between 18:00 and it. Its line is the median over three days each side.
+- Bedtime is the first night sleep that starts from 16:00 and before 01:00. There's none if an event with no other end comes between 18:00 and it, or if more than 30 minutes in all are disputed from 18:00 up to it. No later sleep stands in, and a night with none takes no part in bedtime's line. That is the median over three days each side.
 - A nap's usual time is the median of its last five sightings. A nap can continue a regular track up to about three hours from that, or two if the usual time is unknown that day.
 - A track with a possible nap at its usual time doesn't take a nap from the usual time of a regular track that has none.
 - A one-off is forgotten after 7 days and a regular nap after 60, or either one once it's been missed on enough days to drop a nap. If it comes back after that, it gets a new letter.

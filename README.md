@@ -60,6 +60,10 @@ Two naps aren't neighbors if a third with a letter came between them on any of t
 
 On a day when a nap wasn't seen, its usual time stands in. For the third nap, that holds from its first sighting to its last, and for up to 60 days more while nobody has watched its usual time.
 
+## Bedtime
+
+Bedtime is the first agreed minute of the night's sleep. A night has none if the notes disagree about more than 30 minutes in all from 18:00 up to then. It's then left out of the bedtime line, and no later sleep stands in for it.
+
 ## Limits
 
 - A line with no am or pm is read on the 24-hour clock, so `asleep 19:30, woke 11:30` is 16 hours of sleep.
@@ -91,6 +95,8 @@ These are proved, for every run that doesn't stop at a run-time check.
 - A nap with a letter is called dropped exactly when enough days meet the four conditions above. The date is that of the day which made them enough, and is at least that many days after every sighting. Its usual time, and which other naps the child had on its last five days, seen or unwatched, are only tested. So it's only tested that a nap which has really gone meets the conditions.
 - A nap isn't found to merge into another if a third with a letter was seen between them on one of its last five days that had both. The rest of merging is only tested: days on which a nap wasn't seen, the days after its last, how far a neighbor moved and grew, and that real merges are found.
 
+**Bedtime:** none is given after more than 30 disputed minutes since 18:00. Which sleep is bedtime, that the other nights keep theirs, and the line through them are only tested.
+
 **The picture and the text are only tested.** The tests read the SVG back by its own legend, axis and dates, for generated children at any start hour. They check each minute's color, the totals and the lines along each track and bedtime, and that the outlines, merge lines and margin notes agree with the text.
 
-Also only tested: the warnings, which days without notes get a row, telling naps from nights, that the matching is the best one, which tracks get a letter, fading, bedtime, and that the order of the lines changes no finding. Indexes and arithmetic that aren't proved safe are checked at run time. Eighteen years of three people's notes take under a second.
+Also only tested: the warnings, which days without notes get a row, telling naps from nights, that the matching is the best one, which tracks get a letter, fading, and that the order of the lines changes no finding. Indexes and arithmetic that aren't proved safe are checked at run time. Eighteen years of three people's notes take under a second.

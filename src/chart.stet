@@ -54,9 +54,7 @@ pub fn make(joined: Joined, chosen_start: Hour?, drop_after: Several) -> Chart? 
   // No bedtime comes after more than half an hour of evening that the reports disagree about.
   claim if result is some(chart) {
     every night in chart.bedtimes {
-      bedtime.evening_before(night)
-          .count(minute => timeline.verdict(joined.reports, minute) == :disputed)
-        <= 30
+      bedtime.evening_in_dispute(night, timeline.merge(joined.reports)) <= 30
     }
   }
 
@@ -72,7 +70,7 @@ pub fn make(joined: Joined, chosen_start: Hour?, drop_after: Several) -> Chart? 
     start,
     rows: day_rows,
     days: calendar,
-    bedtimes: bedtime.find(all_sleeps, loose_ends),
+    bedtimes: bedtime.find(merged, all_sleeps, loose_ends),
     stories: fates.tell(regular, calendar, drop_after),
   }
 }
