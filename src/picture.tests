@@ -302,3 +302,14 @@ test "the order of the lines, and lines that are given twice, don't change the p
   in_order = chart.make(joined(notes), none, 3) else panic("there are notes")
   expect svg(shuffled, "") == svg(in_order, "")
 }
+
+fn short_naps(count: Int) -> List<(Int, Int)> { List.filled_by(count, nth => (450 + nth * 75, 30)) }
+
+fn colors_in(made: Chart) -> List<Text> {
+  Picture(svg(made, "")).findings(summary.text(made)).map(finding => finding.color)
+}
+
+test "seven or eight naps that are all still taken have a color each" {
+  count = each(7, 8)
+  expect Set.of(colors_in(charted(diary(watched_days(3, short_naps(count)))))).size == count
+}
