@@ -1,11 +1,12 @@
+import colors
 import random
 import ./bedtime
 import ./clock { Hour, Span }
 import ./dropping
 import ./fates
 import ./helpers {
-  Childhood, afternoon, charted, diary, joined, merged, morning, notes_of, on_day_zero,
-  watched_days,
+  Childhood, PhaseLength, watched_day, afternoon, charted, diary, joined, merged, morning, notes_of,
+  on_day_zero, watched_days,
 }
 import ./viewer { Finding, Picture }
 
@@ -312,4 +313,76 @@ fn colors_in(made: Chart) -> List<Text> {
 test "seven or eight naps that are all still taken have a color each" {
   count = each(7, 8)
   expect Set.of(colors_in(charted(diary(watched_days(3, short_naps(count)))))).size == count
+}
+
+// A young baby, who takes some of nine naps for a few days at a time.
+data Spell { naps: [Bool; 9], length: PhaseLength, is_watched: Bool }
+type Infancy = List<Spell> where it.size <= 8
+
+fn notes_of_baby(spells: Infancy) -> Text {
+  var lines = watched_days(3, short_naps(6))
+  for spell in spells {
+    var naps = List<(Int, Int)>()
+    for nth, nap in short_naps(9) {
+      if spell.naps[nth] { naps.push(nap) }
+    }
+
+    line = if spell.is_watched { watched_day(naps) } else { "" }
+    lines.append(List.filled(spell.length + 2, line))
+  }
+
+  diary(lines)
+}
+
+// The days from a nap's first bar to its last bar or outline.
+fn days_of(story: fates.Story) -> Set<Int> {
+  drawn =
+    (story.track.sightings.map(seen => seen.day) + story.absences.map(gap => gap.day)).sorted()
+  Set.of(List.filled_by(drawn[drawn.size - 1] - drawn[0] + 1, nth => drawn[0] + nth))
+}
+
+test "naps that share a day never share a color, unless that day or an earlier has over eight" (
+  spells: Infancy,
+) {
+  made = chart.make(joined(notes_of_baby(spells)), 7, 3) else panic("there are notes")
+  (periods, drawn_in) = (made.stories.map(story => days_of(story)), colors_in(made))
+  for day in made.days {
+    var current = List<Text>()
+    for index, period in periods {
+      if period.has(day.number) { current.push(drawn_in[index]) }
+    }
+
+    if current.size > 8 { break }
+    expect Set.of(current).size == current.size
+  }
+}
+
+test "a nap keeps its color to itself while any number of others come and go" {
+  comes_and_goes = watched_days(3, [morning, afternoon]) + watched_days(3, [afternoon])
+  made = chart.make(joined(diary(List.filled(30, comes_and_goes).flat_map(days => days))), 7, 3)
+    else panic("there are notes")
+  drawn_in = colors_in(made)
+  expect drawn_in.size == 31 and drawn_in.count(color => color == drawn_in[1]) == 1
+}
+
+test "up to six letters have the same six colors, whether or not they share a day" {
+  six_colors: List<Text> = ["#e2703a", "#1f9e89", "#c05c9e", "#3d9ad6", "#9a8514", "#8a63d2"]
+  apart = short_naps(6).flat_map(nap => watched_days(3, [nap]) + watched_days(7, []))
+  expect colors_in(charted(diary(each(apart, watched_days(3, short_naps(6)))))) == six_colors
+}
+
+fn oklab(color: Str) -> (F64, F64, F64) { (colors.parse(color) else panic("no color")).to_oklab() }
+
+test "each nap's color is easy to tell from every other in the picture" {
+  made = charted(diary(watched_days(3, short_naps(8))))
+  captions = ["night sleep", "one-off nap", "awake", summary.bedtime_finding(made)]
+  palette = colors_in(made) + captions.map(caption => Picture(svg(made, "")).key(caption))
+  for later in 0..palette.size {
+    for earlier in 0..later {
+      ((l1, a1, b1), (l2, a2, b2)) = (oklab(palette[earlier]), oklab(palette[later]))
+
+      // A difference of about 0.02 can just be noticed.
+      expect ((l1 - l2).powi(2) + (a1 - a2).powi(2) + (b1 - b2).powi(2)).sqrt() >= 0.08
+    }
+  }
 }
