@@ -1,7 +1,7 @@
 # Notes
 
 ## Open questions
-- **Should the picture tell more than six naps apart?** The seventh has the first's color, even if both are still taken, and no bar shows its letter.
+None.
 
 ## Rules that must always hold
 1. A minute that several of us report asleep counts once, and no sleep that we agree on is lost.
@@ -14,6 +14,7 @@
 8. A nap is never said or drawn to merge across another regular nap. Two neighbors that really become one are still called merged.
 9. Saving a chart never destroys anybody's notes.
 10. A bedtime is never given after more than half an hour of evening that our notes disagree about.
+11. Up to eight naps that are taken in the same period never share a color.
 
 ## Other rules
 Reading and joining:
@@ -32,6 +33,7 @@ Rows:
 - Of equally good hours, the rows start at the first from 05:00. Disputed sleep counts as sleep for this.
 - A row is named for the date that holds most of it, and its totals are for its own 24 hours. Naps and bedtimes go by calendar day, so `--start` changes no finding.
 - A merge line passes the times of day between its two naps. If the rows start between them, it goes out at one edge and comes in at the other. The lines that link a nap's days and follow bedtime are left out where they would cross that edge.
+- The first eight letters have a color each. A later one takes the color that's been free for longest, or if none is free, the one that will be soonest.
 - More than 31 days in a row without notes are drawn as one band, and left out of the text.
 
 Naps and bedtime:

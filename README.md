@@ -31,9 +31,13 @@ Each person keeps a file. A line is a date, and then what they saw, in order:
 - The date is that of the line's first entry. A line may run on past midnight.
 - On a line that uses am or pm, a time from 10:00 to 12:59 needs one too if it would otherwise be 12 hours or more from the entry before or after it. So `asleep 7:30pm, woke 11:30` is refused, and `asleep 12:30, woke 2pm` is good.
 
+## Letters and colors
+
+A nap that's been seen three times gets a letter and one of eight colors. Its period runs from its first sighting to its last sighting or dashed outline. Two naps whose periods share a day have different colors, so long as no day is in more than eight periods. Past that, colors may repeat.
+
 ## When a nap is dropped
 
-A nap that's been seen three times gets a letter and a color. It's called dropped after seven days that each meet all of these, within 60 days of when it was last seen:
+A nap with a letter is called dropped after seven days that each meet all of these, within 60 days of when it was last seen:
 
 - At least 8 of the hours from 07:00 to 19:00 are known.
 - At most 10 minutes are unknown from an hour before its usual time to an hour after.

@@ -6,17 +6,15 @@ import ./clock { Span }
 import ./fates { Story }
 import ./habit { Sighting }
 import ./layout { Layout, Point, bar_height }
+import ./palette
 import ./shapes { Font }
 import ./summary
-
-const nap_colors: List<Text> = ["#e2703a", "#1f9e89", "#c05c9e", "#3d9ad6", "#9a8514", "#8a63d2"]
 
 pub const one_off_color = "#8d97bd"
 pub const bedtime_color = "#f5a800"
 
-pub fn nap_color(index: Int) -> Str { nap_colors[index % nap_colors.size] }
-
 pub fn draw(chart: Chart, page: Layout) -> Html {
+  colors = palette.colors_of(chart.stories)
   var parts = List<Html>()
   for day in chart.days {
     for nap in day.naps {
@@ -25,14 +23,12 @@ pub fn draw(chart: Chart, page: Layout) -> Html {
   }
 
   // All the bars come first, so that none of them hides another track's line.
-  for index, story in chart.stories { parts.push(track_bars(chart, page, story, nap_color(index))) }
-  for index, story in chart.stories {
-    parts.push(track_lines(chart, page, story, nap_color(index)))
-  }
+  for index, story in chart.stories { parts.push(track_bars(chart, page, story, colors[index])) }
+  for index, story in chart.stories { parts.push(track_lines(chart, page, story, colors[index])) }
 
   parts.push(bedtime_trend(chart, page))
   for note in margin_notes(chart, page) {
-    font = Font { size: 10, color: nap_color(note.nap), is_bold: true }
+    font = Font { size: 10, color: colors[note.nap], is_bold: true }
     parts.push(shapes.label(F64(layout.notes_left), note.baseline, note.text, font))
   }
 

@@ -3,10 +3,13 @@ import ./helpers { Plan, afternoon, charted, diary, joined, midday, morning, wat
 
 fn drawn(made: Chart) -> Text { draw(made, Layout(made.rows, 0)).into_text() }
 
+const nap_a = "#e2703a"
+const nap_b = "#1f9e89"
+
 test "a merged nap has its bars, an outline for each miss, a curve and a note" {
   image = drawn(charted(diary(watched_days(10, [morning, afternoon]) + watched_days(9, [midday]))))
-  expect image.count("height=\"11\" fill=\"{nap_color(0)}\"") == 10
-  expect image.count("height=\"11\" fill=\"{nap_color(1)}\"") == 19
+  expect image.count("height=\"11\" fill=\"{nap_a}\"") == 10
+  expect image.count("height=\"11\" fill=\"{nap_b}\"") == 19
   expect image.count("rx=\"2\"") == 7
   expect image.count("<path") == 1
   expect image.contains(">Nap A merged into Nap B<")
@@ -38,14 +41,14 @@ test "the hour at which rows start changes no finding" (plans: List<Plan>, start
     diary(watched_days(3, [morning, afternoon]) + plans.first_items(20).map(plan => plan.line()))
   made = chart.make(joined(text), start, 3) else panic("there are notes")
   expect made.stories == chart.make(joined(text), none, 3)?.stories
-  expect drawn(made).contains(nap_color(1))
+  expect drawn(made).contains(nap_b)
 }
 
 test "a possible nap is left in the night's color, with no outline" {
   usual = watched_days(3, [(18 * 60 + 30, 40)])
   near_night = "awake 06:00, asleep 18:30, woke 19:10, asleep 20:00, woke 23:59"
   image = drawn(charted(diary(usual + List.filled(7, near_night))))
-  expect image.count("height=\"11\" fill=\"{nap_color(0)}\"") == 3
+  expect image.count("height=\"11\" fill=\"{nap_a}\"") == 3
   expect image.count("height=\"11\" fill=\"{one_off_color}\"") == 3
   expect image.count("rx=\"2\"") == 0
 }

@@ -5,6 +5,7 @@ import ./chart { Chart }
 import ./clock { date_text, hour, length_text, minutes_per_day, time_text }
 import ./layout { Layout, Point, bar_height, margin, page_width, plot_left, totals_left }
 import ./overlay
+import ./palette
 import ./rows { Row }
 import ./shapes { Font, bar, ink, label, state_bar }
 import ./summary
@@ -52,8 +53,9 @@ fn findings(chart: Chart) -> Html {
   var parts = List<Html>(), top = findings_top
   left = F64(margin)
   font = Font { size: 12, color: ink }
+  colors = palette.colors_of(chart.stories)
   for index, story in chart.stories {
-    parts.push(bar(left, top, swatch_width, bar_height, overlay.nap_color(index)))
+    parts.push(bar(left, top, swatch_width, bar_height, colors[index]))
     parts.push(label(left + 28.0, top + 10, summary.nap_finding(index, story), font))
     top += finding_height
   }

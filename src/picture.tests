@@ -130,7 +130,7 @@ fn span_minutes(span: Span) -> List<Int> { List.filled_by(span.length(), nth => 
 // to drop it, at its usual time, and the last is on the date in the text.
 fn expect_true_outlines(made: Chart, picture: Picture, findings: [Finding], drop_after: Int) {
   for finding in findings {
-    // Colors are used again after the sixth nap.
+    // Colors are used again after the eighth nap.
     var absent = List<Int>()
     for index, story in made.stories {
       if findings[index].color != finding.color { continue }
