@@ -34,6 +34,7 @@ Rows:
 - A row is named for the date that holds most of it, and its totals are for its own 24 hours. Naps and bedtimes go by calendar day, so `--start` changes no finding.
 - A merge line passes the times of day between its two naps. If the rows start between them, it goes out at one edge and comes in at the other. The lines that link a nap's days and follow bedtime are left out where they would cross that edge.
 - The first eight letters have a color each. A later one takes the color that's been free for longest, or if none is free, the one that will be soonest.
+- A nap's letter goes where all the minutes behind it are in one state: on its bar, or else just before it, or else just after. If there's no such place it goes across the bar. It's shorter than the bar, so each minute still shows above and below it.
 - More than 31 days in a row without notes are drawn as one band, and left out of the text.
 
 Naps and bedtime:

@@ -35,6 +35,8 @@ Each person keeps a file. A line is a date, and then what they saw, in order:
 
 A nap that's been seen three times gets a letter and one of eight colors. Its period runs from its first sighting to its last sighting or dashed outline. Two naps whose periods share a day have different colors, so long as no day is in more than eight periods. Past that, colors may repeat.
 
+The picture shows the letter at the nap's first bar and its last: on the bar if it fits, and otherwise just beside it.
+
 ## When a nap is dropped
 
 A nap with a letter is called dropped after seven days that each meet all of these, within 60 days of when it was last seen:
@@ -99,8 +101,12 @@ These are proved, for every run that doesn't stop at a run-time check.
 - A nap with a letter is called dropped exactly when enough days meet the four conditions above. The date is that of the day which made them enough, and is at least that many days after every sighting. Its usual time, and which other naps the child had on its last five days, seen or unwatched, are only tested. So it's only tested that a nap which has really gone meets the conditions.
 - A nap isn't found to merge into another if a third with a letter was seen between them on one of its last five days that had both. The rest of merging is only tested: days on which a nap wasn't seen, the days after its last, how far a neighbor moved and grew, and that real merges are found.
 
+**Colors,** once each nap's period has been found: two naps that share a day get different places in the list of eight colors, unless the later one began on a day that's in more than eight periods. The first eight letters get the places in order. Finding the periods, and that the colors look different, are only tested.
+
 **Bedtime:** none is given after more than 30 disputed minutes since 18:00. Which sleep is bedtime, that the other nights keep theirs, and the line through them are only tested.
 
-**The picture and the text are only tested.** The tests read the SVG back by its own legend, axis and dates, for generated children at any start hour. They check each minute's color, the totals and the lines along each track and bedtime, and that the outlines, merge lines and margin notes agree with the text.
+**Saving:** no file is changed but by saving the chart, and that only after the file has passed the check for `-o`. The check itself, which tells a chart from notes, is only tested. It can't see a change that another program makes in the instant between the check and the save.
+
+**The picture and the text are only tested.** The tests read the SVG back by its own legend, axis and dates, for generated children at any start hour. They check each minute's color, the totals, the letters and the lines along each track and bedtime, and that the outlines, merge lines and margin notes agree with the text.
 
 Also only tested: the warnings, which days without notes get a row, telling naps from nights, that the matching is the best one, which tracks get a letter, fading, and that the order of the lines changes no finding. Indexes and arithmetic that aren't proved safe are checked at run time. Eighteen years of three people's notes take under a second.

@@ -4,6 +4,7 @@ import zone
 import ./chart { Chart }
 import ./clock { date_text, hour, length_text, minutes_per_day, time_text }
 import ./layout { Layout, Point, bar_height, margin, page_width, plot_left, totals_left }
+import ./letters
 import ./overlay
 import ./palette
 import ./rows { Row }
@@ -29,6 +30,7 @@ pub fn svg(chart: Chart, title: Str) -> Text {
 
   parts.push(axes(chart, page))
   parts.push(overlay.draw(chart, page))
+  parts.push(letters.draw(chart, page))
   height = max(page.bottom + 16, overlay.bottom(chart, page)) + margin
   image: Html = """
     <svg xmlns="http://www.w3.org/2000/svg" width="{page_width}" height="{height}" viewBox="0 0 {page_width} {height}" font-family="Helvetica, Arial, sans-serif">

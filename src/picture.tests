@@ -250,6 +250,29 @@ fn steps_within_rows(times: [Int], start: Hour) -> List<(Int, Int)> {
     })
 }
 
+// Each nap's letter is at its first bar and its last, with no other sleep behind it. Returns how
+// many letters have minutes in different states behind them.
+fn letters_across_a_change(notes: Str, made: Chart, picture: Picture, findings: [Finding]) -> Int {
+  (timeline, drawn) = (merged(notes), picture.letters())
+  expect drawn.size == 2 * findings.size
+  var across = 0
+  for index, finding in findings {
+    own = drawn.filter(letter => "Nap {letter.text}" == finding.name)
+    sightings = made.stories[index].track.sightings
+    expect own.size == 2
+    for nth, seen in [sightings[0], sightings[sightings.size - 1]] {
+      (nap, span) = (seen.nap.shifted(seen.day * 1440), own[nth].span)
+      expect span.overlaps(Span { start: nap.start - 22, end: nap.end + 22 })
+      expect drawn.count(other => other.span.overlaps(span)) == 1
+      minutes = span_minutes(span)
+      expect minutes.all(minute => timeline.at(minute) != :asleep or nap.start <= minute < nap.end)
+      if minutes.any(minute => timeline.at(minute) != timeline.at(span.start)) { across += 1 }
+    }
+  }
+
+  across
+}
+
 fn expect_true_picture(notes: Str, start: Hour, drop_after: dropping.Several) {
   made = chart.make(joined(notes), start, drop_after) else panic("there are notes")
   picture = Picture(svg(made, ""))
@@ -262,6 +285,7 @@ fn expect_true_picture(notes: Str, start: Hour, drop_after: dropping.Several) {
   expect_true_merge_lines(made, picture, findings)
   expect_true_margin_notes(picture, findings)
   expect_true_trend_lines(made, picture)
+  expect letters_across_a_change(notes, made, picture, findings) == 0
 }
 
 test "the picture of any child's notes is true, whatever hour it starts at" (
@@ -385,4 +409,44 @@ test "each nap's color is easy to tell from every other in the picture" {
       expect ((l1 - l2).powi(2) + (a1 - a2).powi(2) + (b1 - b2).powi(2)).sqrt() >= 0.08
     }
   }
+}
+
+fn letters_in(notes: Str, start: Hour) -> (Int, Picture) {
+  made = chart.make(joined(notes), start, 3) else panic("there are notes")
+  picture = Picture(svg(made, ""))
+  (letters_across_a_change(notes, made, picture, picture.findings(summary.text(made))), picture)
+}
+
+// Each is a time awake, a nap, and how long before it a second person says that it began.
+type Brief = Int where 1 <= it <= 30
+type Catnaps = List<(Brief, Brief, Brief?)> where it.size <= 6
+
+test "letters hide no change of state and no other letter, however short and close the naps" (
+  catnaps: Catnaps,
+) {
+  var ours = List<(Int, Int)>(), theirs = List<(Int, Int)>(), end = 8 * 60
+  for (gap, length, early) in catnaps {
+    start = end + 15 + gap + (early else 0)
+    ours.push((start, length))
+    theirs.push((start - (early else 0), length + (early else 0)))
+    end = start + length
+  }
+
+  expect letters_in(diary(watched_days(3, ours)) + diary(watched_days(3, theirs)), 7).0 == 0
+}
+
+test "the letter of a short nap at the start of a row comes after it" {
+  (across, picture) = letters_in(diary(watched_days(3, [(420, 5)])), 7)
+  expect across == 0 and picture.letters()[0].span == Span { start: 426, end: 440 }
+}
+
+test "a letter that has no room on or beside its nap goes across it" {
+  (across, picture) = letters_in(diary(watched_days(3, [(420, 10), (446, 5)])), 7)
+  expect across == 2 and picture.letters()[0].span == Span { start: 415, end: 429 }
+}
+
+test "letters after Z have room for their numbers" {
+  comes_and_goes = watched_days(3, [(570, 20), afternoon]) + watched_days(3, [afternoon])
+  (across, picture) = letters_in(diary(List.filled(27, comes_and_goes).flat_map(days => days)), 7)
+  expect across == 0 and picture.letters().last()?.text == "B2"
 }

@@ -24,6 +24,14 @@ pub fn label(x: F64, y: Int, text: Str, font: Font = Font {}) -> Html {
     """
 }
 
+// A thin white edge lets it be read on any color. It's shorter than a bar, even with that.
+pub fn letter(x: F64, y: Int, text: Str) -> Html {
+  """
+    <text x="{x.to_fixed(1)}" y="{y}" font-size="9" font-weight="700" fill="{ink}" text-anchor="middle" stroke="#ffffff" stroke-width="2" stroke-linejoin="round" paint-order="stroke">{text}</text>
+
+    """
+}
+
 pub fn bar(x: F64, y: Int, width: F64, height: Int, color: Str) -> Html {
   """
     <rect x="{x.to_fixed(1)}" y="{y}" width="{width.to_fixed(1)}" height="{height}" fill="{color}"/>

@@ -25,10 +25,12 @@ pub fn text(chart: Chart) -> Text {
 
 // Naps are lettered in the order that they first appear, since "the second nap" changes its
 // meaning.
-pub fn nap_name(index: Int) -> Text {
+pub fn nap_letter(index: Int) -> Text {
   letter = Char(u8('A' + index % 26))
-  if index < 26 { "Nap {letter}" } else { "Nap {letter}{index / 26 + 1}" }
+  if index < 26 { "{letter}" } else { "{letter}{index / 26 + 1}" }
 }
+
+pub fn nap_name(index: Int) -> Text { "Nap {nap_letter(index)}" }
 
 pub fn nap_finding(index: Int, story: Story) -> Text {
   first = habit.typical(story.track.sightings.first_items(habit.memory))

@@ -113,6 +113,24 @@ pub fn Picture.bars(self) -> List<(Span, Element)> {
   })
 }
 
+// A nap's letter on a row, with the minutes that it takes up.
+pub data Letter { text: Text, span: Span }
+
+// The letters, which have to be large enough to read, shorter than a bar and painted last.
+pub fn Picture.letters(self) -> List<Letter> {
+  found = @elements.filter(element => element.get("paint-order") is not none)
+  expect @elements[..@elements.size - 1].last_items(found.size) == found
+  found.map(letter => {
+    (x, y) = (letter.number("x"), letter.number("y"))
+    row = @rows[@row_at(y) else panic("it's outside the rows")]
+    expect (letter.number("font-size"), letter.number("stroke-width"), y)
+      == (9.0, 2.0, row.top + 9.0)
+    half = 4.25 + 2.5 * F64(letter.words().size - 1)
+    span = Span { start: @offset(x - half), end: @offset(x + half) }
+    Letter { text: letter.words(), span: span.shifted(row.start) }
+  })
+}
+
 // The first and the last point of each unbroken piece of a path.
 pub fn Element.pieces(self) -> List<((F64, F64), (F64, F64))> {
   (@get("d") else panic("it's no path")).split('M')
