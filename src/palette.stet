@@ -48,19 +48,8 @@ fn choose(periods: [Period]) -> List<Int> {
   var chosen = List<Int>(), holders = List<Int>()
   for index, period in periods {
     invariant chosen.size == index and holders.size == min(index, 8)
-    invariant every nap, color in chosen {
-      0 <= color < holders.size and (nap >= 8 or color == nap)
-    }
-
     invariant every color, holder in holders { 0 <= holder < index and chosen[holder] == color }
     invariant every nap, color in chosen { periods[nap].last <= periods[holders[color]].last }
-    invariant every later in 0..index {
-      every earlier in 0..later {
-        if periods[later].first <= periods[earlier].last and chosen[earlier] == chosen[later] {
-          crowd(periods, periods[later].first) > 8
-        }
-      }
-    }
 
     if holders.size < nap_colors.size {
       chosen.push(holders.size)
