@@ -9,7 +9,7 @@ Build it with `stet build`, and try it on the made-up notes in examples/:
 
 The first saves the picture, which is printed if there's no `-o`. The second prints the findings and the totals as text. `--start HOUR` chooses where the rows start, and `--drop-after N` how many days it takes to drop a nap. It exits with 1 for bad notes, 2 for a bad option or file, and 3 if the output can't be written.
 
-`-o` replaces an ordinary file only if it's empty or holds a chart, in either form, and that goes through links too. Otherwise it exits with 2 and leaves the file alone. **A chart is known by the shape of its lines, from first to last.** A picture is one `<svg>` with this program's `unrecorded` and `disputed` patterns, and only tags on each line but the title's. A text is the findings, and then the table of totals. So once you add a line of notes to a chart, it isn't replaced.
+`-o` replaces an ordinary file only if it's empty or holds a chart, in either form, and that goes through links too. Otherwise it exits with 2 and leaves the file alone. **A chart is known by the shape of its lines, from first to last.** A picture is one `<svg>` with this program's `unrecorded` and `disputed` patterns, and only tags on each line but the title's. A text is the findings, and then the table of totals. So once you add a line of notes to a chart, it isn't replaced, though words changed within a finding or a tag may go unnoticed.
 
 ## Writing notes
 
