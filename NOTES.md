@@ -5,7 +5,7 @@ None.
 
 ## Rules that must always hold
 1. A minute that several of us report asleep counts once, and no sleep that we agree on is lost.
-2. Time that nobody recorded, or that our notes disagree about, is unknown. It's never shown as asleep or awake.
+2. Time that nobody recorded, or that our notes disagree about, is unknown. It's never shown as asleep or awake. Time that somebody's usual hours fill counts as recorded.
 3. A nap is called dropped only after several well-recorded days without it. Time that nobody wrote about never counts against it. Nor does a day with a nap-like sleep at its usual time, just because the night was near. A nap that really has gone is still called dropped.
 4. The rows start at an hour that cuts through as few sleeps as any other.
 5. Every nap is on exactly one track, and no track has two naps on one day.
@@ -15,6 +15,9 @@ None.
 9. Saving a chart never destroys anybody's notes.
 10. A bedtime is never given after more than half an hour of evening that our notes disagree about.
 11. Up to eight naps that are taken in the same period never share a color.
+12. Usual hours only turn time with no notes into time awake. They never change a minute that's asleep or disputed, or a bedtime. Only `no naps` can add a dispute.
+13. Somebody's hours add nothing on a day when they wrote neither a nap nor `no naps`, so those hours never help to drop a nap.
+14. Hours never show the child awake in the 14 hours after a falling asleep, or before a waking, unless another event comes between.
 
 ## Other rules
 Reading and joining:
@@ -29,12 +32,20 @@ Reading and joining:
 - The file that `--out` names is looked at just before it's replaced, so bad notes are reported first. One that can't be read is refused.
 - `/dev/stdout` and `/dev/stderr`, also by their numbers, are devices even when the shell has sent them to a file. A link of your own to one is judged by that file.
 
+Usual hours and `no naps`:
+- The rules for times and years hold on an `hours` line too, so `10:00-10pm` and `to 9999-12-31` are refused. `mon-mon` is just Monday. A date's dashes can't be en dashes, or have spaces around them.
+- A bad `hours` line gives no hours, so a `no naps` that needed it is pointed out too.
+- The sleep that makes hours count is an `asleep` with its `woke` straight after it on the line. One with an `until` between them, or that ends with `awake`, doesn't. It counts for the day that it's on, whatever its line's date, and even if it's disputed or so near the night that it's drawn as night.
+- One such sleep makes all of that day's stretches count.
+- For `no naps`, a run has the minutes that a line has asleep or that are joined into a sleep, disputed or not. Time that's reported awake, and disputed only by a stray event, isn't part of it. A break of one minute ends a run.
+- `no naps` disputes its own file's sleeps too. Its disputes are like any others, so over 30 minutes of them from 18:00 leave that night without a bedtime.
+
 Rows:
 - Of equally good hours, the rows start at the first from 05:00. Disputed sleep counts as sleep for this.
 - A row is named for the date that holds most of it, and its totals are for its own 24 hours. Naps and bedtimes go by calendar day, so `--start` changes no finding.
 - A merge line passes the times of day between its two naps. If the rows start between them, it goes out at one edge and comes in at the other. The lines that link a nap's days and follow bedtime are left out where they would cross that edge.
 - The first eight letters have a color each. A later one takes the color that's been free for longest, or if none is free, the one that will be soonest.
-- A nap's letter goes where all the minutes behind it are in one state: on its bar, or else just before it, or else just after. If there's no such place it goes across the bar. It's shorter than the bar, so each minute still shows above and below it.
+- A nap's letter goes where all the minutes behind it are in one state: on its bar, or else just before it, or else just after. If there's no such place it goes across the bar. It's shorter than the bar, so each minute still shows above and below it. The two shades of awake are different states for this alone.
 - More than 31 days in a row without notes are drawn as one band, and left out of the text.
 
 Naps and bedtime:
