@@ -25,11 +25,13 @@ Each person keeps a file. A line is a date, and then what they saw, in order:
 | `woke` | The child woke up. |
 | `awake` | The child was already awake, as when you take over. |
 | `until` | You left, and nothing had changed. |
+| `slept` | `slept 12:30-14:00` is short for `asleep 12:30, woke 14:00`. |
 
 - **A line says that you were there between its entries.** `woke 06:30, asleep 19:30` says that there was no nap, so write `until` when you leave, or start a new line. Time between lines is unknown.
 - One person can note the falling asleep and another the waking. If nobody noted the other end, you get a warning and the time stays unknown.
 - The date is that of the line's first entry. A line may run on past midnight.
 - On a line that uses am or pm, a time from 10:00 to 12:59 needs one too if it would otherwise be 12 hours or more from the entry before or after it. So `asleep 7:30pm, woke 11:30` is refused, and `asleep 12:30, woke 2pm` is good.
+- Each time in a range stands alone, so write `1pm-2pm`, and not `1-2pm`. Any range may have an en dash, or spaces around its dash.
 
 ## Letters and colors
 

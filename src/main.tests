@@ -82,7 +82,7 @@ test "every bad line is pointed out, and nothing is saved" with scenarios {
     expect result.exit_code == 1
     expect result.stderr.lines() == [
       "gran:1: 1:00 could be morning or evening: write 01:00 or 1:00pm",
-      "gran:3: expected asleep, woke, awake or until, but found 'dozed'",
+      "gran:3: expected slept, asleep, woke, awake or until, but found 'dozed'",
       "sleepchart: 2 lines can't be read",
     ]
     expect read_file("chart") == older_chart
@@ -775,4 +775,23 @@ test "a nap doesn't merge across one that was seen on just one of its last five 
 
     """
   expect_output(lines, "--text", expected)
+}
+
+test "a sleep can be written as a range" with scenarios {
+  from_mum = """
+    2026-03-02 awake 8am, slept 09:30-10:15, SLEPT 12:30 – 2pm, until 5pm
+    2026-03-02 slept 7:30pm-6:30am
+    """
+  expected = """
+    Bedtime: usually 19:30.
+    Each day starts at 07:00.
+
+    day         asleep  unknown
+    2026-03-02   13h15     4h00
+
+    """
+  with_notes(() => {
+    write_file("mum", from_mum)
+    expect run_command("mum --text") == CommandResult { stdout: expected }
+  })
 }

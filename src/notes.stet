@@ -28,6 +28,7 @@ pub type Mistake =
   | bad_word(Text)
   | no_time(Text)
   | bad_time(Text)
+  | bad_range(Text)
   | ambiguous_time(Text)
   | needs_am_or_pm(Text)
   | out_of_order(Text)
@@ -39,9 +40,10 @@ pub fn Mistake.message(self) -> Text {
   match self {
     :bad_date(text) => "expected a date such as 2026-03-02, but found '{text}'"
     :no_entries => "the date has nothing after it"
-    :bad_word(text) => "expected asleep, woke, awake or until, but found '{text}'"
+    :bad_word(text) => "expected slept, asleep, woke, awake or until, but found '{text}'"
     :no_time(word) => "'{word}' needs a time after it"
     :bad_time(text) => "expected a time such as 19:30 or 7:30pm, but found '{text}'"
+    :bad_range(text) => "expected a range of times such as 12:30-14:00, but found {shown(text)}"
     :ambiguous_time(text) => "{text} could be morning or evening: write 0{text} or {text}pm"
     :needs_am_or_pm(text) => "{text} could be morning or evening: add am or pm"
     :out_of_order(text) => "{text} isn't later than the time before it"
@@ -50,6 +52,10 @@ pub fn Mistake.message(self) -> Text {
     :nothing_before_until => "'until' has to follow asleep, woke or awake"
     :out_of_calendar => "the year has to be from 0001 to 9998"
   }
+}
+
+fn shown(found: Str) -> Text {
+  if found.is_empty() { "nothing" } else { "'{found}'" }
 }
 
 pub data BadLine { file: Text, number: Int, mistake: Mistake }
@@ -105,10 +111,11 @@ fn parse_line(written: Str) -> List<Entry> {
   date = time.Date.parse(first) else fail Mistake.bad_date(first)
   if words.size == 1 { fail Mistake.no_entries }
 
-  clock_texts = words[1..].chunks(2).filter_map(pair => pair.get(1))
+  spelled_out = without_slept(words[1..])
+  clock_texts = spelled_out.chunks(2).filter_map(pair => pair.get(1))
   uses_am_or_pm = clock_texts.any(text => without_am_or_pm(text) is not none)
   var entries = List<Entry>()
-  for pair in words[1..].chunks(2) {
+  for pair in spelled_out.chunks(2) {
     word = Word.from_name(pair[0]) else fail Mistake.bad_word(pair[0])
     clock_text = pair.get(1) else fail Mistake.no_time(pair[0])
     time_of_day = parse_time(clock_text)
@@ -135,6 +142,43 @@ fn parse_line(written: Str) -> List<Entry> {
   }
 
   entries
+}
+
+// Rewrites each `slept A-B` as `asleep A woke B`, so that it follows all the same rules.
+fn without_slept(words: [Str]) -> List<Text> {
+  var spelled_out = List<Text>(), next = 0
+  while words.get(next) is some(word) {
+    next += 1
+    is_time_due = spelled_out.size % 2 == 1
+    if word == "slept" and not is_time_due {
+      (start, end) = times_in(take_range(words, edit next))
+      spelled_out.append(["asleep", start, "woke", end])
+    } else {
+      spelled_out.push(word)
+    }
+  }
+
+  spelled_out
+}
+
+// Takes the next word and any that a dash ties to it, and returns them as one, with plain dashes.
+// It's empty at the end of the line.
+fn take_range(words: [Str], edit next: Int) -> Text {
+  var range = ""
+  while words.get(next) is some(word) {
+    plain = word.replace("–", "-")
+    if not (range.is_empty() or range.ends_with("-") or plain.starts_with("-")) { break }
+    range.add(plain)
+    next += 1
+  }
+
+  range
+}
+
+fn times_in(range: Str) -> (Text, Text) {
+  [start, end] = range.split('-').list() else fail Mistake.bad_range(range)
+  if start.is_empty() or end.is_empty() { fail Mistake.bad_range(range) }
+  (start, end)
 }
 
 fn next_time(previous: Int, time_of_day: Int) -> Int? {

@@ -166,3 +166,36 @@ test "the rule's edges are 10:00, 12:59 and 12 hours" {
   // The am or pm may be anywhere on the line.
   expect complaint("2026-03-02 asleep 19:30, woke 11:30, until 1pm").ends_with("add am or pm")
 }
+
+test "a range may have either dash, with or without spaces" {
+  dash = "{each("", " ", "  ")}{each("-", "–")}{each("", " ", "\t")}"
+  expect parse_line("1970-01-01 Slept 12:30 PM{dash}2 pm")
+    == parse_line("1970-01-01 asleep 12:30, woke 14:00")
+}
+
+test "a range is read or refused just as its two entries would be" {
+  some_times = ["06:30", "10:30", "11:30pm", "12:30", "2pm", "7:30", "1"]
+  (start, end) = (some_times[each(0..7)], some_times[each(0..7)])
+  for before in ["", "awake 8am", "asleep 09:00", "slept 09:00-10:00, until 10:15"] {
+    for after in ["", "until 5pm", "woke 15:00", "slept 19:30-06:30"] {
+      short = "2026-03-02 {before} slept {start}-{end} {after}"
+      long = "2026-03-02 {before} asleep {start}, woke {end} {after}"
+      expect complaint(short) == complaint(long)
+      if complaint(long) == "" { expect parse_line(short) == parse_line(long) }
+    }
+  }
+}
+
+test "a range needs two times and one dash" {
+  text = each("12:30", "12:30-", "-14:00", "-", "12:30--14:00", "1pm-2pm-3pm", "12:30—14:00")
+  expect complaint("2026-03-02 slept {text}")
+    == "expected a range of times such as 12:30-14:00, but found '{text}'"
+}
+
+expect complaint("2026-03-02 slept").ends_with("but found nothing")
+expect parse_line("2026-03-02 slept 1-2pm") fails :bad_time("1")
+expect parse_line("2026-03-02 slept 12:30 14:00") fails :bad_range("12:30")
+expect parse_line("2026-03-02 asleep 12:30-14:00") fails :bad_time("12:30-14:00")
+expect parse_line("2026-03-02 awake slept 1pm-2pm") fails :bad_time("slept")
+expect parse_line("2026–03–02 slept 1pm-2pm") fails :bad_date(_)
+expect parse_line("2026 - 03 - 02 slept 1pm-2pm") fails :bad_date(_)
