@@ -5,12 +5,14 @@ import ./joining { Joined }
 import ./notes { Notes }
 import ./timeline { Timeline }
 
-pub fn joined(text: Str) -> Joined {
+pub fn notes_in(files: [Str]) -> Notes {
   var written = Notes()
-  written.read("notes", text)
+  for text in files { written.read("notes", text) }
   expect written.bad_lines == []
-  joining.join(written.lines)
+  written
 }
+
+pub fn joined(text: Str) -> Joined { joining.join(notes_in([text]).lines()) }
 
 pub fn merged(text: Str) -> Timeline { timeline.merge(joined(text).reports) }
 

@@ -92,7 +92,7 @@ fn run(options: Options) {
     fail Failure.bad_notes("{written.bad_lines.size.with_noun("line", "lines")} can't be read")
   }
 
-  joined = joining.join(written.lines)
+  joined = joining.join(written.lines())
   for end in joined.loose_ends { warn(end) }
   made = chart.make(joined, options.start, options.drop_after)
     else fail Failure.bad_notes("the notes don't cover any stretch of time")

@@ -1,9 +1,14 @@
 // Reads one person's notes. A line is a date and what they saw, in the order that they saw it:
 //
 //     2026-03-02 woke 06:30, until 08:30, awake 17:00, asleep 7:30pm  # a comment
+//
+// Or it gives their usual hours:
+//
+//     hours mon-fri 08:00-16:30 from 2026-03-02
 import time
 import unicode
-import ./clock { hour, minutes_per_day }
+import ./clock { Span, hour, minutes_per_day }
+import ./hours { Hours, Weekday, weekdays_between }
 
 // A time that's earlier than the one before it is on the next day. But if that would put it this
 // much later, the two are more likely out of order.
@@ -22,6 +27,11 @@ pub type Word =
 pub data Entry { word: Word, at: Int }
 pub data Line { file: Text, number: Int, entries: List<Entry> }
 
+// What one person wrote.
+pub data File { lines: List<Line> = [], hours: List<Hours> = [] }
+
+type Statement = entries(List<Entry>) | hours(Hours)
+
 pub type Mistake =
   | bad_date(Text)
   | no_entries
@@ -35,10 +45,14 @@ pub type Mistake =
   | out_of_order_or_needs_am_or_pm(Text, doubted: Text)
   | nothing_before_until
   | out_of_calendar
+  | bad_days(Text)
+  | backward_hours(Text)
+  | backward_dates
+  | bad_end_of_hours(Text)
 
 pub fn Mistake.message(self) -> Text {
   match self {
-    :bad_date(text) => "expected a date such as 2026-03-02, but found '{text}'"
+    :bad_date(text) => "expected a date such as 2026-03-02, but found {shown(text)}"
     :no_entries => "the date has nothing after it"
     :bad_word(text) => "expected slept, asleep, woke, awake or until, but found '{text}'"
     :no_time(word) => "'{word}' needs a time after it"
@@ -51,6 +65,11 @@ pub fn Mistake.message(self) -> Text {
       "{text} isn't later than the time before it: mend the order, or add am or pm to {doubted}"
     :nothing_before_until => "'until' has to follow asleep, woke or awake"
     :out_of_calendar => "the year has to be from 0001 to 9998"
+    :bad_days(text) => "expected days such as mon or mon-fri, but found {shown(text)}"
+    :backward_hours(text) => "expected hours that end later on the same day, but found '{text}'"
+    :backward_dates => "expected the 'to' date to be on or after the 'from' date"
+    :bad_end_of_hours(text) =>
+      "expected only 'from DATE' and then 'to DATE' after the times, but found '{text}'"
   }
 }
 
@@ -60,10 +79,21 @@ fn shown(found: Str) -> Text {
 
 pub data BadLine { file: Text, number: Int, mistake: Mistake }
 
-pub type Notes { pub readonly lines: List<Line> = [], pub readonly bad_lines: List<BadLine> = [] }
-  claim are_in_time_order(@lines)
+pub type Notes { pub readonly files: List<File> = [], pub readonly bad_lines: List<BadLine> = [] }
+  claim every file in @files { are_in_time_order(file.lines) }
 
 pub fn Notes.new() -> Notes { Notes {} }
+
+// Everybody's lines of entries.
+pub fn Notes.lines(self) -> List<Line> {
+  claim every line: Line {
+    result.has(line) == any file in @files { file.lines.has(line) }
+  }
+
+  claim are_in_time_order(result)
+
+  @files.flat_map(file => file.lines)
+}
 
 pub spec fn are_in_time_order(lines: [Line]) -> Bool {
   every line in lines { is_rising(line.entries) }
@@ -73,23 +103,32 @@ spec fn is_rising(entries: [Entry]) -> Bool {
   every index in 1..entries.size { entries[index - 1].at < entries[index].at }
 }
 
+spec fn line_count(file: File) -> Int { file.lines.size + file.hours.size }
+
 // Adds a file's lines. It reads on past a bad one, so that they can all be mended at once.
 pub fn Notes.read(edit self, file: Str, text: Str) {
   // No line is skipped: each that has something on it is either kept or pointed out.
-  claim (old @lines).is_prefix_of(@lines) and (old @bad_lines).is_prefix_of(@bad_lines)
-  claim @lines.size + @bad_lines.size
-    == old @lines.size + old @bad_lines.size + lines_of(text).count(line => not line.is_empty())
+  claim (old @files).is_prefix_of(@files) and (old @bad_lines).is_prefix_of(@bad_lines)
+  claim @files.size == old @files.size + 1
+    and line_count(@files[old @files.size]) + @bad_lines.size
+      == old @bad_lines.size + lines_of(text).count(line => not line.is_empty())
 
+  var kept = File {}
   for index, written in lines_of(text) {
     number = index + 1
     if written.is_empty() { continue }
-    entries = parse_line(written) catch mistake {
+    statement = parse_line(written) catch mistake {
       @bad_lines.push(BadLine { file, number, mistake })
       continue
     }
 
-    @lines.push(Line { file, number, entries })
+    match take statement {
+      :entries(entries) => kept.lines.push(Line { file, number, entries })
+      :hours(usual) => kept.hours.push(usual)
+    }
   }
+
+  @files.push(kept)
 }
 
 // Unicode's line breaks, other than LF.
@@ -102,16 +141,22 @@ fn lines_of(text: Str) -> List<Text> {
   plain.lines().map(line => "{unicode.trim(line.cut('#').0)}")
 }
 
-fn parse_line(written: Str) -> List<Entry> {
-  claim if succeeds { is_rising(result) }
+fn parse_line(written: Str) -> Statement {
+  claim if succeeds and result is :entries(entries) { is_rising(entries) }
 
   plain = written.lower_ascii().replace(",", " ").replace(" am", "am").replace(" pm", "pm")
   words = plain.words().list()
   first = words.first() else fail Mistake.bad_date(written)
+  if first == "hours" { return :hours(parse_hours(words[1..])) }
   date = time.Date.parse(first) else fail Mistake.bad_date(first)
   if words.size == 1 { fail Mistake.no_entries }
+  :entries(parse_entries(date, words[1..]))
+}
 
-  spelled_out = without_slept(words[1..])
+fn parse_entries(date: time.Date, words: [Str]) -> List<Entry> {
+  claim if succeeds { is_rising(result) }
+
+  spelled_out = without_slept(words)
   clock_texts = spelled_out.chunks(2).filter_map(pair => pair.get(1))
   uses_am_or_pm = clock_texts.any(text => without_am_or_pm(text) is not none)
   var entries = List<Entry>()
@@ -136,12 +181,67 @@ fn parse_line(written: Str) -> List<Entry> {
       clock.midnight(date.day_number()) + time_of_day
     }
 
-    // A chart's rows reach a day past the notes, and those days need dates too.
-    if not (1 <= clock.date(clock.day_of(at)).year <= 9998) { fail Mistake.out_of_calendar }
+    check_year(clock.date(clock.day_of(at)))
     entries.push(Entry { word, at })
   }
 
   entries
+}
+
+// A chart's rows reach a day past the notes, and those days need dates too.
+fn check_year(date: time.Date) {
+  if not (1 <= date.year <= 9998) { fail Mistake.out_of_calendar }
+}
+
+// Reads what follows the word `hours`.
+fn parse_hours(words: [Str]) -> Hours {
+  var next = 0
+  var weekdays = parse_weekdays(take_range(words, edit next))
+  while words.get(next) is some(word) and not word[0].is_digit() and word is not ("from" | "to") {
+    weekdays.append(parse_weekdays(take_range(words, edit next)))
+  }
+
+  times = parse_times_of_hours(take_range(words, edit next))
+  first_day = take_day_after("from", words, edit next)
+  last_day = take_day_after("to", words, edit next)
+  if words.get(next) is some(extra) { fail Mistake.bad_end_of_hours(extra) }
+  if (first_day, last_day) is (some(first), some(last)) and last < first {
+    fail Mistake.backward_dates
+  }
+
+  Hours { weekdays, times, first_day, last_day }
+}
+
+// Reads mon or fri-mon.
+fn parse_weekdays(range: Str) -> List<Weekday> {
+  (start, end) = range.cut('-')
+  first = Weekday.from_name(start) else fail Mistake.bad_days(range)
+  last = Weekday.from_name(end else start) else fail Mistake.bad_days(range)
+  weekdays_between(first, last)
+}
+
+fn parse_times_of_hours(range: Str) -> Span {
+  (start, end) = times_in(range)
+  times = Span { start: parse_time(start), end: parse_time(end) }
+  if times.length() <= 0 { fail Mistake.backward_hours(range) }
+  both = [start, end]
+  if times.length() >= doubtful_step
+      and both.any(text => without_am_or_pm(text) is not none)
+      and both.first_where(text => fits_both_clocks(text)) is some(doubted) {
+    fail Mistake.needs_am_or_pm(doubted)
+  }
+
+  times
+}
+
+// Takes a keyword and the date after it, if that keyword is next.
+fn take_day_after(keyword: Str, words: [Str], edit next: Int) -> Int? {
+  if words.get(next) != keyword { return none }
+  text = words.get(next + 1) else fail Mistake.bad_date("")
+  date = time.Date.parse(text) else fail Mistake.bad_date(text)
+  check_year(date)
+  next += 2
+  date.day_number()
 }
 
 // Rewrites each `slept A-B` as `asleep A woke B`, so that it follows all the same rules.

@@ -1,7 +1,10 @@
-fn times(written: Str) -> List<Int> { parse_line(written).map(entry => entry.at) }
+fn times(written: Str) -> List<Int> {
+  :entries(entries) = parse_line(written) else panic("it has no entries")
+  entries.map(entry => entry.at)
+}
 
 expect parse_line("1970-01-02 Woke 06:30, asleep 7:30 PM")
-  == [Entry { word: :woke, at: 1830 }, Entry { word: :asleep, at: 2610 }]
+  == :entries([Entry { word: :woke, at: 1830 }, Entry { word: :asleep, at: 2610 }])
 
 expect times("1970-01-01 asleep 19:30 woke 2am asleep 02:20 woke 6:30am")
   == [1170, 1560, 1580, 1830]
@@ -44,7 +47,7 @@ expect parse_line("9999-12-31 asleep 7pm, woke 7am") fails :out_of_calendar
 test "comments and blank lines are passed over, and every bad line is kept" {
   var notes = Notes()
   notes.read("dad", "\u{feff}# March\r\n\r\noops\n2026-03-02 woke 7am # teething\n2026-03-03")
-  expect notes.lines.map(line => line.number) == [4]
+  expect notes.lines().map(line => line.number) == [4]
   expect notes.bad_lines.map(line => line.number) == [3, 5]
 }
 
@@ -53,7 +56,7 @@ test "a damaged line is read or refused, and never lost" (position: u8, typed: C
   letters[1 + Int(position) % (letters.size - 1)] = typed
   var notes = Notes()
   notes.read("dad", letters.map(letter => "{letter}").join(""))
-  expect notes.lines.size + notes.bad_lines.size >= 1
+  expect notes.lines().size + notes.bad_lines.size >= 1
 }
 
 test "a comment ends with its line, in a file whose lines end in CR" {
@@ -62,7 +65,7 @@ test "a comment ends with its line, in a file whose lines end in CR" {
     "dad",
     "2026-03-02 asleep 1pm, woke 2pm # in the car\r2026-03-03 asleep 1pm, woke 2pm\r",
   )
-  expect notes.lines.map(line => line.number) == [1, 2]
+  expect notes.lines().map(line => line.number) == [1, 2]
 }
 
 table Ending          | characters: Str {
@@ -96,7 +99,7 @@ test "every line is kept or pointed out by its number, however it ends" (
 
   var notes = Notes()
   notes.read("dad", text)
-  expect (notes.lines.map(line => line.number), notes.bad_lines.map(line => line.number))
+  expect (notes.lines().map(line => line.number), notes.bad_lines.map(line => line.number))
     == (good, bad)
 }
 
@@ -199,3 +202,49 @@ expect parse_line("2026-03-02 asleep 12:30-14:00") fails :bad_time("12:30-14:00"
 expect parse_line("2026-03-02 awake slept 1pm-2pm") fails :bad_time("slept")
 expect parse_line("2026–03–02 slept 1pm-2pm") fails :bad_date(_)
 expect parse_line("2026 - 03 - 02 slept 1pm-2pm") fails :bad_date(_)
+
+expect parse_line("HOURS Wed, sat – Mon, 8 AM - 16:30, From 1970-01-02, to 1970-01-02")
+  == :hours(Hours {
+    weekdays: [:wed, :sat, :sun, :mon],
+    times: Span { start: 480, end: 990 },
+    first_day: 1,
+    last_day: 1,
+  })
+
+expect parse_line("hours mon-mon 10:00-22:00") == :hours(Hours {
+  weekdays: [:mon],
+  times: Span { start: 600, end: 1320 },
+  first_day: none,
+  last_day: none,
+})
+
+test "malformed hours are told what was expected" {
+  days = "expected days such as mon or mon-fri, but found"
+  range = "expected a range of times such as 12:30-14:00, but found"
+  order = "expected hours that end later on the same day, but found"
+  date = "expected a date such as 2026-03-02, but found"
+  ending = "expected only 'from DATE' and then 'to DATE' after the times, but found"
+  expect complaint("hours") == "{days} nothing"
+  expect complaint("hours 08:00-16:30") == "{days} '08:00-16:30'"
+  expect complaint("hours mon tues 8am-4pm") == "{days} 'tues'"
+  expect complaint("hours mon-wed-fri 8am-4pm") == "{days} 'mon-wed-fri'"
+  expect complaint("hours mon - 8am-4pm") == "{days} 'mon-8am-4pm'"
+  expect complaint("hours mon") == "{range} nothing"
+  expect complaint("hours mon 8am to 4pm") == "{range} '8am'"
+  expect complaint("hours mon from 2026-03-02") == "{range} 'from'"
+  expect complaint("hours mon 19:00-07:00") == "{order} '19:00-07:00'"
+  expect complaint("hours mon 8am-08:00") == "{order} '8am-08:00'"
+  expect complaint("hours mon 8am-12am") == "{order} '8am-12am'"
+  expect complaint("hours mon 8am-4pm from") == "{date} nothing"
+  expect complaint("hours mon 8am-4pm to 2026-02-30") == "{date} '2026-02-30'"
+  expect complaint("hours mon 8am-12pm 1pm-4pm") == "{ending} '1pm-4pm'"
+  expect complaint("hours mon 8am-4pm to 2026-03-09 from 2026-03-02") == "{ending} 'from'"
+  expect complaint("hours mon 8am-4pm from 2026-03-10 to 2026-03-09")
+    == "expected the 'to' date to be on or after the 'from' date"
+}
+
+expect parse_line("hours mon 8-4pm") fails :bad_time("8")
+expect parse_line("hours mon 8:00-16:30") fails :ambiguous_time("8:00")
+expect parse_line("hours mon 10:00-10pm") fails :needs_am_or_pm("10:00")
+expect complaint("hours mon 10:01-10pm") == ""
+expect parse_line("hours mon 8am-4pm to 9999-12-31") fails :out_of_calendar

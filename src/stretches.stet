@@ -1,0 +1,16 @@
+// Works on sets of minutes that are given as lists of spans.
+import ./clock { Span }
+
+// The unbroken runs of minutes in these spans, in order.
+pub fn unite(spans: [Span]) -> List<Span> {
+  var runs = List<Span>()
+  for span in spans.sorted_by(each_one => each_one.start) {
+    if edit runs.last() is some(run) and span.start <= run.end {
+      run.end = max(run.end, span.end)
+    } else {
+      runs.push(span)
+    }
+  }
+
+  runs
+}
