@@ -20,28 +20,27 @@ pub data Chart {
 
 // Returns none if the notes don't say what the child was doing at any time.
 pub fn make(joined: Joined, chosen_start: Hour?, drop_after: Several) -> Chart? {
-  // The rows show what the reports say, and hold each minute that has one exactly once.
+  // The rows show what the reports and the usual hours say, and hold each such minute exactly once.
   claim if result is some(chart) {
-    rows.are_apart(chart.rows)
-      and every row in chart.rows { rows.is_true_to(row, timeline.merge(joined.reports)) }
+    rows.are_apart(chart.rows) and every row in chart.rows { rows.is_true_to(row, joined.merged()) }
   }
 
   claim every minute: Int {
-    if timeline.verdict(joined.reports, minute) != :unrecorded {
+    if timeline.verdict(joined.reports, joined.to_fill, minute) != :unrecorded {
       result is some(chart) and rows.is_in_a_row(chart.rows, minute)
     }
   }
 
   claim if result is some(chart) {
-    chart.start == (chosen_start else rows.best_start(timeline.merge(joined.reports)))
+    chart.start == (chosen_start else rows.best_start(joined.merged()))
       and every row in chart.rows { row.start.floor_mod(1440) == chart.start * 60 }
   }
 
   // The findings are about the same minutes, whatever hour the rows start at.
   claim if result is some(chart) {
-    chart.days.map(day => day.number) == timeline.merge(joined.reports).recorded_days()
+    chart.days.map(day => day.number) == joined.merged().recorded_days()
       and every day in chart.days {
-        day.states == timeline.merge(joined.reports).day_from(clock.midnight(day.number))
+        day.states == joined.merged().day_from(clock.midnight(day.number))
       }
   }
 
@@ -53,12 +52,10 @@ pub fn make(joined: Joined, chosen_start: Hour?, drop_after: Several) -> Chart? 
 
   // No bedtime comes after more than half an hour of evening that the reports disagree about.
   claim if result is some(chart) {
-    every night in chart.bedtimes {
-      bedtime.evening_in_dispute(night, timeline.merge(joined.reports)) <= 30
-    }
+    every night in chart.bedtimes { bedtime.evening_in_dispute(night, joined.merged()) <= 30 }
   }
 
-  merged = timeline.merge(joined.reports)
+  merged = joined.merged()
   start = chosen_start else rows.best_start(merged)
   day_rows = rows.cut(merged, start)
   if day_rows.is_empty() { return none }

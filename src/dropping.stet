@@ -21,7 +21,7 @@ fn known_minutes(day: Day, start: Int, end: Int) -> Int {
 
 spec fn known(day: Day, start: Int, end: Int) -> Int {
   if not (0 <= start <= end <= day.states.size) { return 0 }
-  day.states[start..end].count(state => state == :asleep or state == :awake)
+  day.states[start..end].count(state => state is :asleep | :awake | :filled)
 }
 
 spec fn shares_a_minute(a: Span, b: Span) -> Bool {

@@ -14,7 +14,7 @@ pub fn notes_in(files: [Str]) -> Notes {
 
 pub fn joined(text: Str) -> Joined { joining.join(notes_in([text]).lines()) }
 
-pub fn merged(text: Str) -> Timeline { timeline.merge(joined(text).reports) }
+pub fn merged(text: Str) -> Timeline { joined(text).merged() }
 
 pub fn charted(text: Str) -> Chart {
   chart.make(joined(text), 7, 7) else panic("nothing to chart")

@@ -6,7 +6,7 @@ part meaning, promises, joining_lemmas
 
 import ./clock { Span, hour }
 import ./notes { Entry, Line, Word, are_in_time_order }
-import ./timeline { Report, State, is_reported }
+import ./timeline { Report, State, Timeline, is_reported }
 
 // Two notes of falling asleep, or of waking, that are this close are about the same event.
 const duplicate_window = 30
@@ -18,7 +18,14 @@ const longest_joined_sleep = 14 * hour
 pub data LooseEnd { file: Text, line_number: Int, entry: Entry }
 
 // `event_times` says when anybody saw the child wake, fall asleep or be awake, in order.
-pub data Joined { reports: List<Report>, loose_ends: List<LooseEnd>, event_times: List<Int> = [] }
+pub data Joined {
+  reports: List<Report>,
+  loose_ends: List<LooseEnd>,
+  event_times: List<Int> = [],
+  to_fill: List<Span> = [],  // usual hours that count as awake wherever there's no report
+}
+
+pub fn Joined.merged(self) -> Timeline { timeline.merge(@reports, @to_fill) }
 
 pub fn join(lines: [Line]) -> Joined {
   claim every minute: Int {

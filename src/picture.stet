@@ -18,7 +18,7 @@ const swatch_width = 20.0
 pub fn svg(chart: Chart, title: Str) -> Text {
   legend_top = findings_top + (chart.stories.size + 1) * finding_height + 14
   page = Layout(chart.rows, legend_top + 42)
-  var parts: List<Html> = [heading(chart, title), findings(chart), legend(legend_top)]
+  var parts: List<Html> = [heading(chart, title), findings(chart), legend(chart, legend_top)]
   for index, row in chart.rows {
     top = page.row_tops[index]
     skipped = layout.days_skipped_before(chart.rows, index)
@@ -73,18 +73,21 @@ table LegendItem | caption: Str {
   night          | "night sleep"
   one_off        | "one-off nap"
   awake          | "awake"
+  filled         | "awake: usual hours"
   unrecorded     | "unknown: no notes"
   disputed       | "unknown: notes disagree"
   missed         | "nap missed on a well-recorded day"
 }
 
-fn legend(top: Int) -> Html {
+fn legend(chart: Chart, top: Int) -> Html {
   var parts = List<Html>(), x = F64(plot_left)
   for item in LegendItem.all {
+    if item == :filled and not chart.rows.any(row => row.states.has(:filled)) { continue }
     parts.push(match item {
       :night => state_bar(x, top, swatch_width, bar_height, :asleep)
       :one_off => bar(x, top, swatch_width, bar_height, overlay.one_off_color)
       :awake => state_bar(x, top, swatch_width, bar_height, :awake)
+      :filled => state_bar(x, top, swatch_width, bar_height, :filled)
       :unrecorded => state_bar(x, top, swatch_width, bar_height, :unrecorded)
       :disputed => state_bar(x, top, swatch_width, bar_height, :disputed)
       :missed => shapes.outline(x, top, swatch_width, bar_height, shapes.faint_ink)

@@ -397,17 +397,18 @@ test "up to six letters have the same six colors, whether or not they share a da
 
 fn oklab(color: Str) -> (F64, F64, F64) { (colors.parse(color) else panic("no color")).to_oklab() }
 
+// A difference of about 0.02 can just be noticed.
+fn difference(one: Str, other: Str) -> F64 {
+  ((l1, a1, b1), (l2, a2, b2)) = (oklab(one), oklab(other))
+  ((l1 - l2).powi(2) + (a1 - a2).powi(2) + (b1 - b2).powi(2)).sqrt()
+}
+
 test "each nap's color is easy to tell from every other in the picture" {
   made = charted(diary(watched_days(3, short_naps(8))))
   captions = ["night sleep", "one-off nap", "awake", summary.bedtime_finding(made)]
   palette = colors_in(made) + captions.map(caption => Picture(svg(made, "")).key(caption))
   for later in 0..palette.size {
-    for earlier in 0..later {
-      ((l1, a1, b1), (l2, a2, b2)) = (oklab(palette[earlier]), oklab(palette[later]))
-
-      // A difference of about 0.02 can just be noticed.
-      expect ((l1 - l2).powi(2) + (a1 - a2).powi(2) + (b1 - b2).powi(2)).sqrt() >= 0.08
-    }
+    for earlier in 0..later { expect difference(palette[earlier], palette[later]) >= 0.08 }
   }
 }
 
@@ -449,4 +450,16 @@ test "letters after Z have room for their numbers" {
   comes_and_goes = watched_days(3, [(570, 20), afternoon]) + watched_days(3, [afternoon])
   (across, picture) = letters_in(diary(List.filled(27, comes_and_goes).flat_map(days => days)), 7)
   expect across == 0 and picture.letters().last()?.text == "B2"
+}
+
+test "usual hours have a plain shade near awake's, which the legend has only if it's used" {
+  var notes = joined(on_day_zero(["awake 08:00, until 12:00"]))
+  notes.to_fill.push(Span { start: 480, end: 720 })
+  expect not svg(chart.make(notes, 7, 7) else panic("there are notes"), "").contains("usual hours")
+
+  notes.to_fill.push(Span { start: 720, end: 721 })
+  picture = Picture(svg(chart.make(notes, 7, 7) else panic("there are notes"), ""))
+  shade = picture.key("awake: usual hours")
+  expect minutes_in(picture, "fill", shade) == [720]
+  expect 0.04 <= difference(shade, picture.key("awake")) < 0.08
 }

@@ -1,5 +1,6 @@
 // Cuts the timeline into the chart's rows, of 24 hours each.
 import ./clock { Hour, Span, hour, minutes_per_day }
+import ./stretches { is_covered }
 import ./timeline { Report, State, Timeline, is_reported }
 
 // Of the hours that are equally good, the first from this one is chosen, so that a row reads as a
@@ -24,16 +25,22 @@ spec fn is_cut(reports: [Report], day: Int, start: Int) -> Bool {
 }
 
 // Over any run of days that holds the reports, no cut is missed, and none is counted twice.
-pub proof fn every_cut_is_counted(reports: [Report], start: Hour, first_day: Int, end_day: Int) {
+pub proof fn every_cut_is_counted(
+  reports: [Report],
+  to_fill: [Span],
+  start: Hour,
+  first_day: Int,
+  end_day: Int,
+) {
   require first_day <= end_day
   require every report in reports {
     first_day * 1440 <= report.span.start and report.span.end <= end_day * 1440
   }
 
-  claim cuts(timeline.merge(reports), start)
+  claim cuts(timeline.merge(reports, to_fill), start)
     == range_list(first_day, end_day).count(day => is_cut(reports, day, start))
 
-  merged = timeline.merge(reports)
+  merged = timeline.merge(reports, to_fill)
   recorded = merged.recorded_days()
   prove cuts(merged, start) == recorded.count(day => is_cut(reports, day, start))
 
@@ -131,15 +138,16 @@ spec fn tiles(runs: [Run], states: [State], end: Int) -> Bool {
 }
 
 // A row's totals count minutes, however many reports there are of each.
-pub proof fn totals_count_each_minute_once(reports: [Report], start: Int) {
-  claim row_from(timeline.merge(reports), start).minutes_asleep()
+pub proof fn totals_count_each_minute_once(reports: [Report], to_fill: [Span], start: Int) {
+  claim row_from(timeline.merge(reports, to_fill), start).minutes_asleep()
     == range_list(0, minutes_per_day).count(offset => {
       is_reported(reports, start + offset, true) and not is_reported(reports, start + offset, false)
     })
 
-  claim row_from(timeline.merge(reports), start).minutes_unknown()
+  claim row_from(timeline.merge(reports, to_fill), start).minutes_unknown()
     == range_list(0, minutes_per_day).count(offset => {
       is_reported(reports, start + offset, true) == is_reported(reports, start + offset, false)
+        and (is_reported(reports, start + offset, true) or not is_covered(to_fill, start + offset))
     })
 }
 

@@ -44,6 +44,7 @@ pub fn state_bar(x: F64, y: Int, width: F64, height: Int, state: State) -> Html 
   match state {
     :asleep => bar(x, y, width, height, night_blue)
     :awake => bar(x, y, width, height, "#fdf5df")
+    :filled => bar(x, y, width, height, "#f7e4ae")
     :unrecorded => bar(x, y, width, height, "url(#unrecorded)")
     :disputed => bar(x, y, width, height, "url(#disputed)")
   }

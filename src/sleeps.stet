@@ -56,7 +56,7 @@ fn spans(timeline: Timeline, with_disputes: Bool) -> List<Span> {
         continue
       }
 
-      if state is :awake | :unrecorded { continue }
+      if state is :awake | :filled | :unrecorded { continue }
       minute = clock.midnight(day) + offset
       if edit found.last() is some(last)
           and minute - last.end - disputed_since_last <= longest_stir {

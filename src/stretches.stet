@@ -1,6 +1,10 @@
 // Works on sets of minutes that are given as lists of spans.
 import ./clock { Span }
 
+pub spec fn is_covered(spans: [Span], minute: Int) -> Bool {
+  any span in spans { span.start <= minute < span.end }
+}
+
 // The unbroken runs of minutes in these spans, in order.
 pub fn unite(spans: [Span]) -> List<Span> {
   var runs = List<Span>()

@@ -1,5 +1,6 @@
 // Merges everybody's reports into one state for each minute.
 import ./clock { Span, minutes_per_day }
+import ./stretches { is_covered }
 
 // Somebody says that the child was asleep, or else awake, for all of a span.
 pub data Report { span: Span, is_asleep: Bool }
@@ -9,6 +10,7 @@ pub table State | is_known: Bool {
   asleep        | true
   awake         | true
   disputed      | false
+  filled        | true  // awake by somebody's usual hours, with no notes
 }
 
 pub spec fn is_reported(reports: [Report], minute: Int, is_asleep: Bool) -> Bool {
@@ -18,18 +20,20 @@ pub spec fn is_reported(reports: [Report], minute: Int, is_asleep: Bool) -> Bool
 }
 
 // What the reports say of one minute, in the words of the spec.
-pub spec fn verdict(reports: [Report], minute: Int) -> State {
+pub spec fn verdict(reports: [Report], to_fill: [Span], minute: Int) -> State {
   if is_reported(reports, minute, true) {
     if is_reported(reports, minute, false) { :disputed } else { :asleep }
+  } else if is_reported(reports, minute, false) {
+    :awake
   } else {
-    if is_reported(reports, minute, false) { :awake } else { :unrecorded }
+    if is_covered(to_fill, minute) { :filled } else { :unrecorded }
   }
 }
 
 table with_report(state: State, is_asleep: Bool) -> State {
-  :unrecorded or :asleep | true  => :asleep
-  :unrecorded or :awake  | false => :awake
-  _                      | _     => :disputed
+  :unrecorded or :filled or :asleep | true  => :asleep
+  :unrecorded or :filled or :awake  | false => :awake
+  _                                 | _     => :disputed
 }
 
 // Only days with a report take up room, so a mistyped year costs nothing.
@@ -85,12 +89,36 @@ fn Timeline.add(edit self, report: Report) {
   for next in report.span.start..report.span.end { @record(next, report.is_asleep) }
 }
 
-pub fn merge(reports: [Report]) -> Timeline {
-  claim every minute: Int { result.at(minute) == verdict(reports, minute) }
+fn Timeline.fill(edit self, span: Span) {
+  claim every minute: Int {
+    @at(minute)
+      == if span.start <= minute < span.end { State.filled } else { (old self).at(minute) }
+  }
+
+  for next in span.start..span.end { @fill_minute(next) }
+}
+
+fn Timeline.fill_minute(edit self, minute: Int) {
+  claim every other: Int {
+    @at(other) == if other == minute { State.filled } else { (old self).at(other) }
+  }
+
+  day = clock.day_of(minute)
+  edit states = @days.get_or_insert_by(day, () => [State.unrecorded; minutes_per_day])
+  states[clock.time_of_day(minute)] = :filled
+}
+
+// `to_fill` has the usual hours that count as awake wherever there's no report.
+pub fn merge(reports: [Report], to_fill: [Span] = []) -> Timeline {
+  claim every minute: Int { result.at(minute) == verdict(reports, to_fill, minute) }
 
   var timeline = Timeline { days: Map() }
+  for span in to_fill { timeline.fill(span) }
+
   for done, report in reports {
-    invariant every minute: Int { timeline.at(minute) == verdict(reports[..done], minute) }
+    invariant every minute: Int {
+      timeline.at(minute) == verdict(reports[..done], to_fill, minute)
+    }
 
     timeline.add(report)
   }

@@ -17,3 +17,9 @@ test "a night is on both of its days" {
   expect timeline.recorded_days() == [-1, 0, 3]
   expect timeline.day_from(-720).count(state => state == :asleep) == 600
 }
+
+test "usual hours fill only the minutes that have no report" {
+  timeline = merge([asleep(10, 30), awake(20, 40)], [Span { start: 0, end: 50 }])
+  expect [-1, 0, 10, 20, 30, 49, 50].map(minute => timeline.at(minute))
+    == [:unrecorded, :filled, :asleep, :disputed, :awake, :filled, :unrecorded]
+}
