@@ -60,7 +60,7 @@ pub fn make(joined: Joined, chosen_start: Hour?, drop_after: Several) -> Chart? 
   day_rows = rows.cut(merged, start)
   if day_rows.is_empty() { return none }
   loose_ends = joined.loose_ends.map(end => end.entry.at)
-  all_sleeps = sleeps.find(merged, joined.event_times, loose_ends)
+  all_sleeps = sleeps.find(merged, joined.events.map(event => event.at), loose_ends)
   calendar = days.find(merged, all_sleeps)
   regular = tracks.follow(calendar, drop_after).filter(track => track.is_regular())
   Chart {

@@ -16,6 +16,8 @@ pub fn Span.middle(self) -> Int { @start + @length() / 2 }
 
 pub fn Span.overlaps(self, other: Span) -> Bool { max(@start, other.start) < min(@end, other.end) }
 
+pub fn Span.contains(self, other: Span) -> Bool { @start <= other.start and other.end <= @end }
+
 pub fn Span.text(self) -> Text { "{time_text(@start)}-{time_text(@end)}" }
 
 pub fn Span.shifted(self, minutes: Int) -> Span {

@@ -1,6 +1,7 @@
 import ./chart { Chart }
 import ./clock { Span }
 import ./days { Day }
+import ./filling
 import ./joining { Joined }
 import ./notes { Notes }
 import ./timeline { Timeline }
@@ -12,7 +13,7 @@ pub fn notes_in(files: [Str]) -> Notes {
   written
 }
 
-pub fn joined(text: Str) -> Joined { joining.join(notes_in([text]).lines()) }
+pub fn joined(text: Str) -> Joined { filling.join(notes_in([text])) }
 
 pub fn merged(text: Str) -> Timeline { joined(text).merged() }
 

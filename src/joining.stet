@@ -12,16 +12,16 @@ import ./timeline { Report, State, Timeline, is_reported }
 const duplicate_window = 30
 
 // A bedtime and a waking on different lines that are further apart are taken for different sleeps.
-const longest_joined_sleep = 14 * hour
+pub const longest_joined_sleep = 14 * hour
 
 // A falling asleep with no waking, or a waking with no falling asleep.
 pub data LooseEnd { file: Text, line_number: Int, entry: Entry }
 
-// `event_times` says when anybody saw the child wake, fall asleep or be awake, in order.
+// `events` says when anybody saw the child wake, fall asleep or be awake, in order.
 pub data Joined {
   reports: List<Report>,
   loose_ends: List<LooseEnd>,
-  event_times: List<Int> = [],
+  events: List<Entry> = [],
   to_fill: List<Span> = [],  // usual hours that count as awake wherever there's no report
 }
 
@@ -40,7 +40,7 @@ pub fn join(lines: [Line]) -> Joined {
   Joined {
     reports: with_objections(reports, events),
     loose_ends: untied(loose_ends, reports),
-    event_times: events.map(event => event.at),
+    events,
   }
 }
 

@@ -7,6 +7,7 @@ import system
 import ./chart
 import ./clock { Hour }
 import ./dropping { Several }
+import ./filling
 import ./joining { LooseEnd }
 import ./notes { Notes }
 import ./picture
@@ -92,7 +93,7 @@ fn run(options: Options) {
     fail Failure.bad_notes("{written.bad_lines.size.with_noun("line", "lines")} can't be read")
   }
 
-  joined = joining.join(written.lines())
+  joined = filling.join(written)
   for end in joined.loose_ends { warn(end) }
   made = chart.make(joined, options.start, options.drop_after)
     else fail Failure.bad_notes("the notes don't cover any stretch of time")

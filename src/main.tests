@@ -795,3 +795,102 @@ test "a sleep can be written as a range" with scenarios {
     expect run_command("mum --text") == CommandResult { stdout: expected }
   })
 }
+
+test "a file's hours on a date are all its lines that match it" with scenarios {
+  from_dad = """
+    hours fri-mon 8am-12pm to 2026-03-08
+    hours sat, sun 12:00-18:00 from 2026-03-08
+    hours tue 06:00-22:00
+    2026-03-06 slept 09:00-10:00
+    2026-03-07 slept 11:30-12:30
+    2026-03-08 slept 11:30-12:30
+    2026-03-09 slept 09:00-10:00
+    2026-03-10 slept 19:30-21:30
+    """
+  expected = """
+    Bedtime: usually 19:30.
+    Each day starts at 00:00.
+
+    day         asleep  unknown
+    2026-03-06    1h00    20h00
+    2026-03-07    1h00    23h00
+    2026-03-08    1h00    14h00
+    2026-03-09    1h00    23h00
+    2026-03-10    2h00    22h00
+
+    """
+  with_notes(() => {
+    write_file("dad", from_dad)
+    expect run_command("dad --text --start 0") == CommandResult { stdout: expected }
+  })
+}
+
+test "a nap is dropped on days that usual hours fill" with scenarios {
+  from_daycare = """
+    hours mon-fri 08:00-16:30
+    2026-03-02 slept 09:30-10:15, slept 13:00-14:30
+    2026-03-03 slept 09:30-10:15, slept 13:00-14:30
+    2026-03-04 slept 09:30-10:15, slept 13:00-14:30
+    2026-03-05 slept 13:00-14:30
+    2026-03-09 slept 13:00-14:30
+    2026-03-11 slept 13:00-14:30
+    """
+  expected = """
+    Nap A: usually 09:30-10:15. Dropped: last seen 4 Mar 2026, confirmed 11 Mar 2026.
+    Nap B: usually 13:00-14:30. Still taken.
+    Bedtime: not recorded.
+    Each day starts at 05:00.
+
+    day         asleep  unknown
+    2026-03-02    2h15    15h30
+    2026-03-03    2h15    15h30
+    2026-03-04    2h15    15h30
+    2026-03-05    1h30    15h30
+    2026-03-06    0h00    24h00
+    2026-03-07    0h00    24h00
+    2026-03-08    0h00    24h00
+    2026-03-09    1h30    15h30
+    2026-03-10    0h00    24h00
+    2026-03-11    1h30    15h30
+
+    """
+  with_notes(() => {
+    write_file("daycare", from_daycare)
+    expect run_command("daycare --text --drop-after 3") == CommandResult { stdout: expected }
+  })
+}
+
+test "usual hours leave the time beside a loose end unknown" with scenarios {
+  from_daycare = """
+    hours mon-fri 08:00-16:30
+    2026-03-02 slept 09:30-10:30
+    2026-03-02 asleep 14:00
+    2026-03-03 woke 10:30
+    2026-03-03 slept 14:00-15:00
+    2026-03-04 slept 12:30-14:00
+    """
+  from_mum = """
+    2026-03-03 asleep 19:30
+    """
+  expected = """
+    Bedtime: not recorded.
+    Each day starts at 00:00.
+
+    day         asleep  unknown
+    2026-03-02    1h00    18h00
+    2026-03-03    1h00    18h00
+    2026-03-04    1h30    17h00
+
+    """
+  with_notes(() => {
+    write_file("daycare", from_daycare)
+    write_file("mum", from_mum)
+    result = run_command("daycare mum --text --start 0")
+    expect (result.exit_code, result.stdout) == (0, expected)
+    expect result.stderr.lines() == [
+      "daycare:3: warning: nobody noted the waking after 'asleep 14:00'",
+      "daycare:4: warning: nobody noted the falling asleep before 'woke 10:30'",
+      "mum:1: warning: nobody noted the waking after 'asleep 19:30'",
+    ]
+  })
+}

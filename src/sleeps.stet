@@ -88,7 +88,7 @@ fn is_near(sleep: Span, nights: [Span]) -> Bool {
 
 fn is_daytime(minute: Int) -> Bool { always_a_nap.start <= clock.time_of_day(minute) < evening }
 
-fn is_always_a_nap(sleep: Span) -> Bool {
+pub fn is_always_a_nap(sleep: Span) -> Bool {
   start = clock.time_of_day(sleep.start)
   start >= always_a_nap.start and start + sleep.length() <= always_a_nap.end
 }

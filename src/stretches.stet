@@ -18,3 +18,16 @@ pub fn unite(spans: [Span]) -> List<Span> {
 
   runs
 }
+
+// The parts of a span that are in none of the gaps.
+pub fn without(whole: Span, gaps: [Span]) -> List<Span> {
+  var parts = List<Span>(), start = whole.start
+  for gap in gaps.sorted_by(each_one => each_one.start) {
+    end = min(gap.start, whole.end)
+    if start < end { parts.push(Span { start, end }) }
+    start = max(start, gap.end)
+  }
+
+  if start < whole.end { parts.push(Span { start, end: whole.end }) }
+  parts
+}

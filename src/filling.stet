@@ -1,0 +1,92 @@
+// Decides what each person's usual hours add to everybody's notes.
+import ./clock { Span }
+import ./hours { Hours }
+import ./joining { Joined, longest_joined_sleep }
+import ./notes { Entry, File, Notes, Word }
+import ./sleeps
+import ./stretches
+
+// Joins the lines, and then applies each file's hours.
+pub fn join(written: Notes) -> Joined {
+  var joined = joining.join(written.lines())
+  for file in written.files {
+    if file.hours.is_empty() { continue }
+    joined.to_fill.append(hours_to_fill(file, joined.events))
+  }
+
+  joined
+}
+
+fn is_inside(sleep: Span, usual: [Hours]) -> Bool {
+  sleeps.is_always_a_nap(sleep)
+    and hours.stretches_on(usual, clock.day_of(sleep.start)).any(stretch => stretch.contains(sleep))
+}
+
+fn hours_to_fill(file: File, events: [Entry]) -> List<Span> {
+  own = file.lines.flat_map(line => line.entries).sorted_by(entry => entry.at)
+  var found = List<Span>()
+  for day in days_that_count(file) {
+    for stretch in hours.stretches_on(file.hours, day) {
+      found.append(stretches.without(stretch, maybe_asleep(stretch, events) + away(stretch, own)))
+    }
+  }
+
+  found
+}
+
+// On any other day the child may have been elsewhere, or the writer forgot to write.
+fn days_that_count(file: File) -> Set<Int> {
+  var days = Set<Int>()
+  for line in file.lines {
+    for index in 1..line.entries.size {
+      (first, second) = (line.entries[index - 1], line.entries[index])
+      sleep = Span { start: first.at, end: second.at }
+      if first.word == :asleep and second.word == :woke and is_inside(sleep, file.hours) {
+        days.add(clock.day_of(sleep.start))
+      }
+    }
+  }
+
+  days
+}
+
+// The times near a stretch that may be part of a sleep, going by anybody's events.
+fn maybe_asleep(stretch: Span, events: [Entry]) -> List<Span> {
+  near = Span {
+    start: stretch.start - longest_joined_sleep,
+    end: stretch.end + longest_joined_sleep,
+  }
+
+  gaps(entries_in(near, events), after: :asleep, before: :woke, reach: longest_joined_sleep)
+}
+
+// The times when the writer had left early, or hadn't yet come. A day's reach gets to either end of
+// any stretch.
+fn away(stretch: Span, own: [Entry]) -> List<Span> {
+  gaps(entries_in(stretch, own), after: :until, before: :awake, reach: clock.minutes_per_day)
+}
+
+// The time from each `after` on to the next entry, and from each `before` back to the previous one,
+// for at most `reach`. An entry at the same minute is neither next nor previous.
+fn gaps(entries: [Entry], after: Word, before: Word, reach: Int) -> List<Span> {
+  var found = List<Span>()
+  for entry in entries {
+    Entry { word, at } = entry
+    if word == after {
+      next = entries_in(Span { start: at + 1, end: at + reach }, entries).first()
+      found.push(Span { start: at, end: next?.at else (at + reach) })
+    } else if word == before {
+      previous = entries_in(Span { start: at - reach, end: at }, entries).last()
+      found.push(Span { start: previous?.at else (at - reach), end: at })
+    }
+  }
+
+  found
+}
+
+// The entries have to be in order.
+fn entries_in(span: Span, entries: [Entry]) -> [Entry] {
+  first = entries.partition_point(entry => entry.at < span.start)
+  last = entries.partition_point(entry => entry.at < span.end)
+  entries[first..last]
+}
