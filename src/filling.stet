@@ -5,12 +5,15 @@ import ./joining { Joined, longest_joined_sleep }
 import ./notes { Entry, File, Notes, Word }
 import ./sleeps
 import ./stretches
+import ./timeline { Report }
 
-// Joins the lines, and then applies each file's hours.
+// Joins the lines, and then applies each file's hours and its days with no naps.
 pub fn join(written: Notes) -> Joined {
   var joined = joining.join(written.lines())
+  runs = stretches.unite(joined.sleeps)
   for file in written.files {
     if file.hours.is_empty() { continue }
+    joined.reports.append(denials(file, runs))
     joined.to_fill.append(hours_to_fill(file, joined.events))
   }
 
@@ -20,6 +23,13 @@ pub fn join(written: Notes) -> Joined {
 fn is_inside(sleep: Span, usual: [Hours]) -> Bool {
   sleeps.is_always_a_nap(sleep)
     and hours.stretches_on(usual, clock.day_of(sleep.start)).any(stretch => stretch.contains(sleep))
+}
+
+// Reporting a run of sleep as awake makes it disputed.
+fn denials(file: File, runs: [Span]) -> List<Report> {
+  days = Set.of(file.no_nap_days)
+  denied = runs.filter(run => days.has(clock.day_of(run.start)) and is_inside(run, file.hours))
+  denied.map(span => Report { span, is_asleep: false })
 }
 
 fn hours_to_fill(file: File, events: [Entry]) -> List<Span> {
@@ -36,7 +46,7 @@ fn hours_to_fill(file: File, events: [Entry]) -> List<Span> {
 
 // On any other day the child may have been elsewhere, or the writer forgot to write.
 fn days_that_count(file: File) -> Set<Int> {
-  var days = Set<Int>()
+  var days = Set.of(file.no_nap_days)
   for line in file.lines {
     for index in 1..line.entries.size {
       (first, second) = (line.entries[index - 1], line.entries[index])

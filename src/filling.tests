@@ -54,3 +54,27 @@ test "leaving early or coming late matters only in its own stretch, and its own 
   expect filled([daycare(["slept 12:00-13:00"]), on_day_zero(["awake 14:00, until 15:00"])])
     == "08:00-12:00 13:00-14:00 15:00-16:30"
 }
+
+fn denied(lines: [Str]) -> Text {
+  times_in(:disputed, [all_day(["no naps"]), on_day_zero(lines)])
+}
+
+test "'no naps' disputes a whole run of sleep that's inside the hours, and no part of another" {
+  expect denied(["slept 07:00-08:00", "asleep 18:00", "woke 19:00"]) == "07:00-08:00 18:00-19:00"
+  expect denied(["slept 06:59-08:00", "slept 18:00-19:01"]) == ""
+  expect denied(["slept 17:00-18:00", "slept 18:00-20:00"]) == ""
+  expect denied(["slept 17:00-17:59", "slept 18:00-20:00"]) == "17:00-17:59"
+  expect denied(["slept 18:00-18:55", "slept 18:00-19:05"]) == "18:55-19:05"
+  expect denied(["asleep 13:00, until 13:30"]) == "13:00-13:30"
+  expect times_in(:disputed, [daycare(["no naps", "slept 1pm-2pm"])]) == "13:00-14:00"
+}
+
+test "time that only a stray event disputes doesn't lengthen a run" {
+  expect denied(["slept 13:00-14:00, until 21:00", "woke 20:00"]) == "13:00-20:00"
+}
+
+test "'no naps' ends no sleep" {
+  expect filled([daycare(["no naps"])]) == "08:00-16:30"
+  expect filled([daycare(["no naps"]), "1969-12-31 asleep 19:30"]) == "09:30-16:30"
+  expect times_in(:asleep, [daycare(["asleep 07:00", "no naps", "woke 17:00"])]) == "07:00-17:00"
+}

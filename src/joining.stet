@@ -22,6 +22,7 @@ pub data Joined {
   reports: List<Report>,
   loose_ends: List<LooseEnd>,
   events: List<Entry> = [],
+  sleeps: List<Span> = [],   // what anybody reports asleep, whether or not it's disputed
   to_fill: List<Span> = [],  // usual hours that count as awake wherever there's no report
 }
 
@@ -37,10 +38,12 @@ pub fn join(lines: [Line]) -> Joined {
 
   events = events_in(lines)
   Joined { reports, loose_ends, .. } = stated_in(lines, events)
+  sleeps = reports.filter(report => report.is_asleep).map(report => report.span)
   Joined {
     reports: with_objections(reports, events),
-    loose_ends: untied(loose_ends, reports),
+    loose_ends: untied(loose_ends, sleeps),
     events,
+    sleeps,
   }
 }
 
@@ -105,8 +108,7 @@ fn with_objections(stated: [Report], events: [Entry]) -> List<Report> {
 
 // An end isn't loose if somebody else's note has tied up the same event. A sleep that was over
 // before a falling asleep, or began after a waking, is another one however near it is.
-fn untied(unpaired: [LooseEnd], reports: [Report]) -> List<LooseEnd> {
-  sleeps = reports.filter(report => report.is_asleep).map(report => report.span)
+fn untied(unpaired: [LooseEnd], sleeps: [Span]) -> List<LooseEnd> {
   by_start = sleeps.group_by(sleep => sleep.start)
   by_end = sleeps.group_by(sleep => sleep.end)
   unpaired.filter(end => {

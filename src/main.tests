@@ -894,3 +894,121 @@ test "usual hours leave the time beside a loose end unknown" with scenarios {
     ]
   })
 }
+
+test "usual hours count on a day with a nap inside them, or with 'no naps'" with scenarios {
+  from_daycare = """
+    2026-03-02 slept 12:30-14:00
+    2026-03-04 no naps
+    2026-03-05 slept 16:00-17:00
+    2026-03-07 slept 12:30-14:00
+    hours mon-fri 08:00-16:30
+    """
+  from_mum = """
+    2026-03-03 slept 12:00-13:00
+    """
+  expected = """
+    Nap A: usually 12:30-14:00. Still taken.
+    Bedtime: not recorded.
+    Each day starts at 00:00.
+
+    day         asleep  unknown
+    2026-03-02    1h30    15h30
+    2026-03-03    1h00    23h00
+    2026-03-04    0h00    15h30
+    2026-03-05    1h00    23h00
+    2026-03-06    0h00    24h00
+    2026-03-07    1h30    22h30
+
+    """
+  with_notes(() => {
+    write_file("daycare", from_daycare)
+    write_file("mum", from_mum)
+    expect run_command("daycare mum --text --start 0") == CommandResult { stdout: expected }
+  })
+}
+
+test "usual hours leave out the time after leaving early, or before coming late" with scenarios {
+  from_daycare = """
+    hours mon-fri 08:00-16:30
+    2026-03-02 slept 09:30-10:30, until 12:00
+    2026-03-03 awake 11:00, slept 12:30-14:00
+    2026-03-04 slept 09:00-10:00, until 11:00
+    2026-03-04 awake 13:00
+    2026-03-05 slept 09:30-10:30, until 12:00
+    """
+  from_mum = """
+    hours thu 13:00-18:00
+    2026-03-05 no naps
+    """
+  expected = """
+    Nap A: usually 09:30-10:30. Still taken.
+    Bedtime: not recorded.
+    Each day starts at 00:00.
+
+    day         asleep  unknown
+    2026-03-02    1h00    20h00
+    2026-03-03    1h30    18h30
+    2026-03-04    1h00    17h30
+    2026-03-05    1h00    15h00
+
+    """
+  with_notes(() => {
+    write_file("daycare", from_daycare)
+    write_file("mum", from_mum)
+    expect run_command("daycare mum --text --start 0") == CommandResult { stdout: expected }
+  })
+}
+
+test "'no naps' disputes another's nap, and leaves the nights alone" with scenarios {
+  from_mum = """
+    hours sat-sun 06:00-20:00
+    2026-03-06 slept 19:30-07:20
+    2026-03-07 no naps
+    2026-03-07 slept 18:45-06:30
+    """
+  from_dad = """
+    2026-03-07 slept 13:00-13:40
+    """
+  expected = """
+    Bedtime: usually 19:07.
+    Each day starts at 00:00.
+
+    day         asleep  unknown
+    2026-03-06    4h30    19h30
+    2026-03-07   12h35     0h40
+    2026-03-08    6h30    17h30
+
+    """
+  with_notes(() => {
+    write_file("mum", from_mum)
+    write_file("dad", from_dad)
+    expect run_command("mum dad --text --start 0") == CommandResult { stdout: expected }
+  })
+}
+
+test "malformed hours, ranges and 'no naps' are all pointed out" with scenarios {
+  lines = """
+    hours mon-fri 08:00-16:30
+    2026-03-04 no naps
+    hours 08:00-16:30
+    hours mon 19:00-07:00
+    hours tue 08:00-16:30 from 2026-03-10 to 2026-03-09
+    2026-03-02 slept 1-2pm
+    2026-03-03 slept 10:30-11:30pm
+    2026-03-07 no naps
+    """
+  with_notes(() => {
+    write_file("daycare", lines)
+    result = run_command("daycare --text")
+    expect (result.exit_code, result.stdout) == (1, "")
+    expect result.stderr.lines() == [
+      "daycare:3: expected days such as mon or mon-fri, but found '08:00-16:30'",
+      "daycare:4: expected hours that end later on the same day, but found '19:00-07:00'",
+      "daycare:5: expected the 'to' date to be on or after the 'from' date",
+      "daycare:6: expected a time such as 19:30 or 7:30pm, but found '1'",
+      "daycare:7: 10:30 could be morning or evening: add am or pm",
+      "daycare:8: 'no naps' needs usual hours: expected an 'hours' line for 2026-03-07 in this file",
+      "sleepchart: 6 lines can't be read",
+    ]
+  })
+}

@@ -2,9 +2,10 @@
 //
 //     2026-03-02 woke 06:30, until 08:30, awake 17:00, asleep 7:30pm  # a comment
 //
-// Or it gives their usual hours:
+// Or it gives their usual hours, or says that those had no nap on some date:
 //
 //     hours mon-fri 08:00-16:30 from 2026-03-02
+//     2026-03-03 no naps
 import time
 import unicode
 import ./clock { Span, hour, minutes_per_day }
@@ -28,9 +29,9 @@ pub data Entry { word: Word, at: Int }
 pub data Line { file: Text, number: Int, entries: List<Entry> }
 
 // What one person wrote.
-pub data File { lines: List<Line> = [], hours: List<Hours> = [] }
+pub data File { lines: List<Line> = [], hours: List<Hours> = [], no_nap_days: List<Int> = [] }
 
-type Statement = entries(List<Entry>) | hours(Hours)
+type Statement = entries(List<Entry>) | hours(Hours) | no_naps(day: Int)
 
 pub type Mistake =
   | bad_date(Text)
@@ -49,6 +50,8 @@ pub type Mistake =
   | backward_hours(Text)
   | backward_dates
   | bad_end_of_hours(Text)
+  | bad_no_naps
+  | no_hours(day: Int)
 
 pub fn Mistake.message(self) -> Text {
   match self {
@@ -70,6 +73,9 @@ pub fn Mistake.message(self) -> Text {
     :backward_dates => "expected the 'to' date to be on or after the 'from' date"
     :bad_end_of_hours(text) =>
       "expected only 'from DATE' and then 'to DATE' after the times, but found '{text}'"
+    :bad_no_naps => "expected 'no naps' straight after the date, and nothing else on the line"
+    :no_hours(day) =>
+      "'no naps' needs usual hours: expected an 'hours' line for {clock.date(day)} in this file"
   }
 }
 
@@ -103,7 +109,7 @@ spec fn is_rising(entries: [Entry]) -> Bool {
   every index in 1..entries.size { entries[index - 1].at < entries[index].at }
 }
 
-spec fn line_count(file: File) -> Int { file.lines.size + file.hours.size }
+spec fn line_count(file: File) -> Int { file.lines.size + file.hours.size + file.no_nap_days.size }
 
 // Adds a file's lines. It reads on past a bad one, so that they can all be mended at once.
 pub fn Notes.read(edit self, file: Str, text: Str) {
@@ -113,21 +119,32 @@ pub fn Notes.read(edit self, file: Str, text: Str) {
     and line_count(@files[old @files.size]) + @bad_lines.size
       == old @bad_lines.size + lines_of(text).count(line => not line.is_empty())
 
-  var kept = File {}
+  var kept = File {}, bad = List<BadLine>(), no_naps = List<(Int, Int)>()
   for index, written in lines_of(text) {
     number = index + 1
     if written.is_empty() { continue }
     statement = parse_line(written) catch mistake {
-      @bad_lines.push(BadLine { file, number, mistake })
+      bad.push(BadLine { file, number, mistake })
       continue
     }
 
     match take statement {
       :entries(entries) => kept.lines.push(Line { file, number, entries })
       :hours(usual) => kept.hours.push(usual)
+      :no_naps(day) => no_naps.push((number, day))
     }
   }
 
+  // These wait until the end, since the hours that they need may come later in the file.
+  for (number, day) in no_naps {
+    if hours.stretches_on(kept.hours, day).is_empty() {
+      bad.push(BadLine { file, number, mistake: :no_hours(day) })
+    } else {
+      kept.no_nap_days.push(day)
+    }
+  }
+
+  @bad_lines.append(bad.sorted_by(line => line.number))
   @files.push(kept)
 }
 
@@ -150,6 +167,11 @@ fn parse_line(written: Str) -> Statement {
   if first == "hours" { return :hours(parse_hours(words[1..])) }
   date = time.Date.parse(first) else fail Mistake.bad_date(first)
   if words.size == 1 { fail Mistake.no_entries }
+  if words[1..] is ["no", "naps"] {
+    check_year(date)
+    return :no_naps(date.day_number())
+  }
+
   :entries(parse_entries(date, words[1..]))
 }
 
@@ -161,6 +183,7 @@ fn parse_entries(date: time.Date, words: [Str]) -> List<Entry> {
   uses_am_or_pm = clock_texts.any(text => without_am_or_pm(text) is not none)
   var entries = List<Entry>()
   for pair in spelled_out.chunks(2) {
+    if pair[0] == "no" { fail Mistake.bad_no_naps }
     word = Word.from_name(pair[0]) else fail Mistake.bad_word(pair[0])
     clock_text = pair.get(1) else fail Mistake.no_time(pair[0])
     time_of_day = parse_time(clock_text)

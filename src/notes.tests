@@ -248,3 +248,20 @@ expect parse_line("hours mon 8:00-16:30") fails :ambiguous_time("8:00")
 expect parse_line("hours mon 10:00-10pm") fails :needs_am_or_pm("10:00")
 expect complaint("hours mon 10:01-10pm") == ""
 expect parse_line("hours mon 8am-4pm to 9999-12-31") fails :out_of_calendar
+
+expect parse_line("1970-01-02, No Naps") == :no_naps(1)
+expect parse_line("9999-12-31 no naps") fails :out_of_calendar
+expect parse_line("no naps") fails :bad_date("no")
+
+test "'no naps' is a whole line" {
+  text = each("no", "no nap", "no naps, until 12:00", "awake 08:00, no naps")
+  expect parse_line("2026-03-03 {text}") fails :bad_no_naps
+}
+
+test "'no naps' needs hours on its date, anywhere in its own file" {
+  var notes = Notes()
+  notes.read("mum", "hours mon-sun 8am-4pm")
+  notes.read("dad", "2026-03-02 no naps\n2026-03-03 no naps\noops\nhours mon 8am-4pm")
+  expect notes.bad_lines.map(line => line.number) == [2, 3]
+  expect notes.files[1].no_nap_days.map(day => "{clock.date(day)}") == ["2026-03-02"]
+}
