@@ -1,5 +1,8 @@
-import ./helpers { notes_in, on_day_zero }
-import ./timeline { State }
+import random
+import ./chart
+import ./helpers { Childhood, Phase, notes_in, notes_of, on_day_zero }
+import ./summary
+import ./timeline { State, Timeline }
 
 // The stretches of the first two days that are in a state.
 fn times_in(state: State, files: [Str]) -> Text {
@@ -77,4 +80,178 @@ test "'no naps' ends no sleep" {
   expect filled([daycare(["no naps"])]) == "08:00-16:30"
   expect filled([daycare(["no naps"]), "1969-12-31 asleep 19:30"]) == "09:30-16:30"
   expect times_in(:asleep, [daycare(["asleep 07:00", "no naps", "woke 17:00"])]) == "07:00-17:00"
+}
+
+// Drawn notes keep to a grid, so that their times often tie, touch or are just 14 hours apart.
+const step = 30
+
+fn drawn_file(edit rng: random.Rng) -> Text {
+  var text = ""
+  for _ in 0..rng.below(4) {
+    days = ["thu", "fri", "thu-sat", "fri-thu"][rng.below(4)]
+    start = rng.below(36)
+    times = Span { start: start * step, end: min(start + 1 + rng.below(36), 47) * step }
+    dates = ["", "", "from 1970-01-02", "to 1970-01-01"][rng.below(4)]
+    text.add("hours {days} {times.text()} {dates}\n")
+  }
+
+  for day in 0..2 {
+    has_hours = notes_in([text]).files[0].hours.any(line => plainly_applies(line, day))
+    if has_hours and rng.below(3) == 0 { text.add("{clock.date(day)} no naps\n") }
+  }
+
+  shapes = [
+    "asleep woke", "asleep woke", "asleep woke until", "awake asleep woke", "asleep", "woke",
+    "awake", "awake until", "asleep until woke", "asleep awake", "woke asleep",
+  ]
+  for _ in 0..rng.below(6) {
+    var at = (rng.below(108) - 12) * step
+    text.add("{clock.date(clock.day_of(at))}")
+    for word in shapes[rng.below(shapes.size)].words() {
+      text.add(" {word} {clock.time_text(at)}")
+      at += (1 + rng.below(4)) * step
+    }
+
+    text.add("\n")
+  }
+
+  text
+}
+
+fn drawn_family(seed: u32) -> List<Text> {
+  var rng = random.new(seed)
+  [drawn_file(edit rng), drawn_file(edit rng), drawn_file(edit rng)]
+}
+
+fn read_all(texts: [Text]) -> Notes { notes_in(texts.map(text => text[..])) }
+
+// A slow model follows. It's written from the owner's words, and asks about one minute at a time.
+fn plainly_applies(line: Hours, day: Int) -> Bool {
+  line.weekdays.any(weekday => Int(weekday) + 1 == clock.date(day).weekday())
+    and not (line.first_day is some(first) and day < first)
+    and not (line.last_day is some(last) and day > last)
+}
+
+fn run_around(minute: Int, holds: fn(Int) -> Bool) -> Span? {
+  if not holds(minute) { return none }
+  var start = minute.floor_div(step) * step
+  while holds(start - step) { start -= step }
+  var end = start
+  while holds(end) { end += step }
+  Span { start, end }
+}
+
+fn stretch_around(minute: Int, file: File) -> Span? {
+  run_around(minute, at => file.hours.any(line => {
+    line.times.start <= at.floor_mod(1440) < line.times.end
+      and plainly_applies(line, at.floor_div(1440))
+  }))
+}
+
+fn is_plainly_inside(start: Int, end: Int, file: File, day: Int) -> Bool {
+  day * 1440 + 420 <= start
+    and end <= day * 1440 + 1140
+    and stretch_around(start, file) is some(stretch)
+    and end <= stretch.end
+}
+
+fn plainly_counts(file: File, day: Int) -> Bool {
+  file.no_nap_days.has(day) or file.lines.any(line => line.entries.any(first => {
+    first.word == :asleep
+      and line.entries.first_where(entry => entry.at > first.at) is some(second)
+      and second.word == :woke
+      and is_plainly_inside(first.at, second.at, file, day)
+  }))
+}
+
+fn is_just_after(word: Word, entries: [Entry], minute: Int, most: Int) -> Bool {
+  entries.any(entry => {
+    entry.word == word
+      and entry.at <= minute < entry.at + most
+      and not entries.any(other => entry.at < other.at <= minute)
+  })
+}
+
+fn is_just_before(word: Word, entries: [Entry], minute: Int, most: Int) -> Bool {
+  entries.any(entry => {
+    entry.word == word
+      and entry.at - most <= minute < entry.at
+      and not entries.any(other => minute < other.at < entry.at)
+  })
+}
+
+fn plainly_fills(file: File, minute: Int) -> Bool {
+  stretch = stretch_around(minute, file) else return false
+  own = file.lines
+    .flat_map(line => line.entries)
+    .filter(entry => stretch.start <= entry.at < stretch.end)
+  plainly_counts(file, minute.floor_div(1440))
+    and not is_just_after(:until, own, minute, 9999)
+    and not is_just_before(:awake, own, minute, 9999)
+}
+
+// `alone` is the timeline of just the entries, and `reported` has the sleeps in them.
+fn modeled_state(written: Notes, alone: Timeline, reported: [Span], minute: Int) -> State {
+  if run_around(minute, at => reported.any(sleep => sleep.start <= at < sleep.end)) is some(run)
+      and written.files.any(file => {
+        file.no_nap_days.any(day => is_plainly_inside(run.start, run.end, file, day))
+      }) {
+    return :disputed
+  }
+
+  if alone.at(minute) != :unrecorded { return alone.at(minute) }
+  if not written.files.any(file => plainly_fills(file, minute)) { return :unrecorded }
+  events = written.lines().flat_map(line => line.entries).filter(entry => entry.word != :until)
+  may_sleep =
+    is_just_after(:asleep, events, minute, 840) or is_just_before(:woke, events, minute, 840)
+  if may_sleep { :unrecorded } else { :filled }
+}
+
+test "each minute of any family's notes is as the slow model has it" (seed: u32) {
+  written = read_all(drawn_family(seed))
+  entries_alone = joining.join(written.lines())
+  (alone, timeline) = (entries_alone.merged(), join(written).merged())
+  for edge in 0..3 * 1440 by step {
+    for minute in [edge - 1, edge] {
+      expect (minute, timeline.at(minute))
+        == (minute, modeled_state(written, alone, entries_alone.sleeps, minute))
+    }
+  }
+}
+
+test "hours fill the same in any order of files and lines, or if they're given twice" (seed: u32) {
+  texts = drawn_family(seed)
+  jumbled = texts.reversed().map(text => (text + text).lines().reversed().join("\n")) + texts[..1]
+  expect join(read_all(jumbled)).merged() == join(read_all(texts)).merged()
+}
+
+fn bedtimes_and_naps(joined: Joined) -> (List<Int>, List<Span>) {
+  made = chart.make(joined, none, 3) else return ([], [])
+  (
+    made.bedtimes.map(night => clock.midnight(night.day) + night.at),
+    made.days.flat_map(day => day.naps.map(nap => nap.shifted(clock.midnight(day.number)))),
+  )
+}
+
+test "hours alone change no bedtime, nap or warning" (seed: u32) {
+  written = read_all(drawn_family(seed).map(text => {
+    text.lines().filter(line => not line.ends_with("no naps")).join("\n")
+  }))
+
+  (alone, with_hours) = (joining.join(written.lines()), join(written))
+  expect bedtimes_and_naps(with_hours) == bedtimes_and_naps(alone)
+  expect with_hours.loose_ends == alone.loose_ends
+}
+
+test "filled minutes give the same findings and totals as minutes that are noted awake" (
+  child: Childhood,
+) {
+  text = notes_of(child.map(phase => Phase { ..phase, notes: :only_sleeps }))
+  by_hours = join(notes_in([text]))
+  awake = by_hours.to_fill.map(span => Report { span, is_asleep: false })
+  by_hand = Joined { ..by_hours, reports: by_hours.reports + awake, to_fill: [] }
+  charts =
+    [by_hours, by_hand].map(joined => chart.make(joined, none, 3) else panic("there are notes"))
+  expect charts[0].stories == charts[1].stories
+  expect summary.text(charts[0]) == summary.text(charts[1])
 }

@@ -104,7 +104,14 @@ pub type Routine =
   | with_doze
   | no_naps
 
-pub type Coverage = whole_days | handed_over | disagreeing | mornings | no_notes | long_silence
+pub type Coverage =
+  | whole_days
+  | handed_over
+  | disagreeing
+  | mornings
+  | no_notes
+  | long_silence
+  | only_sleeps
 
 fn Routine.naps(self) -> List<(Int, Int)> {
   match self {
@@ -124,6 +131,10 @@ pub fn notes_of(child: Childhood) -> Text {
     if phase.notes == :long_silence { day += 35 }
     for _ in 0..phase.length + 2 {
       for line in phase.lines(day) { text.add("{clock.date(day)} {line}\n") }
+      if phase.notes == :only_sleeps {
+        text.add("hours mon-sun 06:00-21:00 from {clock.date(day)} to {clock.date(day)}\n")
+      }
+
       day += 1
     }
   }
@@ -143,6 +154,9 @@ fn Phase.lines(self, day: Int) -> List<Text> {
     :mornings => [
       watched_day(naps.filter(((start, length)) => start + length < 720)).replace("21:00", "12:00"),
     ]
+    :only_sleeps if naps.is_empty() => ["no naps"]
+    :only_sleeps =>
+      naps.map(((start, length)) => "slept {Span { start, end: start + length }.text()}")
     :no_notes => []
   }
 }

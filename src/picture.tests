@@ -65,13 +65,16 @@ fn expect_true_colors(notes: Str, made: Chart, picture: Picture) {
   }
 
   // These are in the order of State's cases.
-  keys = ["unknown: no notes", "night sleep", "awake", "unknown: notes disagree"].map(
+  var keys = ["unknown: no notes", "night sleep", "awake", "unknown: notes disagree"].map(
     caption => picture.key(caption)
   )
-  expect Set.of(keys).size == 4 and not naps.any(((_, color)) => keys.has(color))
+  timeline = merged(notes)
+  is_filled = picture.rows.any(row => timeline.day_from(row.start).has(:filled))
+  expect picture.elements.any(text => text.words() == "awake: usual hours") == is_filled
+  if is_filled { keys.push(picture.key("awake: usual hours")) }
+  expect Set.of(keys).size == keys.size and not naps.any(((_, color)) => keys.has(color))
 
   fills = bars.map(((_, bar)) => bar.color("fill"))
-  timeline = merged(notes)
   for row in picture.rows {
     near = naps.filter(((nap, _)) => nap.overlaps(Span { start: row.start, end: row.start + 1440 }))
     for minute in row.start..row.start + 1440 {
