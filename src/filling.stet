@@ -1,14 +1,31 @@
 // Decides what each person's usual hours add to everybody's notes.
+part filling_promises
+
 import ./clock { Span }
 import ./hours { Hours }
 import ./joining { Joined, longest_joined_sleep }
-import ./notes { Entry, File, Notes, Word }
+import ./notes { Entry, File, Line, Notes, Word, is_by_time }
 import ./sleeps
-import ./stretches
-import ./timeline { Report }
+import ./stretches { is_covered }
+import ./timeline { Report, State, is_reported }
 
 // Joins the lines, and then applies each file's hours and its days with no naps.
 pub fn join(written: Notes) -> Joined {
+  claim every entry: Entry {
+    result.events.has(entry) == (entry.word != :until and joining.is_noted(written.lines(), entry))
+  }
+
+  claim every minute: Int {
+    if is_covered(result.to_fill, minute) {
+      not may_be_asleep(result.events, minute)
+        and any file in written.files { may_fill(file, minute) }
+    }
+  }
+
+  claim every minute: Int {
+    only_denies(result.reports, joining.join(written.lines()).reports, written.files, minute)
+  }
+
   var joined = joining.join(written.lines())
   runs = stretches.unite(joined.sleeps)
   for file in written.files {
@@ -21,18 +38,32 @@ pub fn join(written: Notes) -> Joined {
 }
 
 fn is_inside(sleep: Span, usual: [Hours]) -> Bool {
+  claim if result {
+    lies_inside(sleep.start, sleep.end, usual, sleep.start.floor_div(1440))
+  }
+
   sleeps.is_always_a_nap(sleep)
     and hours.stretches_on(usual, clock.day_of(sleep.start)).any(stretch => stretch.contains(sleep))
 }
 
 // Reporting a run of sleep as awake makes it disputed.
 fn denials(file: File, runs: [Span]) -> List<Report> {
+  claim every report in result { not report.is_asleep }
+  claim every minute: Int {
+    if is_reported(result, minute, false) { is_covered(runs, minute) and may_deny(file, minute) }
+  }
+
   days = Set.of(file.no_nap_days)
   denied = runs.filter(run => days.has(clock.day_of(run.start)) and is_inside(run, file.hours))
   denied.map(span => Report { span, is_asleep: false })
 }
 
 fn hours_to_fill(file: File, events: [Entry]) -> List<Span> {
+  proved require is_by_time(events)
+  claim every minute: Int {
+    if is_covered(result, minute) { may_fill(file, minute) and not may_be_asleep(events, minute) }
+  }
+
   own = file.lines.flat_map(line => line.entries).sorted_by(entry => entry.at)
   var found = List<Span>()
   for day in days_that_count(file) {
@@ -46,6 +77,10 @@ fn hours_to_fill(file: File, events: [Entry]) -> List<Span> {
 
 // On any other day the child may have been elsewhere, or the writer forgot to write.
 fn days_that_count(file: File) -> Set<Int> {
+  claim every day: Int {
+    if result.has(day) { wrote_of_naps(file, day) }
+  }
+
   var days = Set.of(file.no_nap_days)
   for line in file.lines {
     for index in 1..line.entries.size {
@@ -62,6 +97,11 @@ fn days_that_count(file: File) -> Set<Int> {
 
 // The times near a stretch that may be part of a sleep, going by anybody's events.
 fn maybe_asleep(stretch: Span, events: [Entry]) -> List<Span> {
+  proved require is_by_time(events)
+  claim every minute in stretch.start..stretch.end {
+    is_covered(result, minute) == may_be_asleep(events, minute)
+  }
+
   near = Span {
     start: stretch.start - longest_joined_sleep,
     end: stretch.end + longest_joined_sleep,
@@ -73,12 +113,22 @@ fn maybe_asleep(stretch: Span, events: [Entry]) -> List<Span> {
 // The times when the writer had left early, or hadn't yet come. A day's reach gets to either end of
 // any stretch.
 fn away(stretch: Span, own: [Entry]) -> List<Span> {
+  proved require is_by_time(own)
+
   gaps(entries_in(stretch, own), after: :until, before: :awake, reach: clock.minutes_per_day)
 }
 
 // The time from each `after` on to the next entry, and from each `before` back to the previous one,
 // for at most `reach`. An entry at the same minute is neither next nor previous.
 fn gaps(entries: [Entry], after: Word, before: Word, reach: Int) -> List<Span> {
+  proved require is_by_time(entries), after != before
+  claim every minute: Int {
+    is_covered(result, minute) == any entry in entries {
+      (entry.word == after and follows(entry, entries, reach, minute))
+        or (entry.word == before and precedes(entry, entries, reach, minute))
+    }
+  }
+
   var found = List<Span>()
   for entry in entries {
     Entry { word, at } = entry
@@ -94,8 +144,13 @@ fn gaps(entries: [Entry], after: Word, before: Word, reach: Int) -> List<Span> {
   found
 }
 
-// The entries have to be in order.
 fn entries_in(span: Span, entries: [Entry]) -> [Entry] {
+  proved require is_by_time(entries)
+  claim is_by_time(result)
+  claim every entry: Entry {
+    result.has(entry) == (entries.has(entry) and span.start <= entry.at < span.end)
+  }
+
   first = entries.partition_point(entry => entry.at < span.start)
   last = entries.partition_point(entry => entry.at < span.end)
   entries[first..last]

@@ -5,7 +5,8 @@
 part meaning, promises, joining_lemmas
 
 import ./clock { Span, hour }
-import ./notes { Entry, Line, Word, are_in_time_order }
+import ./notes { Entry, Line, Word, are_in_time_order, is_by_time }
+import ./stretches { is_covered }
 import ./timeline { Report, State, Timeline, is_reported }
 
 // Two notes of falling asleep, or of waking, that are this close are about the same event.
@@ -34,6 +35,15 @@ pub fn join(lines: [Line]) -> Joined {
       is_reported(result.reports, minute, is_asleep)
         == notes_say(lines, events_in(lines), minute, is_asleep)
     }
+  }
+
+  claim result.to_fill.is_empty() and is_by_time(result.events)
+  claim every entry: Entry {
+    result.events.has(entry) == (entry.word != :until and is_noted(lines, entry))
+  }
+
+  claim every minute: Int {
+    if is_covered(result.sleeps, minute) { is_reported(result.reports, minute, true) }
   }
 
   events = events_in(lines)

@@ -2,7 +2,7 @@
 // numbers. None of this runs.
 part of joining
 
-spec fn is_noted(lines: [Line], entry: Entry) -> Bool {
+pub spec fn is_noted(lines: [Line], entry: Entry) -> Bool {
   any line in lines { line.entries.has(entry) }
 }
 

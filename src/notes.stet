@@ -109,6 +109,13 @@ spec fn is_rising(entries: [Entry]) -> Bool {
   every index in 1..entries.size { entries[index - 1].at < entries[index].at }
 }
 
+// Entries from several lines may tie.
+pub spec fn is_by_time(entries: [Entry]) -> Bool {
+  every later in 0..entries.size {
+    every earlier in 0..later { entries[earlier].at <= entries[later].at }
+  }
+}
+
 spec fn line_count(file: File) -> Int { file.lines.size + file.hours.size + file.no_nap_days.size }
 
 // Adds a file's lines. It reads on past a bad one, so that they can all be mended at once.
@@ -119,8 +126,12 @@ pub fn Notes.read(edit self, file: Str, text: Str) {
     and line_count(@files[old @files.size]) + @bad_lines.size
       == old @bad_lines.size + lines_of(text).count(line => not line.is_empty())
 
+  all_lines = lines_of(text)
   var kept = File {}, bad = List<BadLine>(), no_naps = List<(Int, Int)>()
-  for index, written in lines_of(text) {
+  for index, written in all_lines {
+    invariant line_count(kept) + bad.size + no_naps.size
+      == all_lines[..index].count(line => not line.is_empty())
+
     number = index + 1
     if written.is_empty() { continue }
     statement = parse_line(written) catch mistake {
@@ -136,7 +147,10 @@ pub fn Notes.read(edit self, file: Str, text: Str) {
   }
 
   // These wait until the end, since the hours that they need may come later in the file.
-  for (number, day) in no_naps {
+  for done, (number, day) in no_naps {
+    invariant line_count(kept) + bad.size + no_naps.size - done
+      == all_lines.count(line => not line.is_empty())
+
     if hours.stretches_on(kept.hours, day).is_empty() {
       bad.push(BadLine { file, number, mistake: :no_hours(day) })
     } else {

@@ -2,7 +2,10 @@
 // joining and disputing, so they would show a fault in those too.
 part of joining
 
-fn state_at(lines: [Line], minute: Int) -> State { timeline.merge(join(lines).reports).at(minute) }
+// This goes by the entries alone. filling_promises.stet says what usual hours can then change.
+pub fn state_at(lines: [Line], minute: Int) -> State {
+  timeline.merge(join(lines).reports).at(minute)
+}
 
 // Whether two entries have the minute between them, and agree on the child's state.
 spec fn pair_says(first: Entry, second: Entry, minute: Int, is_asleep: Bool) -> Bool {

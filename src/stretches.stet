@@ -7,8 +7,17 @@ pub spec fn is_covered(spans: [Span], minute: Int) -> Bool {
 
 // The unbroken runs of minutes in these spans, in order.
 pub fn unite(spans: [Span]) -> List<Span> {
+  claim every minute: Int { is_covered(result, minute) == is_covered(spans, minute) }
+
+  in_order = spans.sorted_by(span => span.start)
   var runs = List<Span>()
-  for span in spans.sorted_by(each_one => each_one.start) {
+  for done, span in in_order {
+    invariant every minute: Int {
+      is_covered(runs, minute) == is_covered(in_order[..done], minute)
+    }
+
+    invariant every run in runs { done > 0 and run.start <= in_order[done - 1].start }
+
     if edit runs.last() is some(run) and span.start <= run.end {
       run.end = max(run.end, span.end)
     } else {
@@ -21,8 +30,21 @@ pub fn unite(spans: [Span]) -> List<Span> {
 
 // The parts of a span that are in none of the gaps.
 pub fn without(whole: Span, gaps: [Span]) -> List<Span> {
+  require gaps.all(gap => gap.start <= gap.end)
+  claim every minute: Int {
+    is_covered(result, minute)
+      == (whole.start <= minute < whole.end and not is_covered(gaps, minute))
+  }
+
+  in_order = gaps.sorted_by(gap => gap.start)
   var parts = List<Span>(), start = whole.start
-  for gap in gaps.sorted_by(each_one => each_one.start) {
+  for done, gap in in_order {
+    invariant start >= whole.start and every earlier in in_order[..done] { earlier.end <= start }
+    invariant every minute: Int {
+      is_covered(parts, minute)
+        == (whole.start <= minute < min(start, whole.end) and not is_covered(in_order, minute))
+    }
+
     end = min(gap.start, whole.end)
     if start < end { parts.push(Span { start, end }) }
     start = max(start, gap.end)
