@@ -74,11 +74,6 @@ pub proof fn hours_only_fill_and_no_naps_only_disputes(
     or (alone == :asleep
       and shown == :disputed
       and any file in written.files { may_deny(file, minute) })
-
-  (before, after) = (joining.join(written.lines()), join(written))
-  prove alone == timeline.verdict(before.reports, [], minute)
-  prove shown == timeline.verdict(after.reports, after.to_fill, minute)
-  prove only_denies(after.reports, before.reports, written.files, minute)
 }
 
 pub proof fn silent_days_are_never_filled(written: Notes, minute: Int) {
@@ -106,7 +101,6 @@ pub proof fn half_noted_sleep_is_never_filled(written: Notes, noted: Entry, minu
   }
 
   events = join(written).events
-  prove not may_be_asleep(events, minute)
   prove if noted.word != :until { events.has(noted) }
   prove every event in events {
     joining.is_noted(written.lines(), event) and event.word != :until

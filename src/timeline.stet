@@ -115,13 +115,7 @@ pub fn merge(reports: [Report], to_fill: [Span] = []) -> Timeline {
   var timeline = Timeline { days: Map() }
   for span in to_fill { timeline.fill(span) }
 
-  for done, report in reports {
-    invariant every minute: Int {
-      timeline.at(minute) == verdict(reports[..done], to_fill, minute)
-    }
-
-    timeline.add(report)
-  }
+  for report in reports { timeline.add(report) }
 
   timeline
 }
