@@ -27,11 +27,32 @@ Each person keeps a file. A line is a date, and then what they saw, in order:
 | `until` | You left, and nothing had changed. |
 | `slept` | `slept 12:30-14:00` is short for `asleep 12:30, woke 14:00`. |
 
-- **A line says that you were there between its entries.** `woke 06:30, asleep 19:30` says that there was no nap, so write `until` when you leave, or start a new line. Time between lines is unknown.
+- **A line says that you were there between its entries.** `woke 06:30, asleep 19:30` says that there was no nap, so write `until` when you leave, or start a new line. Time between lines is unknown, unless usual hours fill it.
 - One person can note the falling asleep and another the waking. If nobody noted the other end, you get a warning and the time stays unknown.
 - The date is that of the line's first entry. A line may run on past midnight.
 - On a line that uses am or pm, a time from 10:00 to 12:59 needs one too if it would otherwise be 12 hours or more from the entry before or after it. So `asleep 7:30pm, woke 11:30` is refused, and `asleep 12:30, woke 2pm` is good.
 - Each time in a range stands alone, so write `1pm-2pm`, and not `1-2pm`. Any range may have an en dash, or spaces around its dash.
+
+### Usual hours
+
+Give your usual hours once, and then you need note only the sleeps:
+
+    hours mon-fri 08:00-16:30
+    hours sat, sun 9am-1pm from 2026-03-07 to 2026-06-28
+    2026-03-02 slept 09:30-10:15, slept 12:30-14:00
+    2026-03-03 no naps
+    2026-03-04 slept 09:30-10:15, until 12:00   # went home early
+
+An `hours` line says that you usually have the child then, and note every sleep. It applies to its own file, wherever it stands. It takes days or ranges of them, which may wrap, as `fri-mon` does, and then one range of times that ends later on the same day. It may end with `from DATE`, `to DATE`, or both in that order, and both dates are included. Your hours on a date are all your lines that match it, and those that touch or overlap are one stretch.
+
+A sleep is *inside* your hours if it lies wholly within one stretch, and within 07:00-19:00. **Your hours count on a date only if you write `no naps`, or one of your lines has both ends of a sleep inside them.** Then each of their minutes that has no notes is awake, except:
+
+- After anybody's `asleep` up to the next event, and before anybody's `woke` back to the previous one, for at most 14 hours. Events are `asleep`, `woke` and `awake`, in any file.
+- After your own `until` up to your next entry, and before your own `awake` back to your previous one, since you left early or came late. This looks at one stretch alone, and at your entries from its start to just before its end. Somebody else's hours may still fill those minutes.
+
+"Next" and "previous" mean at a different minute. Filled minutes count as awake in the totals and for every finding. The picture gives them a deeper shade, "awake: usual hours".
+
+`no naps` is a whole line, and needs hours on that date in its own file. It disputes each unbroken run of sleep that anybody reports, if that run is inside those hours. It's no event, so it ends no sleep.
 
 ## Letters and colors
 
@@ -74,6 +95,7 @@ Bedtime is the first agreed minute of the night's sleep. A night has none if the
 
 ## Limits
 
+- With usual hours, a nap that you forget, on a day when you note another, looks like a nap not taken.
 - A line with no am or pm is read on the 24-hour clock, so `asleep 19:30, woke 11:30` is 16 hours of sleep.
 - A nap isn't dropped if it was never seen on the same day as the nap that's left, or if the hour on each side of it isn't watched.
 - A nap that moved by over three hours can be called dropped when the notes stop early.
@@ -84,7 +106,7 @@ Bedtime is the first agreed minute of the night's sleep. A night has none if the
 
 These are proved, for every run that doesn't stop at a run-time check.
 
-**From the lines to each minute,** once the words and times have been read:
+**From the lines to each minute,** once the words and times have been read, and before usual hours and `no naps` are applied:
 
 - A minute is asleep only if one line has the child asleep across it, or it lies between a falling asleep and a waking at most 14 hours apart. No line may have the child awake then, and nobody may have seen the child awake since the last falling asleep.
 - A minute is awake only if one line has the child awake across it, no line has the child asleep, and nobody has noted a falling asleep since the child was last seen awake. Every other minute is unknown.
@@ -92,9 +114,17 @@ These are proved, for every run that doesn't stop at a run-time check.
 - Each minute has exactly the state that the rules for joining and disputing in NOTES.md give it. Repeating or reordering lines changes no minute.
 - Each line that has more than a comment is either kept or listed as bad. Splitting a file into lines, understanding a line and printing the bad ones are only tested.
 
+**Usual hours and `no naps`,** once their lines have been read:
+
+- They change a minute in just two ways. One with no notes may become awake. One that's asleep may become disputed, but only from 07:00 to 19:00, in the hours of somebody who wrote `no naps` that day.
+- A minute is filled only if it's in the hours of somebody who that day wrote `no naps`, or both ends of a sleep inside them.
+- No minute is filled in the 14 hours after a falling asleep, or before a waking, unless another event comes between.
+
+The rest is only tested, mostly against a slow model: that they fill and dispute all that they should, that `no naps` spares a run that's partly outside the hours, and leaving early or coming late. So is that hours change no bedtime, and that the order of these lines doesn't matter.
+
 **The rows:**
 
-- Each minute that's asleep, awake or disputed is in exactly one row, with that state. A row's totals count each minute once, and the stretches that it's split into for drawing give every minute its own state.
+- Each minute that's asleep, awake, filled or disputed is in exactly one row, with that state. A row's totals count each minute once, and the stretches that it's split into for drawing give every minute its own state.
 - Unless you choose the hour, no other cuts through fewer sleeps. A cut is counted once for each day on which somebody reports sleep on both sides of the hour.
 
 **The naps,** once each day's naps and possible naps have been found:
