@@ -1,7 +1,7 @@
 # Notes
 
 ## Open questions
-None.
+- Should `--out` replace a text chart that has a remark which is no longer in the notes? It can't be told from words that somebody typed beside a row, which rule 9 protects, so today it's refused and the message gives the words. Adding to the notes never causes this. After rewording or removing a remark, or leaving out its file, you have to delete the old text first.
 
 ## Rules that must always hold
 1. A minute that several of us report asleep counts once, and no sleep that we agree on is lost.
@@ -18,6 +18,9 @@ None.
 12. Usual hours only turn time with no notes into time awake. They never change a minute that's asleep or disputed, or a bedtime. Only `no naps` can add a dispute.
 13. Somebody's hours add nothing on a day when they wrote neither a nap nor `no naps`, so those hours never help to drop a nap.
 14. Hours never show the child awake in the 14 hours after a falling asleep, or before a waking, unless another event comes between.
+15. A remark changes no minute, total or finding, and adds no row.
+16. Every remark is either shown on its day's row, or warned about.
+17. Notes without remarks give the same text, picture and warnings as they did before there were remarks.
 
 ## Other rules
 Reading and joining:
@@ -39,6 +42,13 @@ Usual hours and `no naps`:
 - One such sleep makes all of that day's stretches count.
 - For `no naps`, a run has the minutes that a line has asleep or that are joined into a sleep, disputed or not. Time that's reported awake, and disputed only by a stray event, isn't part of it. A break of one minute ends a run.
 - `no naps` disputes its own file's sleeps too. Its disputes are like any others, so over 30 minutes of them from 18:00 leave that night without a bedtime.
+
+Remarks:
+- A character is one that a reader sees, so a letter with its accents, or an emoji made of several, counts once.
+- Any of Unicode's spaces is dropped from a remark's ends, but only the plain comma is.
+- By rule 6, a row's remarks are in the order of their Unicode code points, so capitals come first, and the same words are shown once.
+- Each line whose remark has no row gets its own warning, even if there's no chart because the notes cover no time.
+- In the picture, remarks start in one column, to the right of the longest word of a dropped or merged nap. A control character that SVG forbids is drawn as U+FFFD.
 
 Rows:
 - Of equally good hours, the rows start at the first from 05:00. Disputed sleep counts as sleep for this.
