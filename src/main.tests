@@ -1012,3 +1012,28 @@ test "malformed hours, ranges and 'no naps' are all pointed out" with scenarios 
     ]
   })
 }
+
+test "empty, long and misplaced remarks are all pointed out" with scenarios {
+  lines = """
+    2026-03-02 slept 12:30-14:00
+    2026-03-02 note fine
+    2026-03-02 note
+    2026-03-02 note , # fever
+    2026-03-02 note {"x".repeat(41)}
+    2026-03-03 slept 12:30-14:00, note fever
+    note fever
+    """
+  with_notes(() => {
+    write_file("mum", lines)
+    result = run_command("mum --text")
+    expect (result.exit_code, result.stdout) == (1, "")
+    expect result.stderr.lines() == [
+      "mum:3: expected a remark of 1 to 40 characters after 'note', but found 0",
+      "mum:4: expected a remark of 1 to 40 characters after 'note', but found 0",
+      "mum:5: expected a remark of 1 to 40 characters after 'note', but found 41",
+      "mum:6: expected slept, asleep, woke, awake or until, but found 'note'",
+      "mum:7: expected a date such as 2026-03-02, but found 'note'",
+      "sleepchart: 5 lines can't be read",
+    ]
+  })
+}

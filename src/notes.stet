@@ -2,14 +2,16 @@
 //
 //     2026-03-02 woke 06:30, until 08:30, awake 17:00, asleep 7:30pm  # a comment
 //
-// Or it gives their usual hours, or says that those had no nap on some date:
+// Or it gives their usual hours, says that those had no nap on some date, or remarks on a day:
 //
 //     hours mon-fri 08:00-16:30 from 2026-03-02
 //     2026-03-03 no naps
+//     2026-03-03 note fever
 import time
 import unicode
 import ./clock { Span, hour, minutes_per_day }
 import ./hours { Hours, Weekday, weekdays_between }
+import ./remarks { Remark }
 
 // A time that's earlier than the one before it is on the next day. But if that would put it this
 // much later, the two are more likely out of order.
@@ -18,6 +20,9 @@ const implausible_step = 18 * hour
 // On a line that uses am or pm, a time that could have lost its own is doubted if it's this far
 // from the entry before or after it.
 const doubtful_step = 12 * hour
+
+// In characters as a reader sees them, so that every language has the same room.
+const longest_remark = 40
 
 pub type Word =
   | asleep  // fell asleep
@@ -29,9 +34,18 @@ pub data Entry { word: Word, at: Int }
 pub data Line { file: Text, number: Int, entries: List<Entry> }
 
 // What one person wrote.
-pub data File { lines: List<Line> = [], hours: List<Hours> = [], no_nap_days: List<Int> = [] }
+pub data File {
+  lines: List<Line> = [],
+  hours: List<Hours> = [],
+  no_nap_days: List<Int> = [],
+  remarks: List<Remark> = [],
+}
 
-type Statement = entries(List<Entry>) | hours(Hours) | no_naps(day: Int)
+type Statement =
+  | entries(List<Entry>)
+  | hours(Hours)
+  | no_naps(day: Int)
+  | remark(day: Int, text: Text)
 
 pub type Mistake =
   | bad_date(Text)
@@ -52,6 +66,7 @@ pub type Mistake =
   | bad_end_of_hours(Text)
   | bad_no_naps
   | no_hours(day: Int)
+  | bad_remark(length: Int)
 
 pub fn Mistake.message(self) -> Text {
   match self {
@@ -76,6 +91,8 @@ pub fn Mistake.message(self) -> Text {
     :bad_no_naps => "expected 'no naps' straight after the date, and nothing else on the line"
     :no_hours(day) =>
       "'no naps' needs usual hours: expected an 'hours' line for {clock.date(day)} in this file"
+    :bad_remark(length) =>
+      "expected a remark of 1 to {longest_remark} characters after 'note', but found {length}"
   }
 }
 
@@ -101,6 +118,9 @@ pub fn Notes.lines(self) -> List<Line> {
   @files.flat_map(file => file.lines)
 }
 
+// Everybody's remarks.
+pub fn Notes.remarks(self) -> List<Remark> { @files.flat_map(file => file.remarks) }
+
 pub spec fn are_in_time_order(lines: [Line]) -> Bool {
   every line in lines { is_rising(line.entries) }
 }
@@ -116,7 +136,9 @@ pub spec fn is_by_time(entries: [Entry]) -> Bool {
   }
 }
 
-spec fn line_count(file: File) -> Int { file.lines.size + file.hours.size + file.no_nap_days.size }
+spec fn line_count(file: File) -> Int {
+  file.lines.size + file.hours.size + file.no_nap_days.size + file.remarks.size
+}
 
 // Adds a file's lines. It reads on past a bad one, so that they can all be mended at once.
 pub fn Notes.read(edit self, file: Str, text: Str) {
@@ -143,6 +165,8 @@ pub fn Notes.read(edit self, file: Str, text: Str) {
       :entries(entries) => kept.lines.push(Line { file, number, entries })
       :hours(usual) => kept.hours.push(usual)
       :no_naps(day) => no_naps.push((number, day))
+      :remark(day, words) =>
+        kept.remarks.push(Remark { file, line_number: number, day, text: words })
     }
   }
 
@@ -181,6 +205,13 @@ fn parse_line(written: Str) -> Statement {
   if first == "hours" { return :hours(parse_hours(words[1..])) }
   date = time.Date.parse(first) else fail Mistake.bad_date(first)
   if words.size == 1 { fail Mistake.no_entries }
+  if remark_in(written) is some(text) {
+    check_year(date)
+    length = unicode.grapheme_count(text)
+    if not (1 <= length <= longest_remark) { fail Mistake.bad_remark(length) }
+    return :remark(date.day_number(), text)
+  }
+
   if words[1..] is ["no", "naps"] {
     check_year(date)
     return :no_naps(date.day_number())
@@ -188,6 +219,19 @@ fn parse_line(written: Str) -> Statement {
 
   :entries(parse_entries(date, words[1..]))
 }
+
+// The rest of a line whose second word is `note`, as it was typed.
+fn remark_in(written: Str) -> Str? {
+  (_, after_date) = first_word(written)
+  (word, rest) = first_word(after_date)
+  if word.equals_no_case_ascii("note") { unicode.trim_where(rest, is_gap) } else { none }
+}
+
+fn first_word(text: Str) -> (Str, Str) {
+  unicode.split_prefix_where(unicode.trim_where(text, is_gap), letter => not is_gap(letter))
+}
+
+fn is_gap(letter: Char) -> Bool { letter == ',' or letter.is_space() }
 
 fn parse_entries(date: time.Date, words: [Str]) -> List<Entry> {
   claim if succeeds { is_rising(result) }

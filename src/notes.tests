@@ -265,3 +265,35 @@ test "'no naps' needs hours on its date, anywhere in its own file" {
   expect notes.bad_lines.map(line => line.number) == [2, 3]
   expect notes.files[1].no_nap_days.map(day => "{clock.date(day)}") == ["2026-03-02"]
 }
+
+test "a remark is kept as typed, without the spaces and commas at its ends" {
+  text = each("x", "At Gran's,  2 PM", "amazing", "pm nap", "note", "no naps", "woke 7am", "発熱")
+  gap = each(" ", ",", " ,\t, ", "\u{3000}")
+  expect parse_line("1970-01-02, {each("note", "NoTe")}{gap}{text}{gap}") == :remark(1, text)
+}
+
+test "a remark has 1 to 40 characters, however they're encoded" {
+  letter = each("x", "é", "e\u{301}", "熱", "\u{1f468}\u{200d}\u{1f467}")
+  for length in [1, 40] {
+    expect parse_line("1970-01-01 note {letter.repeat(length)},")
+      == :remark(0, letter.repeat(length))
+  }
+
+  for length in [0, 41] {
+    expect complaint("1970-01-01 note {letter.repeat(length)},")
+      == "expected a remark of 1 to 40 characters after 'note', but found {length}"
+  }
+}
+
+expect parse_line("2026-03-02 woke 7am, note fever") fails :bad_word("note")
+expect parse_line("2026-03-02 notes fever") fails :bad_word("notes")
+expect parse_line("2026-03-02 no naps, note fever") fails :bad_no_naps
+expect parse_line("hours note fever") fails :bad_days("note")
+expect parse_line("2026-02-30 note fever") fails :bad_date("2026-02-30")
+expect parse_line("9999-12-31 note fever") fails :out_of_calendar
+
+test "a remark ends at a comment, and knows its file and line" {
+  var notes = Notes()
+  notes.read("dad", "\n1970-01-03 note fever # 39, and rising")
+  expect notes.remarks() == [Remark { file: "dad", line_number: 2, day: 2, text: "fever" }]
+}
