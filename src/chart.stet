@@ -5,6 +5,7 @@ import ./days { Day }
 import ./dropping { Several }
 import ./fates { Story }
 import ./joining { Joined }
+import ./remarks { Remark }
 import ./rows { Row }
 import ./sleeps
 import ./timeline
@@ -13,13 +14,19 @@ import ./tracks
 pub data Chart {
   start: Hour,
   rows: List<Row>,
+  remarks: List<List<Text>>,  // for each row
   days: List<Day>,
   bedtimes: List<Bedtime>,
   stories: List<Story>,
 }
 
 // Returns none if the notes don't say what the child was doing at any time.
-pub fn make(joined: Joined, chosen_start: Hour?, drop_after: Several) -> Chart? {
+pub fn make(
+  joined: Joined,
+  chosen_start: Hour?,
+  drop_after: Several,
+  all_remarks: [Remark] = [],
+) -> Chart? {
   // The rows show what the reports and the usual hours say, and hold each such minute exactly once.
   claim if result is some(chart) {
     rows.are_apart(chart.rows) and every row in chart.rows { rows.is_true_to(row, joined.merged()) }
@@ -65,12 +72,16 @@ pub fn make(joined: Joined, chosen_start: Hour?, drop_after: Several) -> Chart? 
   regular = tracks.follow(calendar, drop_after).filter(track => track.is_regular())
   Chart {
     start,
+    remarks: remarks.by_row(all_remarks, day_rows),
     rows: day_rows,
     days: calendar,
     bedtimes: bedtime.find(merged, all_sleeps, loose_ends),
     stories: fates.tell(regular, calendar, drop_after),
   }
 }
+
+// It's empty for a row that has none.
+pub fn Chart.remarks_text(self, row: Int) -> Text { @remarks[row].join(remarks.separator) }
 
 pub fn Chart.first_day(self) -> Int { @rows[0].day() }
 pub fn Chart.last_day(self) -> Int { @rows[@rows.size - 1].day() }

@@ -11,6 +11,7 @@ import ./filling
 import ./joining { LooseEnd }
 import ./notes { Notes }
 import ./picture
+import ./remarks { Remark }
 import ./saved
 import ./summary
 
@@ -57,6 +58,11 @@ fn warn(end: LooseEnd) {
   io.print_error("{end.file}:{end.line_number}: warning: nobody noted {missing} {event}")
 }
 
+fn warn_of_no_row(remark: Remark) {
+  problem = "the chart has no row for {clock.date(remark.day)}, so this remark is left out"
+  io.print_error("{remark.file}:{remark.line_number}: warning: {problem}")
+}
+
 // These are added to and never replaced, even when the shell has sent them to a file.
 const standard_streams: List<Text> = [
   "/dev/stdout", "/dev/stderr", "/dev/fd/1", "/dev/fd/2", "/proc/self/fd/1", "/proc/self/fd/2",
@@ -95,8 +101,10 @@ fn run(options: Options) {
 
   joined = filling.join(written)
   for end in joined.loose_ends { warn(end) }
-  made = chart.make(joined, options.start, options.drop_after)
-    else fail Failure.bad_notes("the notes don't cover any stretch of time")
+  all_remarks = written.remarks()
+  charted = chart.make(joined, options.start, options.drop_after, all_remarks)
+  for remark in remarks.without_a_row(all_remarks, charted?.rows else []) { warn_of_no_row(remark) }
+  made = charted else fail Failure.bad_notes("the notes don't cover any stretch of time")
   output = if options.text { summary.text(made) } else { picture.svg(made, options.title) }
   write(options.out?.path(), output)
 }

@@ -14,10 +14,12 @@ pub fn text(chart: Chart) -> Text {
   out.add("{bedtime_finding(chart)}\n")
   out.add("Each day starts at {time_text(chart.start * hour)}.\n\n")
   out.add("day         asleep  unknown\n")
-  for row in chart.rows {
+  for index, row in chart.rows {
     asleep = length_text(row.minutes_asleep()).pad_start(6)
     unknown = length_text(row.minutes_unknown()).pad_start(7)
-    out.add("{clock.date(row.day())}  {asleep}  {unknown}\n")
+    out.add("{clock.date(row.day())}  {asleep}  {unknown}")
+    words = chart.remarks_text(index)
+    out.add(if words.is_empty() { "\n" } else { "  {words}\n" })
   }
 
   out
