@@ -36,7 +36,7 @@ type Failure = bad_notes(Text) | unusable_file(Text) | write_failed(Text)
 claim never uses files except [files.read, io.save_or_print]
 
 claim before io.save_or_print(out, _) {
-  if out is some(path) { last is_safe_to_write(path) returned true }
+  if out is some(path) { last reason_to_keep(path, _) returned none }
 }
 
 fn read_notes(options: Options) -> Notes {
@@ -68,21 +68,26 @@ const standard_streams: List<Text> = [
   "/dev/stdout", "/dev/stderr", "/dev/fd/1", "/dev/fd/2", "/proc/self/fd/1", "/proc/self/fd/2",
 ]
 
-// Whether writing there would lose nothing but an earlier chart.
-fn is_safe_to_write(path: Path) -> Bool {
-  if standard_streams.has(path.display()) { return true }
-  stat = io.stat(path) else return true
-  if stat.kind != :file or stat.size == 0 { return true }
+// It's none if writing there would lose nothing but an earlier chart.
+fn reason_to_keep(path: Path, all_remarks: [Remark]) -> Text? {
+  if standard_streams.has(path.display()) { return none }
+  stat = try io.stat(path)
+  if stat.kind != :file or stat.size == 0 { return none }
+  not_a_chart = "isn't a chart"
   file = io.open(path)
-  opening = file.read_exact(0, saved.opening_size) else return false
-  saved.may_open_a_chart(opening) and saved.is_chart(file.read_all())
+  opening = file.read_exact(0, saved.opening_size) else return not_a_chart
+  if not saved.may_open_a_chart(opening) { return not_a_chart }
+  contents = file.read_all()
+  if not saved.is_chart(contents) { return not_a_chart }
+  (day, words) = try saved.stray_words(contents, all_remarks)
+  "has words that aren't in the notes: add '{clock.date(day)} note {words}' to them, or delete the old chart"
 }
 
-fn write(out: Path?, output: Str) {
+fn write(out: Path?, output: Str, all_remarks: [Remark]) {
   if out is some(path) {
-    is_safe = is_safe_to_write(path) catch e { fail Failure.unusable_file("{e}") }
-    if not is_safe {
-      fail Failure.unusable_file("--out would overwrite {path}, which isn't a chart")
+    objection = reason_to_keep(path, all_remarks) catch e { fail Failure.unusable_file("{e}") }
+    if objection is some(reason) {
+      fail Failure.unusable_file("--out would overwrite {path}, which {reason}")
     }
   }
 
@@ -106,7 +111,7 @@ fn run(options: Options) {
   for remark in remarks.without_a_row(all_remarks, charted?.rows else []) { warn_of_no_row(remark) }
   made = charted else fail Failure.bad_notes("the notes don't cover any stretch of time")
   output = if options.text { summary.text(made) } else { picture.svg(made, options.title) }
-  write(options.out?.path(), output)
+  write(options.out?.path(), output, all_remarks)
 }
 
 fn report_error(exit_code: u8, message: Str) -> u8 {

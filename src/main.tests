@@ -1,4 +1,5 @@
 // These tests run the real main on a simulated machine.
+import unicode
 import server/scenarios { CommandResult, check_all_or_nothing, read_file, run_command, write_file }
 import ./helpers { Childhood, afternoon, diary, notes_of, watched_days }
 
@@ -172,6 +173,7 @@ table Form | option: Str {
 table Jotting | words: Str {
   note        | "2026-03-02 asleep 19:30"
   bad_note    | "2026-03-02 1h30 nap"
+  remark      | "2026-03-02 note fever"
   comment     | "# day         asleep  unknown"
   about_naps  | "Nap at gran's: asleep 13:00, woke 14:00."
   about_bed   | "Bedtime: late, after the party"
@@ -1156,5 +1158,64 @@ test "each remark is on its row or warned about, and nothing else changes" (
 
     write_file("gran", lines)
     expect run_command(command) == CommandResult { stdout: "{rows.join("\n")}\n", stderr: warnings }
+  })
+}
+
+test "a chart with remarks is replaced, week after week and in either form" with scenarios {
+  with_notes(() => {
+    write_file(
+      "mum",
+      "2026-03-02 woke 06:30, slept 12:30-14:00, slept 19:30-06:30\n2026-03-02 note fever\n",
+    )
+    write_file("dad", "2026-03-04 slept 12:30-14:00\n2026-03-04 note better today\n")
+    write_file("gran", "2026-03-02 note cough\n2026-03-04 note teething\n")
+    for command in ["mum --text", "mum dad", "mum dad --text", "mum dad gran --text"] {
+      expect run_command("{command} -o chart").exit_code == 0
+      expect read_file("chart") == run_command(command).stdout
+    }
+  })
+}
+
+test "so is one whose remarks look like parts of a chart" (typed: Text, saved: Form)
+    with scenarios {
+  awkward = [
+    "</text></svg>",
+    "<text x",
+    "Each day starts at 05:00.",
+    "a; b",
+    ";",
+    "a;",
+    "; a;  b",
+    "1h30\t2h00",
+    "\u{1b}[0m\u{0}",
+    "x" + unicode.first_graphemes(unicode.words(typed).join(" "), 39),
+  ]
+  with_notes(() => {
+    write_file("gran", awkward.map(text => "2026-03-02 note {text}\n").join(""))
+    for option in [saved.option, ""] {
+      expect run_command("daycare gran {option} -o chart") == CommandResult {}
+    }
+  })
+}
+
+test "words that somebody typed beside a row are kept, until they're in the notes" with scenarios {
+  with_notes(() => {
+    write_file(
+      "gran",
+      "2026-03-02 note fever\n2026-03-03 note teething\n2026-03-03 slept 1pm-2pm\n",
+    )
+    typed = each("  teething", " teething", "\tteething", "  fever; teething")
+    annotated = "{table_from_five}\n2026-03-02    1h30    15h30{typed}\n"
+    write_file("chart", annotated)
+    command = "daycare gran {each(Form.all).option} -o chart"
+    expect run_command(command) == CommandResult {
+      exit_code: 2,
+      stderr: "sleepchart: --out would overwrite chart, which has words that aren't in the notes: "
+        + "add '2026-03-02 note teething' to them, or delete the old chart\n",
+    }
+
+    expect read_file("chart") == annotated
+    write_file("dad", "2026-03-02 note teething\n")
+    expect run_command("dad {command}") == CommandResult {}
   })
 }

@@ -1,6 +1,8 @@
 // Knows a chart that this program saved, by its shape. Every line has to fit, so that a chart to
 // which somebody has added notes isn't one. Charts that older versions saved have to keep fitting.
 import time
+import unicode
+import ./remarks { Remark }
 import ./summary
 
 // Every chart begins with one of these, so most files can be turned down without reading them.
@@ -12,6 +14,27 @@ pub fn may_open_a_chart(opening: [u8]) -> Bool { openings.any(known => known.byt
 pub fn is_chart(contents: [u8]) -> Bool {
   text = contents.utf8() else return false
   is_picture(text) or is_summary(text)
+}
+
+// The first words beside a row of a text that aren't among that day's remarks, and the day.
+// Somebody may have typed them there, and their shape can't show that they didn't.
+pub fn stray_words(contents: [u8], all_remarks: [Remark]) -> (Int, Text)? {
+  // A remark may have a separator of its own, so both sides are compared in pieces.
+  var noted = Set<(Int, Text)>()
+  for remark in all_remarks {
+    for piece in remark.text.split_text(remarks.separator) { noted.add((remark.day, piece)) }
+  }
+
+  text = try contents.utf8()
+  if not is_summary(text) { return none }
+  for (day, words) in text.lines().filter_map(line => read_row(line)) {
+    if words.is_empty() { continue }
+    for piece in words.split_text(remarks.separator) {
+      if not noted.has((day, piece)) { return (day, piece) }
+    }
+  }
+
+  none
 }
 
 fn is_picture(text: Str) -> Bool {
@@ -32,7 +55,7 @@ fn is_summary(text: Str) -> Bool {
   (start, some(totals)) = rest.cut_text(":00.\n\nday         asleep  unknown\n") else return false
   are_findings(findings.lines())
     and start.parse_digits(10) is not none
-    and totals.lines().all(line => is_row(line))
+    and totals.lines().all(line => read_row(line) is not none)
 }
 
 fn are_findings(lines: [Str]) -> Bool {
@@ -44,9 +67,17 @@ fn are_findings(lines: [Str]) -> Bool {
   true
 }
 
-fn is_row(line: Str) -> Bool {
-  [date, asleep, unknown] = line.words().list() else return false
-  time.Date.parse(date) is not none and is_length(asleep) and is_length(unknown)
+// A row's day, and whatever follows its totals.
+fn read_row(line: Str) -> (Int, Str)? {
+  (date, after_date) = first_word(line)
+  (asleep, after_asleep) = first_word(after_date)
+  (unknown, rest) = first_word(after_asleep)
+  if not (is_length(asleep) and is_length(unknown)) { return none }
+  ((try time.Date.parse(date)).day_number(), rest.trim())
+}
+
+fn first_word(text: Str) -> (Str, Str) {
+  unicode.split_prefix_where(text.trim(), letter => not letter.is_space())
 }
 
 fn is_length(text: Str) -> Bool {
