@@ -48,7 +48,7 @@ Remarks:
 - Any of Unicode's spaces is dropped from a remark's ends, but only the plain comma is.
 - By rule 6, a row's remarks are in the order of their Unicode code points, so capitals come first, and the same words are shown once.
 - Each line whose remark has no row gets its own warning, even if there's no chart because the notes cover no time.
-- In the picture, remarks start in one column, to the right of the longest word of a dropped or merged nap. A control character that SVG forbids is drawn as U+FFFD.
+- In the picture, a row's remarks are on one line, just after its totals, or after any word of a dropped or merged nap that's level with them. A control character that SVG forbids is drawn as U+FFFD.
 
 Rows:
 - Of equally good hours, the rows start at the first from 05:00. Disputed sleep counts as sleep for this.

@@ -11,7 +11,7 @@ pub const totals_width = 96
 pub const asleep_column = totals_left + totals_width + 42
 pub const unknown_column = asleep_column + 50
 pub const notes_left = unknown_column + 12
-pub const page_width = notes_left + 130 + margin
+pub const least_page_width = notes_left + 130 + margin
 
 pub const row_height = 12
 pub const bar_height = row_height - 1
@@ -22,6 +22,18 @@ pub fn width(minutes: Int) -> F64 { F64(minutes * plot_width) / F64(minutes_per_
 
 // The position of a time, given as minutes from the start of its row.
 pub fn x(offset: Int) -> F64 { F64(plot_left) + width(offset) }
+
+// Enough room for a text of size 10. The reader's fonts aren't known, so this errs on the wide
+// side.
+pub fn room_for(text: Str) -> Int { text.char_list().sum(letter => room_for_letter(letter)) }
+
+table room_for_letter(letter: Char) -> Int {
+  'm' or 'w'                                   => 11
+  'a'..='z' or '0'..='9' or ' '                => 7
+  '\u{0}'..='\u{17f}' or '\u{370}'..='\u{45f}' => 11   // Latin, Greek and Cyrillic
+  '\u{2e3a}' or '\u{2e3b}' or '\u{fdfd}'       => 120  // long dashes, and a whole Arabic phrase
+  else                                         => 18
+}
 
 pub data Layout { top: Int, row_tops: List<Int>, bottom: Int }
 

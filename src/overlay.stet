@@ -140,10 +140,16 @@ pub fn bottom(chart: Chart, page: Layout) -> Int {
   margin_notes(chart, page).last()?.baseline else page.bottom
 }
 
-data MarginNote { nap: Int, baseline: Int, text: Text }
+// Where other words may start in the margin, to be clear of any note that's level with them.
+pub fn clear_of(notes: [MarginNote], baseline: Int) -> Int {
+  level = notes.filter(note => (note.baseline - baseline).abs() < layout.row_height)
+  layout.notes_left + (level.map(note => layout.room_for(note.text) + 8).max() else 0)
+}
+
+pub data MarginNote { nap: Int, baseline: Int, text: Text }
 
 // Names each drop beside the row that confirmed it.
-fn margin_notes(chart: Chart, page: Layout) -> List<MarginNote> {
+pub fn margin_notes(chart: Chart, page: Layout) -> List<MarginNote> {
   var notes = List<(Int, Int, Text)>()
   for index, story in chart.stories {
     :dropped(on, merged_into) = story.fate else continue

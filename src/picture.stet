@@ -3,7 +3,7 @@ import markup
 import zone
 import ./chart { Chart }
 import ./clock { date_text, hour, length_text, minutes_per_day, time_text }
-import ./layout { Layout, Point, bar_height, margin, page_width, plot_left, totals_left }
+import ./layout { Layout, Point, bar_height, margin, plot_left, totals_left }
 import ./letters
 import ./overlay
 import ./palette
@@ -18,6 +18,8 @@ const swatch_width = 20.0
 pub fn svg(chart: Chart, title: Str) -> Text {
   legend_top = findings_top + (chart.stories.size + 1) * finding_height + 14
   page = Layout(chart.rows, legend_top + 42)
+  nap_notes = overlay.margin_notes(chart, page)
+  var page_width = layout.least_page_width
   var parts: List<Html> = [heading(chart, title), findings(chart), legend(chart, legend_top)]
   for index, row in chart.rows {
     top = page.row_tops[index]
@@ -26,6 +28,12 @@ pub fn svg(chart: Chart, title: Str) -> Text {
     parts.push(date_label(row, top, is_first: index == 0 or skipped > 0))
     parts.push(row_bars(row, top))
     parts.push(totals(row, top))
+    words = chart.remarks_text(index)
+    if not words.is_empty() {
+      left = overlay.clear_of(nap_notes, top + 9)
+      parts.push(shapes.remark(left, top + 9, words))
+      page_width = max(page_width, left + layout.room_for(words) + margin)
+    }
   }
 
   parts.push(axes(chart, page))

@@ -6,7 +6,7 @@ import ./dropping
 import ./fates
 import ./helpers {
   Childhood, PhaseLength, watched_day, afternoon, charted, diary, joined, merged, morning, notes_of,
-  on_day_zero, watched_days,
+  notes_in, on_day_zero, watched_days,
 }
 import ./viewer { Finding, Picture }
 
@@ -465,4 +465,82 @@ test "usual hours have a plain shade near awake's, which the legend has only if 
   shade = picture.key("awake: usual hours")
   expect minutes_in(picture, "fill", shade) == [720]
   expect 0.04 <= difference(shade, picture.key("awake")) < 0.08
+}
+
+fn with_remarks(notes: Str, start: Hour) -> Chart {
+  chart.make(joined(notes), start, 3, notes_in([notes]).remarks()) else panic("there are notes")
+}
+
+// A nap's note takes under 6 pixels a character, and these remarks take under 7.
+fn expect_true_remarks(plain: Str, written: Str, start: Hour) {
+  made = with_remarks("{plain}{written}", start)
+  picture = Picture(svg(made, ""))
+  drawn = picture.elements.filter(element => element.is_remark())
+  listed = summary.text(made).lines().last_items(picture.rows.size)
+  var expected = List<(F64, Text)>()
+  for index, row in picture.rows {
+    if listed[index].size > 27 { expected.push((row.top + 9.0, listed[index][29..])) }
+  }
+
+  expect drawn.map(remark => (remark.number("y"), remark.words())) == expected
+  others =
+    picture.tagged("text").filter(text => text.number("x") > picture.right and not text.is_remark())
+  for remark in drawn {
+    (x, y) = (remark.number("x"), remark.number("y"))
+    level = others.filter(text => (text.number("y") - y).abs() < 12.0)
+    taken = level.map(text => {
+      width = if text.get("text-anchor") == "end" { 0 } else { 6 * text.words().size }
+      text.number("x") + F64(width)
+    })
+
+    // It's clear of them, yet near enough for the eye to keep to the row.
+    expect taken.all(right => x >= right + 6.0) and taken.any(right => x <= right + 60.0)
+    expect remark.number("font-size") == 10.0
+    expect x + 7.0 * F64(remark.words().size) <= picture.elements[0].number("width")
+  }
+
+  // Nothing else changes but the first line, which has the width.
+  without = Picture(svg(with_remarks(plain, start), ""))
+  expect picture.elements[1..].filter(element => not element.is_remark()) == without.elements[1..]
+  if drawn.is_empty() { expect picture.elements[0] == without.elements[0] }
+}
+
+type RemarkDay = Int where -2 <= it <= 40
+type RemarkLength = Int where 1 <= it <= 40
+
+test "the picture has the text's remarks on their rows, clear of the rest of the margin" (
+  child: Childhood,
+  start: Hour,
+  remarks: List<(RemarkDay, RemarkLength)>,
+) {
+  written = remarks.map(((day, length)) => "{clock.date(day)} note {"z".repeat(length)}\n")
+  expect_true_remarks(notes_of(child), written.join(""), start)
+}
+
+test "remarks are clear of a merge's note, and of notes that are stacked" {
+  after = each<List<(Int, Int)>>([(735, 135)], [])
+  plain = diary(watched_days(5, [morning, afternoon]) + watched_days(5, after))
+  expect summary.text(with_remarks(plain, 7)).contains("Dropped")
+  expect_true_remarks(plain, diary(List.filled(10, "note 12:30")), 7)
+}
+
+test "a remark is clear of stacked notes that reach past a silence, and so lie between rows" {
+  days =
+    watched_days(3, short_naps(6)) + watched_days(3, []) + List.filled(40, "") + watched_days(6, [])
+  expect_true_remarks(diary(days), diary(List.filled(days.size, "note fever")), 7)
+}
+
+test "a remark can't add markup" {
+  image = svg(with_remarks(on_day_zero(["slept 1pm-2pm", "note <b>  & é"]), 7), "")
+  expect image.contains(">&lt;b&gt;  &amp; é</text>")
+}
+
+test "the page grows for wide letters" {
+  // These are about their widths at size 10, in a wide font.
+  (letter, width) =
+    each(("W", 9.9), ("@", 10.2), ("m", 9.7), ("Щ", 10.9), ("熱", 10.0), ("😴", 16.0))
+  picture =
+    Picture(svg(with_remarks(on_day_zero(["slept 1pm-2pm", "note {letter.repeat(40)}"]), 7), ""))
+  remark = picture.elements.first_where(element => element.is_remark()) else panic("it's drawn")
+  expect remark.number("x") + 40.0 * width <= picture.elements[0].number("width")
 }

@@ -24,6 +24,14 @@ pub fn label(x: F64, y: Int, text: Str, font: Font = Font {}) -> Html {
     """
 }
 
+// Its spaces are kept as they were typed.
+pub fn remark(x: Int, y: Int, text: Str) -> Html {
+  """
+    <text x="{x}" y="{y}" font-size="10" fill="{ink}" xml:space="preserve">{text}</text>
+
+    """
+}
+
 // A thin white edge lets it be read on any color. It's shorter than a bar, even with that.
 pub fn letter(x: F64, y: Int, text: Str) -> Html {
   """

@@ -17,6 +17,8 @@ pub fn Element.words(self) -> Text {
   (@source.cut('>').1 else "").cut('<').0.replace("&#39;", "'")
 }
 
+pub fn Element.is_remark(self) -> Bool { @get("xml:space") == "preserve" }
+
 // `start` is the minute at a row's left edge.
 pub data DrawnRow { top: F64, start: Int, labels: List<Text> }
 
@@ -40,7 +42,8 @@ pub fn minutes_of(clock_time: Str) -> Int {
 
 pub fn Picture.new(svg: Str) -> Picture {
   elements = svg.lines().map(line => Element { source: line })
-  texts = elements.filter(element => element.source.starts_with("<text"))
+  texts =
+    elements.filter(element => element.source.starts_with("<text") and not element.is_remark())
   axis = texts.filter(text => text.words().size == 5 and text.words().find(':') == 2)
   (left, right) = (axis[0].number("x"), axis[axis.size - 1].number("x"))
   start = minutes_of(axis[0].words())
