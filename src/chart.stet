@@ -62,6 +62,10 @@ pub fn make(
     every night in chart.bedtimes { bedtime.evening_in_dispute(night, joined.merged()) <= 30 }
   }
 
+  claim if result is some(chart) {
+    remarks.are_on_their_rows(all_remarks, chart.rows, chart.remarks)
+  }
+
   merged = joined.merged()
   start = chosen_start else rows.best_start(merged)
   day_rows = rows.cut(merged, start)
@@ -77,6 +81,22 @@ pub fn make(
     days: calendar,
     bedtimes: bedtime.find(merged, all_sleeps, loose_ends),
     stories: fates.tell(regular, calendar, drop_after),
+  }
+}
+
+// Remarks change no row and no finding, and never decide whether there's a chart.
+pub proof fn remarks_change_nothing_else(
+  joined: Joined,
+  start: Hour?,
+  drop_after: Several,
+  all_remarks: [Remark],
+) {
+  claim if make(joined, start, drop_after, all_remarks) returns remarked
+      and make(joined, start, drop_after) returns plain {
+    identical(
+      remarked.map(chart => Chart { ..chart, remarks: [] }),
+      plain.map(chart => Chart { ..chart, remarks: [] }),
+    )
   }
 }
 

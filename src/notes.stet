@@ -119,7 +119,13 @@ pub fn Notes.lines(self) -> List<Line> {
 }
 
 // Everybody's remarks.
-pub fn Notes.remarks(self) -> List<Remark> { @files.flat_map(file => file.remarks) }
+pub fn Notes.remarks(self) -> List<Remark> {
+  claim every remark: Remark {
+    result.has(remark) == any file in @files { file.remarks.has(remark) }
+  }
+
+  @files.flat_map(file => file.remarks)
+}
 
 pub spec fn are_in_time_order(lines: [Line]) -> Bool {
   every line in lines { is_rising(line.entries) }
