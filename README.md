@@ -11,6 +11,8 @@ The first saves the picture, which is printed if there's no `-o`. The second pri
 
 `-o` replaces an ordinary file only if it's empty or holds a chart, in either form, and that goes through links too. Otherwise it exits with 2 and leaves the file alone. **A chart is known by the shape of its lines, from first to last.** A picture is one `<svg>` with this program's `unrecorded` and `disputed` patterns, and only tags on each line but the title's. A text is the findings, and then the table of totals. So once you add a line of notes to a chart, it isn't replaced, though words changed within a finding or a tag may go unnoticed.
 
+A text is also left alone if a row has words that aren't among that day's remarks in the notes, since somebody may have typed them there. Adding to your notes never causes that, but if you reword or remove a remark, delete the old text first.
+
 ## Writing notes
 
 Each person keeps a file. A line is a date, and then what they saw, in order:
@@ -53,6 +55,17 @@ A sleep is *inside* your hours if it lies wholly within one stretch, and within 
 "Next" and "previous" mean at a different minute. Filled minutes count as awake in the totals and for every finding. The picture gives them a deeper shade, "awake: usual hours".
 
 `no naps` is a whole line, and needs hours on that date in its own file. It disputes each unbroken run of sleep that anybody reports, if that run is inside those hours. It's no event, so it ends no sleep.
+
+### Remarks
+
+To see on the chart why a day went wrong, put a remark on it, in anybody's file:
+
+    2026-03-03 note fever
+    2026-03-04 note At Gran's, in the travel cot   # a comment isn't shown
+
+That's a whole line, with `note` straight after the date. The remark is the rest of it, up to any comment, without the spaces and commas at its ends. It has 1 to 40 characters in any language, and is kept as typed.
+
+It goes on the row that's named for its date: after the totals in the text, and in the right margin of the picture, which grows wider if it needs to. Several on one row are sorted and joined by `; `, and repeats are shown once. A remark changes no minute, total or finding, and adds no row. If its date has no row, you get a warning and the chart is made without it.
 
 ## Letters and colors
 
@@ -137,7 +150,9 @@ The rest is only tested, mostly against a slow model: that they fill and dispute
 
 **Bedtime:** none is given after more than 30 disputed minutes since 18:00. Which sleep is bedtime, that the other nights keep theirs, and the line through them are only tested.
 
-**Saving:** no file is changed but by saving the chart, and that only after the file has passed the check for `-o`. The check itself, which tells a chart from notes, is only tested. It can't see a change that another program makes in the instant between the check and the save.
+**Remarks,** once their lines have been read: each row is given all the remarks of the date that it's named for, and no others. Those with no such row are exactly the ones listed for a warning. Putting them on the chart changes no row, total or finding. It's only tested that joining the notes ignores them, and that they're sorted, printed, drawn and warned about as described. Their room in the picture is a generous estimate, since your fonts aren't known.
+
+**Saving:** no file is changed but by saving the chart, and that only after the file has passed the check for `-o`. The check itself, which tells a chart from notes and a remark from words typed beside a row, is only tested. It can't see a change that another program makes in the instant between the check and the save.
 
 **The picture and the text are only tested.** The tests read the SVG back by its own legend, axis and dates, for generated children at any start hour. They check each minute's color, the totals, the letters and the lines along each track and bedtime, and that the outlines, merge lines and margin notes agree with the text.
 
