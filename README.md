@@ -125,7 +125,7 @@ These are proved, for every run that doesn't stop at a run-time check.
 - A minute is awake only if one line has the child awake across it, no line has the child asleep, and nobody has noted a falling asleep since the child was last seen awake. Every other minute is unknown.
 - Sleep that's noted on two lines isn't lost. All the time from a falling asleep to a waking at most 14 hours later is asleep, if no other event was noted between them and no line has the child awake.
 - Each minute has exactly the state that the rules for joining and disputing in NOTES.md give it. Repeating or reordering lines changes no minute.
-- Each line that has more than a comment is either kept or listed as bad. Splitting a file into lines, understanding a line and printing the bad ones are only tested.
+- Each line that has more than a comment is either kept or listed as bad. Splitting a file into lines, understanding each, and stopping to point out the bad ones are only tested.
 
 **Usual hours and `no naps`,** once their lines have been read:
 
@@ -133,26 +133,28 @@ These are proved, for every run that doesn't stop at a run-time check.
 - A minute is filled only if it's in the hours of somebody who that day wrote `no naps`, or both ends of a sleep inside them.
 - No minute is filled in the 14 hours after a falling asleep, or before a waking, unless another event comes between.
 
-The rest is only tested, mostly against a slow model: that they fill and dispute all that they should, that `no naps` spares a run that's partly outside the hours, and leaving early or coming late. So is that hours change no bedtime, and that the order of these lines doesn't matter.
+It's only tested that they fill and dispute all that they should, that `no naps` spares a sleep that's partly outside the hours, that nothing is filled after you leave early or before you come late, that hours change no bedtime, and that the order of these lines doesn't matter.
 
 **The rows:**
 
-- Each minute that's asleep, awake, filled or disputed is in exactly one row, with that state. A row's totals count each minute once, and the stretches that it's split into for drawing give every minute its own state.
-- Unless you choose the hour, no other cuts through fewer sleeps. A cut is counted once for each day on which somebody reports sleep on both sides of the hour.
+- Each minute that's asleep, awake, filled or disputed is in exactly one row, with that state. A row's totals count each minute once, and splitting it into bars changes no minute. That a row is named for the right date is only tested.
+- Unless you choose the hour, no other cuts through fewer sleeps. An hour cuts a sleep on each day when the minutes on both sides of it are asleep or disputed.
 
-**The naps,** once each day's naps and possible naps have been found:
+**The naps,** once each day's naps and possible naps have been found. A *track* is the naps from different days that the chart takes for the same one.
 
-- Every nap is on exactly one track, and no track has two on one day. Matching a day's naps to the expected ones never changes the order of either. That the expected ones are in order of time, and that a nap is put on the right track, are only tested.
-- A nap with a letter is called dropped exactly when enough days meet the four conditions above. The date is that of the day which made them enough, and is at least that many days after every sighting. Its usual time, and which other naps the child had on its last five days, seen or unwatched, are only tested. So it's only tested that a nap which has really gone meets the conditions.
-- A nap isn't found to merge into another if a third with a letter was seen between them on one of its last five days that had both. The rest of merging is only tested: days on which a nap wasn't seen, the days after its last, how far a neighbor moved and grew, and that real merges are found.
+- Every nap is on exactly one track, and no track has two on one day.
+- A nap with a letter is called dropped exactly when enough days meet the four conditions above. The date is that of the day which made them enough, and is at least that many days after every sighting. Working out its usual time, and which other naps the child had on its last five days, is only tested.
+- A nap isn't found to merge into another if a third with a letter was seen between them on one of its last five days that had both. The other rules for merging are only tested, and so is that real merges are found.
 
-**Colors,** once each nap's period has been found: two naps that share a day get different places in the list of eight colors, unless the later one began on a day that's in more than eight periods. The first eight letters get the places in order. Finding the periods, and that the colors look different, are only tested.
+**It isn't proved that a nap is put on the right track,** and every finding about naps depends on that. The matching is proved only to keep the naps and the tracks in the order that it's given them. In fact, a nap that has really gone isn't always called dropped: one daily nap whose time varies can be shown as two that are both "Still taken". REVIEWS.md has an example.
+
+**Colors,** once each nap's period has been found: two naps that share a day get different colors from the list of eight, unless the later one began on a day that's in more than eight periods. The first eight letters take the colors in order. Finding the periods, and that the colors look different, are only tested.
 
 **Bedtime:** none is given after more than 30 disputed minutes since 18:00. Which sleep is bedtime, that the other nights keep theirs, and the line through them are only tested.
 
 **Remarks,** once their lines have been read: each row is given all the remarks of the date that it's named for, and no others. Those with no such row are exactly the ones listed for a warning. Putting them on the chart changes no row, total or finding. It's only tested that joining the notes ignores them, and that they're sorted, printed, drawn and warned about as described. Their room in the picture is a generous estimate, since your fonts aren't known.
 
-**Saving:** no file is changed but by saving the chart, and that only after the file has passed the check for `-o`. The check itself, which tells a chart from notes and a remark from words typed beside a row, is only tested. It can't see a change that another program makes in the instant between the check and the save.
+**Saving:** no file is changed but by saving the chart, and that only after the file has passed the check for `-o`. The check itself, which tells a chart from notes, is only tested. It can miss words that you add to a finding, or to a picture as a new tag, and those are then lost. Nor can it see a change that another program makes in the instant before the save.
 
 **The picture and the text are only tested.** The tests read the SVG back by its own legend, axis and dates, for generated children at any start hour. They check each minute's color, the totals, the letters and the lines along each track and bedtime, and that the outlines, merge lines and margin notes agree with the text.
 
