@@ -47,3 +47,53 @@ Each of these follows a written rule or a stated limit. I ran each, and none giv
 6. **A child's only nap can be called dropped after three broken days.** Give `12:30-14:30` for 7 days, both `12:30-13:15` and `13:45-14:30` for 3, and then `12:30-13:45` daily. Nap A is "Dropped", and the nap goes on as Nap B.
 
 Rewording a remark stops `-o` from replacing the old text, as the open question in NOTES.md says. That loses nothing, and the message says what to do.
+
+## 9 January 2027, a second review, at 9978509
+
+The code is the same as above, so all of those findings stand. I tried:
+- Ways of giving up a nap, naps at the edges of their hours, bedtime in patchy notes, and the limits in README.md and NOTES.md that aren't listed above.
+- 3,000 made-up children who kept one to four naps, in five styles of true but patchy notes. None had a nap called dropped or fading.
+- Notes from standard input, in UTF-16 and Latin-1, and with odd spaces. Bad options and odd titles.
+- `-o` through hard, soft and dangling links, to a pipe, to `/dev/fd/3`, past a limit on file size, and from eight runs at once. No notes were lost, and a failed save left the old chart whole.
+- A picture in Chromium with a merge across the rows' edge, a drop, remarks and a long gap.
+- 40,000 short sleeps, 200 copies of three years' notes, and an `hours` line for each day of eighteen years. The slowest took two seconds.
+
+### Bug: a nap that's given up by turns is never called dropped
+
+**Input.** A month of two naps. For ten days the child takes just one, the morning's and the afternoon's by turns, and after that only the afternoon's. The times never vary, and every minute is noted.
+
+    python3 - > tmp/notes.txt <<'END'
+    import datetime
+    for n in range(364):
+        day = datetime.date(2026, 3, 2) + datetime.timedelta(n)
+        if n < 30: naps = "slept 09:30-10:30, slept 13:30-15:00"
+        elif n < 40 and n % 2: naps = "slept 09:30-10:30"
+        else: naps = "slept 13:30-15:00"
+        print(f"{day} awake 06:30, {naps}, asleep 19:30, woke 06:30")
+    END
+    tmp/main tmp/notes.txt --text
+
+**The right answer** is that Nap A was dropped: last seen 10 Apr 2026, confirmed 17 Apr 2026. The notes have the child awake at its time on all of the next 324 days. SPEC.md says that the chart shows when a nap is being dropped, and rule 3 in NOTES.md says that a nap that really has gone is still called dropped. With `n < 38` in place of `n < 40`, the program does say "Dropped".
+
+**The program** exits with 0, gives no warning, and says this whether `--drop-after` is 3, 7 or 30:
+
+    Nap A: usually 09:30-10:30. Last seen 10 Apr 2026, but the notes don't show that it was dropped.
+    Nap B: usually 13:30-15:00. Still taken.
+
+This isn't the bug above, since every nap here is on the right track. It does follow the third of README.md's four conditions for a drop, so that condition and rule 3 can't both stand. None of README.md's limits warns of it: the two naps were seen together on 30 days, and their times are watched.
+
+It also happens with no turns: after the first month, give `10:30-12:00` alone for five days, and then `13:00-15:00`. Of 500 made-up children whose two-nap days thinned out over three weeks, and who for four weeks took either nap on the other days, 345 never had the morning nap called dropped.
+
+### For the owner to decide
+
+Each of these follows a written rule or a stated limit. I ran each, and none gives a warning.
+
+1. **A nap that moves five minutes can be called dropped, and become bedtime.** A child sleeps 12:00-13:30, 17:55-19:35, and 22:30-09:00. After two weeks the second nap becomes 18:00-19:35. The chart says that it's "Dropped", and that bedtime is "18:00 lately", though the child is awake for three hours after it. A nap is also "Dropped" if it goes from 06:05-07:15 to 05:55-07:15, or from 20:15-20:55 to 20:25-21:05. Should a sleep that's hours from the night spare the nap, as a possible nap does?
+2. **Leaving early doesn't stop a later stretch of hours from being filled.** Give `hours mon-fri 08:00-12:00` and `hours mon-fri 12:30-17:00`, and two weeks of `slept 09:30-10:15, slept 14:00-15:00`. Then give two weeks of `slept 09:30-10:15, until 11:30`. The afternoons are shown as awake, and the afternoon nap is "Dropped", though the writer had gone.
+3. **Bedtime is given after an evening that nobody noted.** After 20 days with bedtime at 19:30, a week has only `awake 23:00, asleep 23:20, woke 06:30`, from whoever got up in the night. The chart says "23:20 lately". A disputed evening would give no bedtime. Should an unrecorded one?
+4. **Two people who differ by 15 minutes can keep a nap from ever being dropped.** A 09:30-10:30 nap ends. One person has every minute of the next 86 days, with a nap at 11:00-13:30, and another has `slept 11:15-13:30`. Both agree that the old nap has gone, but it's only "Last seen". The same comes of a break of 55 days in the notes, however many full months follow.
+5. **"Lately" can be long ago.** If bedtime is noted for 20 days, and then only naps for nine months, the chart still says "19:00 lately", with no date.
+6. **One mistyped year changes the findings.** Add `2062-03-20 slept 13:00-15:00` to a month of notes from 2026, and the daily nap goes from "Still taken" to "Last seen". Should a line that's years from all the others get a warning?
+7. **With usual hours, a nap that stops being written down is "Dropped",** if the day's other nap is still noted. The finding doesn't say that it rests on filled minutes.
+
+The first review's fourth question comes up often. Of 128 made-up children with a nap at about 16:30, when daycare ends, and whose parents noted about half of the evenings, 96 had a time before 20:00 in the bedtime finding. None went to bed before 20:00. The one that I traced was that join.
