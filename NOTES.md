@@ -1,7 +1,7 @@
 # Notes
 
 ## Open questions
-- Should `--out` replace a text chart that has a remark which is no longer in the notes? It can't be told from words that somebody typed beside a row, which rule 9 protects, so today it's refused and the message gives the words. Adding to the notes never causes this. After rewording or removing a remark, or leaving out its file, you have to delete the old text first.
+None.
 
 ## Rules that must always hold
 1. A minute that several of us report asleep counts once, and no sleep that we agree on is lost.

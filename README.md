@@ -109,8 +109,11 @@ Bedtime is the first agreed minute of the night's sleep. A night has none if the
 ## Limits
 
 - With usual hours, a nap that you forget, on a day when you note another, looks like a nap not taken.
+- Leaving early doesn't stop a later stretch of hours from being filled.
+- After an evening that nobody noted, a later sleep can be taken for bedtime. "Lately" means the last bedtimes noted, however old.
 - A line with no am or pm is read on the 24-hour clock, so `asleep 19:30, woke 11:30` is 16 hours of sleep.
 - A nap isn't dropped if it was never seen on the same day as the nap that's left, or if the hour on each side of it isn't watched.
+- Daily disagreement near a nap's time, or a two-month break in the notes, can keep it from being dropped.
 - A nap that moved by over three hours can be called dropped when the notes stop early.
 - Clock changes aren't understood. Times are as the wall clock showed them, so that night's total is an hour out.
 - A mistyped year can become the end of the notes.
