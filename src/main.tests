@@ -1219,3 +1219,117 @@ test "words that somebody typed beside a row are kept, until they're in the note
     expect run_command("dad {command}") == CommandResult {}
   })
 }
+
+test "a nap that's given up by turns is dropped" with scenarios {
+  both = "awake 06:30, slept 09:30-10:30, slept 13:30-15:00, slept 19:30-06:30"
+  early = "awake 06:30, slept 09:30-10:30, slept 19:30-06:30"
+  late = "awake 06:30, slept 13:30-15:00, slept 19:30-06:30"
+  turns = List.filled_by(10, day => (1, if day % 2 == 0 { late } else { early }))
+  lines = in_march([(4, both)] + turns + [(7, late)])
+  expected = """
+    Nap A: usually 09:30-10:30. Dropped: last seen 15 Mar 2026, confirmed 22 Mar 2026.
+    Nap B: usually 13:30-15:00. Still taken.
+    Bedtime: usually 19:30.
+    Each day starts at 00:00.
+
+    day         asleep  unknown
+    2026-03-02    7h00     6h30
+    2026-03-03   13h30     0h00
+    2026-03-04   13h30     0h00
+    2026-03-05   13h30     0h00
+    2026-03-06   12h30     0h00
+    2026-03-07   12h00     0h00
+    2026-03-08   12h30     0h00
+    2026-03-09   12h00     0h00
+    2026-03-10   12h30     0h00
+    2026-03-11   12h00     0h00
+    2026-03-12   12h30     0h00
+    2026-03-13   12h00     0h00
+    2026-03-14   12h30     0h00
+    2026-03-15   12h00     0h00
+    2026-03-16   12h30     0h00
+    2026-03-17   12h30     0h00
+    2026-03-18   12h30     0h00
+    2026-03-19   12h30     0h00
+    2026-03-20   12h30     0h00
+    2026-03-21   12h30     0h00
+    2026-03-22   12h30     0h00
+    2026-03-23    6h30    17h30
+
+    """
+  expect_output(lines, "--text --start 0", expected)
+}
+
+test "so is one of three naps that become two by turns" with scenarios {
+  three = "awake 06:30, slept 08:00-08:45, slept 12:00-13:30, slept 16:45-17:30, slept 19:30-06:30"
+  early = "awake 06:30, slept 08:00-08:45, slept 12:00-13:30, slept 19:30-06:30"
+  late = "awake 06:30, slept 12:00-13:30, slept 16:45-17:30, slept 19:30-06:30"
+  turns = List.filled_by(10, day => (1, if day % 2 == 0 { early } else { late }))
+  lines = in_march([(4, three)] + turns + [(7, early)])
+  expected = """
+    Nap A: usually 08:00-08:45. Still taken.
+    Nap B: usually 12:00-13:30. Still taken.
+    Nap C: usually 16:45-17:30. Dropped: last seen 15 Mar 2026, confirmed 22 Mar 2026.
+    Bedtime: usually 19:30.
+    Each day starts at 00:00.
+
+    day         asleep  unknown
+    2026-03-02    7h30     6h30
+    2026-03-03   14h00     0h00
+    2026-03-04   14h00     0h00
+    2026-03-05   14h00     0h00
+    2026-03-06   13h15     0h00
+    2026-03-07   13h15     0h00
+    2026-03-08   13h15     0h00
+    2026-03-09   13h15     0h00
+    2026-03-10   13h15     0h00
+    2026-03-11   13h15     0h00
+    2026-03-12   13h15     0h00
+    2026-03-13   13h15     0h00
+    2026-03-14   13h15     0h00
+    2026-03-15   13h15     0h00
+    2026-03-16   13h15     0h00
+    2026-03-17   13h15     0h00
+    2026-03-18   13h15     0h00
+    2026-03-19   13h15     0h00
+    2026-03-20   13h15     0h00
+    2026-03-21   13h15     0h00
+    2026-03-22   13h15     0h00
+    2026-03-23    6h30    17h30
+
+    """
+  expect_output(lines, "--text --start 0", expected)
+}
+
+test "a child's only nap isn't dropped for moving" with scenarios {
+  lines = in_march([
+    (5, "awake 06:30, slept 09:30-10:30, slept 19:30-06:30"),
+    (10, "awake 06:30, slept 14:00-15:00, slept 19:30-06:30"),
+  ])
+  expected = """
+    Nap A: usually 09:30-10:30. Last seen 6 Mar 2026, but the notes don't show that it was dropped.
+    Nap B: usually 14:00-15:00. Still taken.
+    Bedtime: usually 19:30.
+    Each day starts at 00:00.
+
+    day         asleep  unknown
+    2026-03-02    5h30     6h30
+    2026-03-03   12h00     0h00
+    2026-03-04   12h00     0h00
+    2026-03-05   12h00     0h00
+    2026-03-06   12h00     0h00
+    2026-03-07   12h00     0h00
+    2026-03-08   12h00     0h00
+    2026-03-09   12h00     0h00
+    2026-03-10   12h00     0h00
+    2026-03-11   12h00     0h00
+    2026-03-12   12h00     0h00
+    2026-03-13   12h00     0h00
+    2026-03-14   12h00     0h00
+    2026-03-15   12h00     0h00
+    2026-03-16   12h00     0h00
+    2026-03-17    6h30    17h30
+
+    """
+  expect_output(lines, "--text --start 0", expected)
+}
