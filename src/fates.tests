@@ -1,7 +1,8 @@
+import ./chart
 import ./clock
 import ./helpers {
-  Break, NapMinute, Plan, Reach, afternoon, between_nights, charted, diary, late, midday, morning,
-  nap_like, watched_day, watched_days,
+  Break, NapMinute, Plan, Reach, afternoon, between_nights, charted, diary, joined, late, midday,
+  morning, nap_like, watched_day, watched_days,
 }
 
 fn fates(lines: [Text]) -> List<Fate> { charted(diary(lines)).stories.map(story => story.fate) }
@@ -168,6 +169,77 @@ test "a nap that jumps to another time isn't dropped" {
 test "a nap that's only taken at weekends isn't dropped" {
   one_week = watched_days(5, [afternoon]) + watched_days(2, [morning, afternoon])
   expect fates(two_naps() + one_week + one_week) == [:fading(5, 7), :continuing]
+}
+
+fn fates_with(drop_after: Several, lines: [Text]) -> List<Fate> {
+  made = chart.make(joined(diary(lines)), 7, drop_after) else panic("there are notes")
+  made.stories.map(story => story.fate)
+}
+
+// These are too far apart for one to be taken for another.
+const distant_naps: List<(Int, Int)> = [(480, 45), (750, 60), (1020, 45)]
+type NapIndex = Int where 0 <= it < 3
+
+type Turns = List<(NapIndex, Several)> where it.size <= 8
+type Shift = Int where -100 <= it <= 100
+
+test "a nap that's given up is dropped on time, whatever turns the naps took before" (
+  has_three: Bool,
+  turns: Turns,
+  first_skipped: NapIndex,
+  shift: Shift,
+  needed: Several,
+) {
+  naps = distant_naps[..if has_three { 3 } else { 2 }]
+
+  // Each turn skips another nap than the one before, and ends before that would be dropped.
+  var lines = watched_days(3, naps), skipped = first_skipped % naps.size
+  for (step, length) in turns {
+    lines.append(watched_days(1 + length % (needed - 1), naps[..skipped] + naps[skipped + 1..]))
+    skipped = (skipped + 1 + step % (naps.size - 1)) % naps.size
+  }
+
+  gone = skipped
+  left = (naps[..gone] + naps[gone + 1..]).map(((start, length)) => (start + shift, length))
+  told = fates_with(needed, lines + watched_days(needed, left))
+  expect told.size == naps.size
+  for index, fate in told {
+    expect (fate is :dropped(_, _)) == (index == gone)
+    expect if fate is :dropped(on, _) { on == lines.size - 1 + needed }
+  }
+}
+
+test "a nap is dropped after turns that went on for months" {
+  turns = List.filled_by(150, day => watched_day([if day % 2 == 0 { afternoon } else { morning }]))
+  expect fates(two_naps() + turns + watched_days(7, [afternoon]))
+    == [:dropped(166, none), :continuing]
+}
+
+// A nap's start, and how many days in a row have it.
+type NapStart = Int where 7 * 60 <= it <= 18 * 60
+type Stay = Int where 1 <= it <= 9
+type Moves = List<(NapStart, Stay)> where it.size <= 8
+
+fn one_nap_a_day(moves: Moves) -> List<Text> {
+  moves.flat_map(((start, stay)) => watched_days(stay, [(start, 60)]))
+}
+
+test "a child's only nap is never dropped, however it moves" (moves: Moves, needed: Several) {
+  told = fates_with(needed, watched_days(3, [morning]) + one_nap_a_day(moves))
+  expect told.all(fate => fate is not :dropped(_, _))
+}
+
+test "nor is the nap that's left once another was dropped" (moves: Moves) {
+  told = fates(two_naps() + watched_days(7, [morning]) + one_nap_a_day(moves))
+  expect told.count(fate => fate is :dropped(_, _)) == 1
+}
+
+test "nor is one that moves to the time of an old doze, or away from a nap that's going" {
+  with_doze = watched_days(5, [morning]) + watched_days(1, [morning, afternoon])
+  expect fates(with_doze + watched_days(5, [morning]) + watched_days(9, [afternoon]))
+    == [:out_of_sight, :continuing]
+  expect fates(two_naps() + watched_days(5, [morning]) + watched_days(9, [(1110, 30)]))
+    == [:out_of_sight, :dropped(16, none), :continuing]
 }
 
 // A line for a day with three naps, of which only some parts were written about.
