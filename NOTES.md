@@ -6,7 +6,7 @@ None.
 ## Rules that must always hold
 1. A minute that several of us report asleep counts once, and no sleep that we agree on is lost.
 2. Time that nobody recorded, or that our notes disagree about, is unknown. It's never shown as asleep or awake. Time that somebody's usual hours fill counts as recorded.
-3. A nap is called dropped only after several well-recorded days without it. Time that nobody wrote about never counts against it. Nor does a day with a nap-like sleep at its usual time, just because the night was near. A nap that really has gone is still called dropped.
+3. A nap is called dropped only after several well-recorded days without it. Time that nobody wrote about never counts against it. Nor does a day with a nap-like sleep at its usual time, just because the night was near. A nap that really has gone is still called dropped, even if it was given up by turns. A child's only nap isn't dropped just for moving.
 4. The rows start at an hour that cuts through as few sleeps as any other.
 5. Every nap is on exactly one track, and no track has two naps on one day.
 6. The order of the files and of their lines, and notes that are given twice, make no difference.
@@ -72,6 +72,7 @@ Naps and bedtime:
 - A nap that nobody watched counts toward the naps of another's last five days until it's dropped or forgotten. Watched means as for a drop: at most 10 minutes unknown from an hour before to an hour after, and no possible nap. It's left out when comparing with a later day that doesn't watch it either, and has no nap within those hours.
 - Another nap that was seen on one of those five days is left out when comparing with a later day on which its middle minute is unknown, and which has no nap within an hour of it.
 - So if the middle of that other nap's old time is known, the day can count, even though that nap may have slipped past the end of the notes.
+- While naps are taken by turns, a day on which one is skipped counts against it like any other, so it has a dashed outline and both may be called fading.
 - Two naps that were never seen on the same day may be one that moved, so neither is dropped for the other's being the only one left. The same goes if the other was unwatched for over 60 days. The chart says just when the nap was last seen.
 - Minutes that are disputed between duplicates count toward the 10 unknown minutes near a nap's time, like any others. If there are always more, the nap is never dropped.
 - The end of the notes is their latest day, however far off. After a mistyped year, each nap that's still taken is just "last seen".

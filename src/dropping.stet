@@ -52,11 +52,11 @@ pub spec fn shows_absence(day: Day, nap: Habit) -> Bool {
   nap.last_day < day.number <= nap.last_day + 60
     and known(day, 420, 1140) >= 480
     and would_show(day, nap.usual)
-    and any others in nap.others {
+    and (nap.turns_lost.has(day.number) or any others in nap.others {
       day.naps.size
         <= others.seen.count(other => says_something_of(day, other))
           + others.unwatched.count(other => accounts_for(day, other))
-    }
+    })
 }
 
 fn watch_around(usual: Span) -> Span {
@@ -102,12 +102,12 @@ fn has_fewer_naps(day: Day, others: OtherNaps) -> Bool {
 }
 
 // Whether a day after the last sighting is well recorded and lacks the nap. It has to be short of
-// a nap too, since otherwise this one may only have moved.
+// a nap too, or have just the naps that take turns with it, since otherwise it may only have moved.
 pub fn is_missed(day: Day, nap: Habit) -> Bool {
   claim result == shows_absence(day, nap)
 
   nap.last_day < day.number <= nap.last_day + habit.lifetime
-    and nap.others.any(others => has_fewer_naps(day, others))
+    and (nap.turns_lost.has(day.number) or nap.others.any(others => has_fewer_naps(day, others)))
     and known_minutes(day, daytime.start, daytime.end) >= least_known_daytime
     and is_watched(day, nap.usual)
 }
@@ -154,11 +154,13 @@ pub fn drop_day(calendar: [Day], nap: Habit, needed: Several) -> Int? {
 
   claim if result is some(on) and days.are_in_order(calendar) { nap.last_day + needed <= on }
 
-  // No nap is dropped on days that nobody recorded, or while the child naps as often as before.
+  // No nap is dropped on days that nobody recorded, or while the child naps as often as before and
+  // any of those naps may be this one.
   claim if result is not none {
     any day in calendar {
       day.number > nap.last_day
-        and (any others in nap.others { day.naps.size <= others.seen.size + others.unwatched.size })
+        and (nap.turns_lost.has(day.number)
+          or any others in nap.others { day.naps.size <= others.seen.size + others.unwatched.size })
         and day.states.any(state => state.is_known)
     }
   }

@@ -90,7 +90,7 @@ spec fn were_side_by_side(dropped: Track, other: Track, regular: [Track]) -> Boo
 fn absences_of(track: Track, calendar: [Day], needed: Several) -> List<Absence> {
   var absences = List<Absence>()
   for seen in tracks.sightings_to_be_regular..=track.sightings.size {
-    nap = Habit(track.sightings[..seen])
+    nap = track.habit_after(seen)
     next_seen = track.sightings.get(seen)?.day else nap.last_day + habit.lifetime + 1
     first = calendar.partition_point(day => day.number <= nap.last_day)
     last = calendar.partition_point(day => day.number < next_seen)

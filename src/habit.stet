@@ -14,10 +14,14 @@ pub data OtherNaps { seen: List<Span>, unwatched: List<Span> = [] }
 // A nap on one day, with its times counted from that day's midnight.
 pub data Sighting { day: Int, nap: Span, others: OtherNaps }
 
-// `others` has one for each of the latest sightings.
-pub data Habit { last_day: Int, usual: Span, others: List<OtherNaps> }
+pub data Habit {
+  last_day: Int,
+  usual: Span,
+  others: List<OtherNaps>,     // one for each of the latest sightings
+  turns_lost: List<Int> = [],  // later days whose naps are all known to be other ones
+}
 
-pub fn Habit.new(sightings: [Sighting]) -> Habit {
+pub fn Habit.new(sightings: [Sighting], turns_lost: [Int] = []) -> Habit {
   require sightings.size > 0
   claim result.last_day == sightings[sightings.size - 1].day
   claim result.others == sightings.last_items(5).map(sighting => sighting.others)
@@ -27,6 +31,7 @@ pub fn Habit.new(sightings: [Sighting]) -> Habit {
     last_day: sightings[sightings.size - 1].day,
     usual: typical(recent),
     others: recent.map(sighting => sighting.others),
+    turns_lost,
   }
 }
 

@@ -21,10 +21,27 @@ const unwatched_reach = 120
 // A regular nap has the first call on anything within its reach.
 const regular_weight = 8
 
-pub data Track { sightings: List<Sighting> } where sightings.size > 0
+// `turns_lost` has the days, in order, on which each nap was another that's been seen beside this.
+pub data Track { sightings: List<Sighting>, turns_lost: List<Int> = [] } where sightings.size > 0
 
-pub fn Track.habit(self) -> Habit { Habit(@sightings) }
+// The pairs of tracks that have had a nap on the same day, by position and both ways round. Any
+// other two may be one nap that moved.
+type SeenTogether = Set<(Int, Int)>
+
+pub fn Track.habit(self) -> Habit { @habit_after(@sightings.size) }
+
+// The habit as of one of its sightings, counting from 1.
+pub fn Track.habit_after(self, nth: Int) -> Habit {
+  last_day = @sightings[nth - 1].day
+  since = @turns_lost[@turns_lost.partition_point(day => day <= last_day)..]
+  Habit(@sightings[..nth], since.first_items(habit.lifetime))
+}
+
 pub fn Track.is_regular(self) -> Bool { @sightings.size >= sightings_to_be_regular }
+
+fn Track.was_regular_by(self, day: Int) -> Bool {
+  @is_regular() and @sightings[sightings_to_be_regular - 1].day <= day
+}
 
 // When the nap was taken on a day, or else its usual time as of then. That's the time of its first
 // sighting if it hadn't begun.
@@ -75,7 +92,7 @@ pub fn follow(calendar: [Day], needed: Several) -> List<Track> {
   claim every dated: Dated { times_tracked(result, dated) == times_taken(calendar, dated) }
   claim every track in result { is_daily(track) }
 
-  var tracks = List<Track>(), open = List<Int>()
+  var tracks = List<Track>(), open = List<Int>(), together: SeenTogether = Set()
   for today, day in calendar {
     invariant every dated: Dated {
       times_tracked(tracks, dated) == times_taken(calendar[..today], dated)
@@ -86,9 +103,20 @@ pub fn follow(calendar: [Day], needed: Several) -> List<Track> {
     lately = calendar[..today].last_items(habit.lifetime)
     open.retain(index => is_expected(tracks[index], day, lately, needed))
     open.sort_by(index => tracks[index].habit().usual.middle())
+    continued = continued_tracks(tracks, open, day)
+    for index in open {
+      if has_lost_its_turn(tracks, index, continued, together) {
+        tracks[index].turns_lost.push(day.number)
+      }
+    }
+
     known = tracks.size
-    add_naps(edit tracks, day, continued_tracks(tracks, open, day), open)
+    add_naps(edit tracks, day, continued, open, together)
     for index in known..tracks.size { open.push(index) }
+    taken = open.filter(index => index >= known or continued.has(index))
+    for one in taken {
+      for other in taken { together.add((one, other)) }
+    }
   }
 
   tracks
@@ -140,7 +168,13 @@ fn continued_tracks(tracks: [Track], open: [Int], day: Day) -> List<Int?> {
 }
 
 // Puts each of a day's naps on the track that it continues, or else on a new one.
-fn add_naps(edit tracks: List<Track>, day: Day, continued: [Int?], open: [Int]) {
+fn add_naps(
+  edit tracks: List<Track>,
+  day: Day,
+  continued: [Int?],
+  open: [Int],
+  together: SeenTogether,
+) {
   proved require continued.size == day.naps.size and has_no_repeat(continued)
   proved require every own in continued {
     if own is some(index) { 0 <= index < tracks.size }
@@ -167,9 +201,7 @@ fn add_naps(edit tracks: List<Track>, day: Day, continued: [Int?], open: [Int]) 
     }
 
     own = continued[position]
-    companions = unwatched.filter(
-      other => own is some(index) and have_shared_a_day(tracks[index], tracks[other])
-    )
+    companions = unwatched.filter(other => own is some(index) and together.has((index, other)))
     others = OtherNaps {
       seen: day.naps[..position] + day.naps[position + 1..],
       unwatched: companions.map(other => tracks[other].habit().usual),
@@ -193,12 +225,19 @@ fn add_sighting(edit tracks: List<Track>, own: Int?, take sighting: Sighting) {
   }
 }
 
-// Two naps that have never been seen on the same day may be one nap that moved.
-fn have_shared_a_day(one: Track, other: Track) -> Bool {
-  // Both searches are quick for a long track, since one is binary and the other starts at the end.
-  one.sightings.last_where(own => {
-    other.sightings.get(other.sightings.partition_point(seen => seen.day < own.day))?.day == own.day
-  }) is not none
+// Whether none of a day's naps can be this regular one, moved. Each has to be a nap that was seen
+// beside it, and that was more than a one-off while this one was still taken.
+fn has_lost_its_turn(
+  tracks: [Track],
+  index: Int,
+  continued: [Int?],
+  together: SeenTogether,
+) -> Bool {
+  if not tracks[index].is_regular() or continued.has(index) { return false }
+  last_day = tracks[index].habit().last_day
+  continued.all(own => {
+    own is some(other) and together.has((index, other)) and tracks[other].was_regular_by(last_day)
+  })
 }
 
 // A track ends when its nap is dropped, so that an odd nap weeks later doesn't undo that.
