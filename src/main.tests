@@ -1,6 +1,7 @@
 // These tests run the real main on a simulated machine.
 import unicode
 import server/scenarios { CommandResult, check_all_or_nothing, read_file, run_command, write_file }
+import ./clock
 import ./helpers { Childhood, afternoon, diary, notes_of, watched_days }
 
 const mum = "2026-03-02 woke 06:30, until 08:30, awake 17:00, asleep 19:30\n"
@@ -1332,4 +1333,28 @@ test "a child's only nap isn't dropped for moving" with scenarios {
 
     """
   expect_output(lines, "--text --start 0", expected)
+}
+
+test "one nap that's later at weekends isn't called two" with scenarios {
+  monday = 20514  // 2 March 2026
+  lines = List.filled_by(364, day => {
+    naps = if day < 7 {
+      "slept 09:30-10:30, slept 13:30-15:00"
+    } else if day % 7 < 5 {
+      "slept 11:00-12:30"
+    } else {
+      "slept 12:30-14:00"
+    }
+
+    "{clock.date(monday + day)} awake 06:30, {naps}, slept 19:30-06:30\n"
+  })
+
+  with_notes(() => {
+    write_file("gran", lines.join(""))
+    expect run_command("gran --text").stdout.lines()[..3] == [
+      "Nap A: moved from 09:30-10:30 to 11:00-12:30. Still taken.",
+      "Nap B: usually 13:30-15:00. Dropped, merging into Nap A: last seen 15 Mar 2026, confirmed 22 Mar 2026.",
+      "Bedtime: usually 19:30.",
+    ]
+  })
 }
