@@ -68,6 +68,7 @@ Naps and bedtime:
 - Bedtime is the first night sleep that starts from 16:00 and before 01:00. There's none if an event with no other end comes between 18:00 and it, or if more than 30 minutes in all are disputed from 18:00 up to it. No later sleep stands in, and a night with none takes no part in bedtime's line. That is the median over three days each side.
 - A nap's usual time is the median of its last five sightings. A nap can continue a regular track up to about three hours from that, or two if the usual time is unknown that day.
 - A track with a possible nap at its usual time doesn't take a nap from the usual time of a regular track that has none.
+- The seven days that make two close naps one don't depend on `--drop-after`, and are looked for among the last 60 that have notes. If the two were never seen on the same day, the one that loses its naps is just "last seen". If two naps could take over a third's, the earlier in the day does.
 - A one-off is forgotten after 7 days and a regular nap after 60, or either one once it's been missed on enough days to drop a nap. If it comes back after that, it gets a new letter.
 - A nap that nobody watched counts toward the naps of another's last five days until it's dropped or forgotten. Watched means as for a drop: at most 10 minutes unknown from an hour before to an hour after, and no possible nap. It's left out when comparing with a later day that doesn't watch it either, and has no nap within those hours.
 - Another nap that was seen on one of those five days is left out when comparing with a later day on which its middle minute is unknown, and which has no nap within an hour of it.

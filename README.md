@@ -84,6 +84,12 @@ A nap with a letter is called dropped after seven days that each meet all of the
 
 Those days are drawn as dashed outlines. Other days neither count nor start the count again.
 
+### Two naps that become one
+
+Two naps with letters are taken for one if the middles of their usual times are within three hours, and the last seven days that could tell each had just one of them. A day can tell if it has both, or has one and watches the other's time, by the second and fourth conditions above. **The one that had most of those seven days then takes the other's naps,** and the other is dropped or merged in the usual way. It takes a nap only on a day that watches its own time, when it has none itself and no third nap lies between. A day with both naps starts the count again.
+
+The notes can't settle which of the two really went, or when, so the letter and the dates are only this rule's choice. One nap whose time varies by about three hours or more can still be shown as two.
+
 ### Sleep near the night
 
 A sleep that starts at or after 07:00 and ends by 19:00 that day is a nap, however near the night's sleep it is. A break of up to 15 minutes, or a dispute, doesn't split a sleep, so a nap that's as close as that is part of the night.
@@ -147,10 +153,10 @@ It's only tested that they fill and dispute all that they should, that `no naps`
 **The naps,** once each day's naps and possible naps have been found. A *track* is the naps from different days that the chart takes for the same one.
 
 - Every nap is on exactly one track, and no track has two on one day.
-- A nap with a letter is called dropped exactly when enough days meet the four conditions above. The date is that of the day which made them enough, and is at least that many days after every sighting. Working out its usual time, and which other naps the child had on its last five days, is only tested.
+- A nap with a letter is called dropped exactly when enough days meet the four conditions above. The date is that of the day which made them enough, and is at least that many days after every sighting. Working out its usual time, which other naps the child had on its last five days, and which days were other naps' turns, is only tested.
 - A nap isn't found to merge into another if a third with a letter was seen between them on one of its last five days that had both. The other rules for merging are only tested, and so is that real merges are found.
 
-**It isn't proved that a nap is put on the right track,** and every finding about naps depends on that. The matching is proved only to keep the naps and the tracks in the order that it's given them. In fact, a nap that has really gone isn't always called dropped: one daily nap whose time varies can be shown as two that are both "Still taken". REVIEWS.md has an example.
+**It isn't proved that a nap is put on the right track,** and every finding about naps depends on that. The matching is proved only to keep the naps and the tracks in the order that it's given them. It's only tested that two close naps become one, that a nap which is given up by turns is dropped, and that an only nap isn't dropped for moving.
 
 **Colors,** once each nap's period has been found: two naps that share a day get different colors from the list of eight, unless the later one began on a day that's in more than eight periods. The first eight letters take the colors in order. Finding the periods, and that the colors look different, are only tested.
 

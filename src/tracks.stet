@@ -21,6 +21,10 @@ const unwatched_reach = 120
 // A regular nap has the first call on anything within its reach.
 const regular_weight = 8
 
+// Two regular naps that are this close have become one, once this many days had just one of them.
+const furthest_to_become_one = 3 * clock.hour
+const days_to_become_one = 7
+
 // `turns_lost` has the days, in order, on which each nap was another that's been seen beside this.
 pub data Track { sightings: List<Sighting>, turns_lost: List<Int> = [] } where sightings.size > 0
 
@@ -38,6 +42,10 @@ pub fn Track.habit_after(self, nth: Int) -> Habit {
 }
 
 pub fn Track.is_regular(self) -> Bool { @sightings.size >= sightings_to_be_regular }
+
+fn Track.was_seen_on(self, day: Int) -> Bool {
+  @sightings.get(@sightings.partition_point(seen => seen.day < day))?.day == day
+}
 
 fn Track.was_regular_by(self, day: Int) -> Bool {
   @is_regular() and @sightings[sightings_to_be_regular - 1].day <= day
@@ -103,7 +111,7 @@ pub fn follow(calendar: [Day], needed: Several) -> List<Track> {
     lately = calendar[..today].last_items(habit.lifetime)
     open.retain(index => is_expected(tracks[index], day, lately, needed))
     open.sort_by(index => tracks[index].habit().usual.middle())
-    continued = continued_tracks(tracks, open, day)
+    continued = continued_tracks(tracks, open, day, lately)
     for index in open {
       if has_lost_its_turn(tracks, index, continued, together) {
         tracks[index].turns_lost.push(day.number)
@@ -141,7 +149,7 @@ spec fn has_no_repeat(continued: [Int?]) -> Bool {
 }
 
 // For each of a day's naps, the position of the open track that it continues, if any.
-fn continued_tracks(tracks: [Track], open: [Int], day: Day) -> List<Int?> {
+fn continued_tracks(tracks: [Track], open: [Int], day: Day, lately: [Day]) -> List<Int?> {
   proved require are_distinct_below(open, tracks.size)
   claim result.size == day.naps.size and has_no_repeat(result)
   claim every own in result {
@@ -164,7 +172,46 @@ fn continued_tracks(tracks: [Track], open: [Int], day: Day) -> List<Int?> {
     continued[pair.actual] = open[pair.expected]
   }
 
+  for position, nap in day.naps {
+    own = continued[position] else continue
+    heir = open.first_where(index => {
+      not continued.has(index) and takes_over(tracks[index], tracks[own], nap, day, lately)
+    })
+
+    if heir is some(index) { continued[position] = index }
+  }
+
   continued
+}
+
+// Whether a track that has no nap today takes one that was matched to another, because the two have
+// become one. Otherwise a nap whose time varies would keep both of them going.
+fn takes_over(track: Track, other: Track, nap: Span, day: Day, lately: [Day]) -> Bool {
+  if not (track.is_regular() and other.is_regular()) { return false }
+  usual = track.habit().usual
+  (one, two) = (usual.middle(), nap.middle())
+  (one - other.habit().usual.middle()).abs() <= furthest_to_become_one
+    and not day.naps.any(third => min(one, two) < third.middle() < max(one, two))
+    and dropping.is_watched(day, usual)
+    and had_most_turns(track, other, lately)
+}
+
+// Whether the last days that could tell each had just one of two naps, and mostly the first.
+fn had_most_turns(first: Track, second: Track, lately: [Day]) -> Bool {
+  (first_usual, second_usual) = (first.habit().usual, second.habit().usual)
+  var won = 0, lost = 0
+  for day in reverse lately {
+    match (first.was_seen_on(day.number), second.was_seen_on(day.number)) {
+      (true, true) => return false
+      (true, false) if dropping.is_watched(day, second_usual) => won += 1
+      (false, true) if dropping.is_watched(day, first_usual) => lost += 1
+      else => {}
+    }
+
+    if won + lost == days_to_become_one { return won > lost }
+  }
+
+  false
 }
 
 // Puts each of a day's naps on the track that it continues, or else on a new one.
