@@ -1,7 +1,7 @@
 # Notes
 
 ## Open questions
-None.
+- Should turns go on after one that's long enough to drop a nap? Today they don't. Seven days of just the morning nap drop the afternoon's, and the morning nap is then the child's only one. If the child ends up with just an afternoon nap, that has a new letter, and the morning's is "last seen" and not dropped. The notes can't tell this from an only nap that moved, which rule 3 says mustn't be dropped.
 
 ## Rules that must always hold
 1. A minute that several of us report asleep counts once, and no sleep that we agree on is lost.
