@@ -174,3 +174,32 @@ test "in true notes, the warnings are for a first waking and a last falling asle
     == entries.first_items(1).filter(entry => entry.word == :woke)
       + entries.last_items(1).filter(entry => entry.word == :asleep)
 }
+
+// How the two ends of a sleep are noted, when the waking isn't straight after the falling asleep.
+type Apart = two_lines | left_then_new_line | left_on_one_line
+type TimeOfDay = Int where 0 <= it < 24 * 60
+type SleepLength = Int where 2 <= it <= 15 * 60
+
+test "ends that are noted apart are one sleep only if it's short enough for its time of day" (
+  start: TimeOfDay,
+  length: SleepLength,
+  apart: Apart,
+) {
+  (asleep, until, woke) =
+    (clock.time_text(start), clock.time_text(start + 1), clock.time_text(start + length))
+  new_line = "\n{clock.date(clock.day_of(start + length))} woke {woke}"
+  made = joined(
+    "1970-01-01 asleep {asleep}" + match apart {
+      :two_lines => new_line
+      :left_then_new_line => ", until {until}{new_line}"
+      :left_on_one_line => ", until {until}, woke {woke}"
+    }
+  )
+
+  timeline = made.merged()
+  known = List.filled_by(2880, minute => timeline.at(minute)).count(state => state == :asleep)
+  (known_apart, ends) = if apart == :two_lines { (0, 2) } else { (1, 1) }
+  longest = if 7 * 60 <= start < 18 * 60 { 4 * 60 } else { 14 * 60 }
+  expect (known, made.loose_ends.size)
+    == if length <= longest { (length, 0) } else { (known_apart, ends) }
+}

@@ -25,13 +25,25 @@ spec fn one_line_says(lines: [Line], minute: Int, is_asleep: Bool) -> Bool {
   }
 }
 
-// Whether somebody noted a falling asleep and somebody a waking, at most 14 hours later.
+spec fn are_on_one_line(lines: [Line], first: Entry, second: Entry) -> Bool {
+  any line in lines {
+    any index in 1..line.entries.size {
+      line.entries[index - 1] == first and line.entries[index] == second
+    }
+  }
+}
+
+// Whether somebody noted a falling asleep and somebody a waking, at most 14 hours later. From 07:00
+// to 17:59 that's four hours, unless the waking comes straight after it on one line.
 spec fn is_noted_sleep(lines: [Line], falling: Entry, waking: Entry) -> Bool {
   is_noted(lines, falling)
     and falling.word == :asleep
     and is_noted(lines, waking)
     and waking.word == :woke
     and waking.at - falling.at <= 840
+    and (waking.at - falling.at <= 240
+      or not (420 <= falling.at.floor_mod(1440) < 1080)
+      or are_on_one_line(lines, falling, waking))
 }
 
 spec fn is_in_noted_sleep(lines: [Line], minute: Int) -> Bool {
