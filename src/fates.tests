@@ -176,8 +176,8 @@ fn fates_with(drop_after: Several, lines: [Text]) -> List<Fate> {
   made.stories.map(story => story.fate)
 }
 
-// These are too far apart for one to be taken for another.
-const distant_naps: List<(Int, Int)> = [(480, 45), (750, 60), (1020, 45)]
+// These are too far apart for one to be taken for another, even after a Shift.
+const distant_naps: List<(Int, Int)> = [(470, 45), (750, 60), (1050, 45)]
 type NapIndex = Int where 0 <= it < 3
 
 type Turns = List<(NapIndex, Several)> where it.size <= 8
