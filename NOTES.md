@@ -21,6 +21,7 @@
 15. A remark changes no minute, total or finding, and adds no row.
 16. Every remark is either shown on its day's row, or warned about.
 17. Notes without remarks give the same text, picture and warnings as they did before there were remarks.
+18. A falling asleep from 07:00 to 17:59 is never joined to a separately noted waking over four hours later.
 
 ## Other rules
 Reading and joining:
@@ -29,7 +30,8 @@ Reading and joining:
 - A time that's earlier than the one before it on its line is on the next day. It's refused as out of order if that makes it 18 or more hours later, or if the two are equal. So "woke 01:50, asleep 01:10" is refused even as the clocks go back.
 - If a line that uses am or pm is out of order beside a time from 10:00 to 12:59 that has neither, as in "asleep 11:30, woke 6am", the message gives both possible causes. An am or pm in a comment doesn't count.
 - `awake` straight after `asleep` on a line ends that sleep. Two `asleep`s in a row, or a `woke` with no `asleep` just before it, mean that an event was missed, so the line says nothing of the time between.
-- Two notes of the same kind of event within 30 minutes are duplicates, unless the opposite event comes between them. A falling asleep is joined to a waking on another line if they're at most 14 hours apart, with only duplicates between them.
+- Two notes of the same kind of event within 30 minutes are duplicates, unless the opposite event comes between them. A falling asleep is joined to a waking on another line if they're at most 14 hours apart, or four by rule 18, with only duplicates between them.
+- Rule 18 holds even if the falling asleep has a waking on its own line. So beside `slept 17:30-06:00`, somebody else's `woke 02:00` gets a warning, and disputes that sleep.
 - An event in the middle of somebody's reported sleep disputes it: from a waking to the next event, and from the previous event to a falling asleep. Time that's reported awake is disputed in the same way: from a falling asleep to the next event, and from the previous event to a `woke`. An event at the minute that a report ends disputes none of it. A majority doesn't settle a dispute.
 - One bad line stops the chart. `--out` may not be one of the notes, even an empty one.
 - The file that `--out` names is looked at just before it's replaced, so bad notes are reported first. One that can't be read is refused.

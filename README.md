@@ -30,7 +30,8 @@ Each person keeps a file. A line is a date, and then what they saw, in order:
 | `slept` | `slept 12:30-14:00` is short for `asleep 12:30, woke 14:00`. |
 
 - **A line says that you were there between its entries.** `woke 06:30, asleep 19:30` says that there was no nap, so write `until` when you leave, or start a new line. Time between lines is unknown, unless usual hours fill it.
-- One person can note the falling asleep and another the waking. If nobody noted the other end, you get a warning and the time stays unknown.
+- One person can note the falling asleep and another the waking, up to 14 hours later. If nobody noted the other end, you get a warning and the time stays unknown.
+- After a falling asleep from 07:00 to 17:59, that's only four hours. So **a night that starts before 18:00 needs one line,** as in `slept 17:30-06:00`.
 - The date is that of the line's first entry. A line may run on past midnight.
 - On a line that uses am or pm, a time from 10:00 to 12:59 needs one too if it would otherwise be 12 hours or more from the entry before or after it. So `asleep 7:30pm, woke 11:30` is refused, and `asleep 12:30, woke 2pm` is good.
 - Each time in a range stands alone, so write `1pm-2pm`, and not `1-2pm`. Any range may have an en dash, or spaces around its dash.
@@ -131,9 +132,9 @@ These are proved, for every run that doesn't stop at a run-time check.
 
 **From the lines to each minute,** once the words and times have been read, and before usual hours and `no naps` are applied:
 
-- A minute is asleep only if one line has the child asleep across it, or it lies between a falling asleep and a waking at most 14 hours apart. No line may have the child awake then, and nobody may have seen the child awake since the last falling asleep.
+- A minute is asleep only if one line has the child asleep across it, or it lies between a falling asleep and a waking at most 14 hours apart, or four if the falling asleep is from 07:00 to 17:59. No line may have the child awake then, and nobody may have seen the child awake since the last falling asleep.
 - A minute is awake only if one line has the child awake across it, no line has the child asleep, and nobody has noted a falling asleep since the child was last seen awake. Every other minute is unknown.
-- Sleep that's noted on two lines isn't lost. All the time from a falling asleep to a waking at most 14 hours later is asleep, if no other event was noted between them and no line has the child awake.
+- Sleep that's noted on two lines isn't lost. All the time from a falling asleep to a waking within those limits is asleep, if no other event was noted between them and no line has the child awake.
 - Each minute has exactly the state that the rules for joining and disputing in NOTES.md give it. Repeating or reordering lines changes no minute.
 - Each line that has more than a comment is either kept or listed as bad. Splitting a file into lines, understanding each, and stopping to point out the bad ones are only tested.
 

@@ -79,7 +79,7 @@ test "time that only a stray event disputes doesn't lengthen a run" {
 test "'no naps' ends no sleep" {
   expect filled([daycare(["no naps"])]) == "08:00-16:30"
   expect filled([daycare(["no naps"]), "1969-12-31 asleep 19:30"]) == "09:30-16:30"
-  expect times_in(:asleep, [daycare(["asleep 07:00", "no naps", "woke 17:00"])]) == "07:00-17:00"
+  expect times_in(:asleep, [daycare(["asleep 06:59", "no naps", "woke 17:00"])]) == "06:59-17:00"
 }
 
 // Drawn notes keep to a grid, so that their times often tie, touch or are just 14 hours apart.

@@ -15,6 +15,10 @@ const duplicate_window = 30
 // A bedtime and a waking on different lines that are further apart are taken for different sleeps.
 pub const longest_joined_sleep = 14 * hour
 
+// A sleep that starts in these hours is most likely a nap, so a later waking is another sleep's.
+const nap_starts = Span { start: 7 * hour, end: 18 * hour }
+const longest_joined_nap = 4 * hour
+
 // A falling asleep with no waking, or a waking with no falling asleep.
 pub data LooseEnd { file: Text, line_number: Int, entry: Entry }
 
@@ -205,7 +209,9 @@ fn sleep_at(open: Entry, events: [Entry]) -> Span? {
     Span { start: falling.at, end: open.at }
   }
 
-  if span.length() <= longest_joined_sleep { span } else { none }
+  is_nap = nap_starts.start <= clock.time_of_day(span.start) < nap_starts.end
+  longest = if is_nap { longest_joined_nap } else { longest_joined_sleep }
+  if span.length() <= longest { span } else { none }
 }
 
 fn is_close(first: Entry, second: Entry) -> Bool {

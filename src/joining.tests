@@ -61,8 +61,8 @@ test "a forgotten event doesn't invent sleep or waking" {
   expect day(["asleep 13:00, asleep 19:30, woke 06:30"]) == "19:30 asleep, 06:30 unrecorded"
   expect day(["asleep 13:00", "awake 17:00, until 18:00"]) == "17:00 awake, 18:00 unrecorded"
   expect day(["woke 06:30, woke 10:20"]) == ""
-  expect changes("1970-01-01 asleep 16:29\n1970-01-02 woke 06:30") == ""
-  expect changes("1970-01-01 asleep 16:30\n1970-01-02 woke 06:30") != ""
+  expect changes("1970-01-01 asleep 18:29\n1970-01-02 woke 08:30") == ""
+  expect changes("1970-01-01 asleep 18:30\n1970-01-02 woke 08:30") != ""
 }
 
 test "an end is loose unless some note ties up the same event" {
@@ -126,11 +126,11 @@ test "true notes give all the sleep and invent nothing, however they're shared o
   var text = "1970-01-01 woke 00:00", truth = List<State>()
   for index, (lasted, writing) in events {
     was_asleep = index % 2 == 1
-    truth.grow_by(
-      lasted,
-      if was_asleep { :asleep } else if writing == :new_line { :unrecorded } else { :awake },
-    )
-    if writing == :after_leaving and not was_asleep { truth[truth.size - 1] = :unrecorded }
+    is_long_by_day = 7 * 60 <= truth.size % 1440 < 18 * 60 and lasted > 4 * 60
+    is_joined = was_asleep and not is_long_by_day
+    state: State = if was_asleep { :asleep } else { :awake }
+    truth.grow_by(lasted, if writing == :new_line and not is_joined { :unrecorded } else { state })
+    if writing == :after_leaving and not is_joined { truth[truth.size - 1] = :unrecorded }
     entry = "{if was_asleep { "woke" } else { "asleep" }} {clock.time_text(truth.size)}"
     new_line = "\n{clock.date(clock.day_of(truth.size))} {entry}"
     text.add(match writing {

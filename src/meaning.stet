@@ -31,10 +31,15 @@ spec fn vouches(first: Entry, second: Entry, report: Report) -> Bool {
     }
 }
 
-// A falling asleep is joined to a waking within 14 hours, with only duplicates between them.
+// That's four hours after a falling asleep from 07:00 to 17:59, and 14 after any other.
+spec fn latest_waking(falling: Int) -> Int {
+  falling + if 420 <= falling.floor_mod(1440) < 1080 { 240 } else { 840 }
+}
+
+// A falling asleep is joined to a waking that's soon enough, with only duplicates between them.
 spec fn joins_forward(falling: Entry, events: [Entry], sleep: Span) -> Bool {
   sleep.start == falling.at
-    and sleep.start < sleep.end <= sleep.start + 840
+    and sleep.start < sleep.end <= latest_waking(sleep.start)
     and (any event in events { event.word == :woke and event.at == sleep.end })
     and every event in events {
       if sleep.start < event.at < sleep.end {
@@ -45,7 +50,7 @@ spec fn joins_forward(falling: Entry, events: [Entry], sleep: Span) -> Bool {
 
 spec fn joins_back(waking: Entry, events: [Entry], sleep: Span) -> Bool {
   sleep.end == waking.at
-    and sleep.start < sleep.end <= sleep.start + 840
+    and sleep.start < sleep.end <= latest_waking(sleep.start)
     and (any event in events { event.word == :asleep and event.at == sleep.start })
     and every event in events {
       if sleep.start < event.at < sleep.end { event.word != :asleep and event.at >= sleep.end - 30 }
