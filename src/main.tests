@@ -1430,3 +1430,53 @@ test "a falling asleep from 07:00 to 17:59 is joined to a waking within four hou
     expect run_command("mum dad --text --start 0") == CommandResult { stdout: expected, stderr }
   })
 }
+
+test "'no naps' spares a sleep during which its writer was away" with scenarios {
+  from_daycare = """
+    hours mon-fri 08:00-16:30
+    2026-03-02 no naps
+    2026-03-02 awake 08:00, until 12:00
+    2026-03-03 no naps
+    2026-03-03 awake 11:00
+    2026-03-18 no naps
+    2026-03-18 awake 08:00, until 12:00
+    2026-03-19 no naps
+    2026-03-19 awake 11:00
+    """
+  from_mum = """
+    2026-03-02 slept 13:00-14:30
+    2026-03-03 slept 09:00-10:00
+    2026-03-18 slept 11:50-13:00
+    2026-03-19 slept 13:00-14:00
+    """
+  expected = """
+    Bedtime: not recorded.
+    Each day starts at 00:00.
+
+    day         asleep  unknown
+    2026-03-02    1h30    18h30
+    2026-03-03    1h00    17h30
+    2026-03-04    0h00    24h00
+    2026-03-05    0h00    24h00
+    2026-03-06    0h00    24h00
+    2026-03-07    0h00    24h00
+    2026-03-08    0h00    24h00
+    2026-03-09    0h00    24h00
+    2026-03-10    0h00    24h00
+    2026-03-11    0h00    24h00
+    2026-03-12    0h00    24h00
+    2026-03-13    0h00    24h00
+    2026-03-14    0h00    24h00
+    2026-03-15    0h00    24h00
+    2026-03-16    0h00    24h00
+    2026-03-17    0h00    24h00
+    2026-03-18    1h00    19h10
+    2026-03-19    0h00    19h30
+
+    """
+  with_notes(() => {
+    write_file("daycare", from_daycare)
+    write_file("mum", from_mum)
+    expect run_command("daycare mum --text --start 0") == CommandResult { stdout: expected }
+  })
+}
