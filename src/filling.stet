@@ -23,7 +23,7 @@ pub fn join(written: Notes) -> Joined {
   }
 
   claim every minute: Int {
-    only_denies(result.reports, joining.join(written.lines()).reports, written.files, minute)
+    only_denies(result.reports, joining.join(written.lines()), written.files, minute)
   }
 
   var joined = joining.join(written.lines())
@@ -50,7 +50,9 @@ fn is_inside(sleep: Span, usual: [Hours]) -> Bool {
 fn denials(file: File, runs: [Span]) -> List<Report> {
   claim every report in result { not report.is_asleep }
   claim every minute: Int {
-    if is_reported(result, minute, false) { is_covered(runs, minute) and may_deny(file, minute) }
+    if is_reported(result, minute, false) {
+      is_covered(runs, minute) and may_deny(file, runs, minute)
+    }
   }
 
   days = Set.of(file.no_nap_days)

@@ -72,6 +72,24 @@ test "'no naps' disputes a whole run of sleep that's inside the hours, and no pa
   expect times_in(:disputed, [daycare(["no naps", "slept 1pm-2pm"])]) == "13:00-14:00"
 }
 
+test "'no naps' spares a whole run if its writer was away for a minute of it" {
+  nap = on_day_zero(["slept 13:00-13:30", "slept 13:30-14:00"])
+  for (own, expected) in [
+    ("awake 08:00, until 12:00", ""),
+    ("awake 08:00, until 12:00, awake 13:00", "13:00-14:00"),
+    ("awake 15:00", ""),
+    ("asleep 13:00, until 13:59", ""),
+    ("asleep 13:00, until 14:00", "13:00-14:00"),
+    ("awake 07:00, until 07:59", "13:00-14:00"),
+  ] {
+    expect (own, times_in(:disputed, [daycare(["no naps", own]), nap])) == (own, expected)
+  }
+
+  // Somebody else who was there still disputes it.
+  left = daycare(["no naps", "awake 08:00, until 12:00"])
+  expect times_in(:disputed, [left, all_day(["no naps"]), nap]) == "13:00-14:00"
+}
+
 test "time that only a stray event disputes doesn't lengthen a run" {
   expect denied(["slept 13:00-14:00, until 21:00", "woke 20:00"]) == "13:00-20:00"
 }
@@ -180,14 +198,17 @@ fn is_just_before(word: Word, entries: [Entry], minute: Int, most: Int) -> Bool 
   })
 }
 
-fn plainly_fills(file: File, minute: Int) -> Bool {
+// Whether a minute is in the writer's hours, and they hadn't left early or yet to come.
+fn is_plainly_there(file: File, minute: Int) -> Bool {
   stretch = stretch_around(minute, file) else return false
   own = file.lines
     .flat_map(line => line.entries)
     .filter(entry => stretch.start <= entry.at < stretch.end)
-  plainly_counts(file, minute.floor_div(1440))
-    and not is_just_after(:until, own, minute, 9999)
-    and not is_just_before(:awake, own, minute, 9999)
+  not is_just_after(:until, own, minute, 9999) and not is_just_before(:awake, own, minute, 9999)
+}
+
+fn plainly_fills(file: File, minute: Int) -> Bool {
+  is_plainly_there(file, minute) and plainly_counts(file, minute.floor_div(1440))
 }
 
 // `alone` is the timeline of just the entries, and `reported` has the sleeps in them.
@@ -195,6 +216,9 @@ fn modeled_state(written: Notes, alone: Timeline, reported: [Span], minute: Int)
   if run_around(minute, at => reported.any(sleep => sleep.start <= at < sleep.end)) is some(run)
       and written.files.any(file => {
         file.no_nap_days.any(day => is_plainly_inside(run.start, run.end, file, day))
+          and List
+            .filled_by(run.length() / step, nth => run.start + nth * step)
+            .all(at => is_plainly_there(file, at))
       }) {
     return :disputed
   }

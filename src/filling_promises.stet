@@ -28,20 +28,40 @@ spec fn may_fill(file: File, minute: Int) -> Bool {
   hours.include(file.hours, day, minute) and wrote_of_naps(file, day)
 }
 
-spec fn may_deny(file: File, minute: Int) -> Bool {
+// Whether the writer had left by a minute, or had yet to come, within one stretch of their hours.
+spec fn was_away(file: File, day: Int, minute: Int) -> Bool {
+  own = file.lines.flat_map(line => line.entries)
+  any entry in own {
+    ((entry.word == :until and follows(entry, own, 1440, minute))
+        or (entry.word == :awake and precedes(entry, own, 1440, minute)))
+      and every between in min(entry.at, minute)..max(entry.at, minute) + 1 {
+        hours.include(file.hours, day, between)
+      }
+  }
+}
+
+spec fn are_in_one_run(reported: [Span], one: Int, other: Int) -> Bool {
+  every between in min(one, other)..max(one, other) + 1 { is_covered(reported, between) }
+}
+
+// `reported` has everybody's sleeps. The writer can't have been away for any minute of this one.
+spec fn may_deny(file: File, reported: [Span], minute: Int) -> Bool {
   day = minute.floor_div(1440)
   file.no_nap_days.has(day)
     and hours.include(file.hours, day, minute)
     and 420 <= minute.floor_mod(1440) < 1140
+    and every other: Int {
+      if are_in_one_run(reported, minute, other) { not was_away(file, day, other) }
+    }
 }
 
 // Whether reports say what the earlier ones did of a minute, but for a `no naps` against its sleep.
-spec fn only_denies(reports: [Report], earlier: [Report], files: [File], minute: Int) -> Bool {
-  is_reported(reports, minute, true) == is_reported(earlier, minute, true)
-    and (is_reported(reports, minute, false) == is_reported(earlier, minute, false)
+spec fn only_denies(reports: [Report], earlier: Joined, files: [File], minute: Int) -> Bool {
+  is_reported(reports, minute, true) == is_reported(earlier.reports, minute, true)
+    and (is_reported(reports, minute, false) == is_reported(earlier.reports, minute, false)
       or (is_reported(reports, minute, false)
-        and is_reported(earlier, minute, true)
-        and any file in files { may_deny(file, minute) }))
+        and is_reported(earlier.reports, minute, true)
+        and any file in files { may_deny(file, earlier.sleeps, minute) }))
 }
 
 // Whether a minute is within reach after an entry, with no other entry between them.
@@ -71,9 +91,9 @@ pub proof fn hours_only_fill_and_no_naps_only_disputes(
   require joining.state_at(written.lines(), minute) == alone, state_at(written, minute) == shown
   claim shown == alone
     or (alone == :unrecorded and shown == :filled)
-    or (alone == :asleep
-      and shown == :disputed
-      and any file in written.files { may_deny(file, minute) })
+    or (alone == :asleep and shown == :disputed and any file in written.files {
+      may_deny(file, joining.join(written.lines()).sleeps, minute)
+    })
 }
 
 pub proof fn silent_days_are_never_filled(written: Notes, minute: Int) {
