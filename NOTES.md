@@ -22,6 +22,7 @@
 16. Every remark is either shown on its day's row, or warned about.
 17. Notes without remarks give the same text, picture and warnings as they did before there were remarks.
 18. A falling asleep from 07:00 to 17:59 is never joined to a separately noted waking over four hours later.
+19. `no naps` never disputes a sleep during which its writer was away.
 
 ## Other rules
 Reading and joining:

@@ -55,7 +55,7 @@ A sleep is *inside* your hours if it lies wholly within one stretch, and within 
 
 "Next" and "previous" mean at a different minute. Filled minutes count as awake in the totals and for every finding. The picture gives them a deeper shade, "awake: usual hours".
 
-`no naps` is a whole line, and needs hours on that date in its own file. It disputes each unbroken run of sleep that anybody reports, if that run is inside those hours. It's no event, so it ends no sleep.
+`no naps` is a whole line, and needs hours on that date in its own file. It disputes each unbroken run of sleep that anybody reports, if that run is inside those hours. But it spares the whole run if you were away for any minute of it: after your own `until`, or before your own `awake`, as above. It's no event, so it ends no sleep.
 
 ### Remarks
 
@@ -140,7 +140,7 @@ These are proved, for every run that doesn't stop at a run-time check.
 
 **Usual hours and `no naps`,** once their lines have been read:
 
-- They change a minute in just two ways. One with no notes may become awake. One that's asleep may become disputed, but only from 07:00 to 19:00, in the hours of somebody who wrote `no naps` that day.
+- They change a minute in just two ways. One with no notes may become awake. One that's asleep may become disputed, but only from 07:00 to 19:00, in the hours of somebody who wrote `no naps` that day, and who wasn't away for any minute of that run of sleep.
 - A minute is filled only if it's in the hours of somebody who that day wrote `no naps`, or both ends of a sleep inside them.
 - No minute is filled in the 14 hours after a falling asleep, or before a waking, unless another event comes between.
 

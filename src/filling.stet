@@ -48,6 +48,7 @@ fn is_inside(sleep: Span, usual: [Hours]) -> Bool {
 
 // Reporting a run of sleep as awake makes it disputed.
 fn denials(file: File, runs: [Span]) -> List<Report> {
+  proved require stretches.are_apart(runs)
   claim every report in result { not report.is_asleep }
   claim every minute: Int {
     if is_reported(result, minute, false) {
@@ -56,8 +57,63 @@ fn denials(file: File, runs: [Span]) -> List<Report> {
   }
 
   days = Set.of(file.no_nap_days)
-  denied = runs.filter(run => days.has(clock.day_of(run.start)) and is_inside(run, file.hours))
-  denied.map(span => Report { span, is_asleep: false })
+  own = entries_of(file)
+  var found = List<Report>()
+  for run in runs {
+    if not (days.has(clock.day_of(run.start)) and is_inside(run, file.hours)) { continue }
+    if not was_there_for(run, file, own) { continue }
+    prove every minute in run.start..run.end { may_deny(file, runs, minute) } by {
+      stretches.run_is_whole(runs, run, minute)
+    }
+
+    found.push(Report { span: run, is_asleep: false })
+  }
+
+  found
+}
+
+// Whether the writer was there for all of a sleep that's inside their hours.
+fn was_there_for(sleep: Span, file: File, own: [Entry]) -> Bool {
+  proved require are_entries_of(own, file)
+  claim if result {
+    every minute in sleep.start..sleep.end {
+      not was_away(file, sleep.start.floor_div(1440), minute)
+    }
+  }
+
+  day = clock.day_of(sleep.start)
+  all_stretches = hours.stretches_on(file.hours, day)
+  stretch = all_stretches.first_where(span => span.contains(sleep)) else return false
+  absences = away(stretch, own)
+  prove every minute in sleep.start..sleep.end {
+    every entry: Entry {
+      if shows_away(entry, file, minute) and are_in_one_stretch(file.hours, day, minute, entry.at) {
+        is_covered(absences, minute)
+      }
+    }
+  } by {
+    stretches.run_is_whole(all_stretches, stretch, minute)
+    prove stretches.are_in_one_run(all_stretches, minute, entry.at)
+    prove hours.include(file.hours, day, minute) and hours.include(file.hours, day, entry.at)
+    prove own.has(entry)
+    prove if entry.word == :until {
+      follows(entry, own, 1440, minute)
+    } else {
+      precedes(entry, own, 1440, minute)
+    }
+  }
+
+  not absences.any(gap => gap.overlaps(sleep))
+}
+
+spec fn are_entries_of(own: [Entry], file: File) -> Bool {
+  is_by_time(own) and every entry: Entry { own.has(entry) == joining.is_noted(file.lines, entry) }
+}
+
+fn entries_of(file: File) -> List<Entry> {
+  claim are_entries_of(result, file)
+
+  file.lines.flat_map(line => line.entries).sorted_by(entry => entry.at)
 }
 
 fn hours_to_fill(file: File, events: [Entry]) -> List<Span> {
@@ -66,7 +122,7 @@ fn hours_to_fill(file: File, events: [Entry]) -> List<Span> {
     if is_covered(result, minute) { may_fill(file, minute) and not may_be_asleep(events, minute) }
   }
 
-  own = file.lines.flat_map(line => line.entries).sorted_by(entry => entry.at)
+  own = entries_of(file)
   var found = List<Span>()
   for day in days_that_count(file) {
     for stretch in hours.stretches_on(file.hours, day) {
@@ -116,6 +172,15 @@ fn maybe_asleep(stretch: Span, events: [Entry]) -> List<Span> {
 // any stretch.
 fn away(stretch: Span, own: [Entry]) -> List<Span> {
   proved require is_by_time(own)
+  claim every minute in stretch.start..stretch.end {
+    every entry in own {
+      if stretch.start <= entry.at < stretch.end
+          and ((entry.word == :until and follows(entry, own, 1440, minute))
+            or (entry.word == :awake and precedes(entry, own, 1440, minute))) {
+        is_covered(result, minute)
+      }
+    }
+  }
 
   gaps(entries_in(stretch, own), after: :until, before: :awake, reach: clock.minutes_per_day)
 }

@@ -28,20 +28,29 @@ spec fn may_fill(file: File, minute: Int) -> Bool {
   hours.include(file.hours, day, minute) and wrote_of_naps(file, day)
 }
 
-// Whether the writer had left by a minute, or had yet to come, within one stretch of their hours.
-spec fn was_away(file: File, day: Int, minute: Int) -> Bool {
-  own = file.lines.flat_map(line => line.entries)
-  any entry in own {
-    ((entry.word == :until and follows(entry, own, 1440, minute))
-        or (entry.word == :awake and precedes(entry, own, 1440, minute)))
-      and every between in min(entry.at, minute)..max(entry.at, minute) + 1 {
-        hours.include(file.hours, day, between)
-      }
+spec fn wrote_nothing_between(file: File, after: Int, before: Int) -> Bool {
+  every entry: Entry {
+    if after < entry.at < before { not joining.is_noted(file.lines, entry) }
   }
 }
 
-spec fn are_in_one_run(reported: [Span], one: Int, other: Int) -> Bool {
-  every between in min(one, other)..max(one, other) + 1 { is_covered(reported, between) }
+// Whether one of a writer's entries says that they had left by a minute, or had yet to come.
+spec fn shows_away(entry: Entry, file: File, minute: Int) -> Bool {
+  joining.is_noted(file.lines, entry) and match entry.word {
+    :until => entry.at <= minute and wrote_nothing_between(file, entry.at, minute + 1)
+    :awake => minute < entry.at and wrote_nothing_between(file, minute, entry.at)
+    :asleep | :woke => false
+  }
+}
+
+spec fn are_in_one_stretch(usual: [Hours], day: Int, one: Int, other: Int) -> Bool {
+  every between in min(one, other)..max(one, other) + 1 { hours.include(usual, day, between) }
+}
+
+spec fn was_away(file: File, day: Int, minute: Int) -> Bool {
+  any entry: Entry {
+    shows_away(entry, file, minute) and are_in_one_stretch(file.hours, day, minute, entry.at)
+  }
 }
 
 // `reported` has everybody's sleeps. The writer can't have been away for any minute of this one.
@@ -51,7 +60,7 @@ spec fn may_deny(file: File, reported: [Span], minute: Int) -> Bool {
     and hours.include(file.hours, day, minute)
     and 420 <= minute.floor_mod(1440) < 1140
     and every other: Int {
-      if are_in_one_run(reported, minute, other) { not was_away(file, day, other) }
+      if stretches.are_in_one_run(reported, minute, other) { not was_away(file, day, other) }
     }
 }
 

@@ -34,6 +34,7 @@ pub spec fn include(usual: [Hours], day: Int, minute: Int) -> Bool {
 // A file's hours on one day, in order. Those that touch or overlap are one stretch.
 pub fn stretches_on(usual: [Hours], day: Int) -> List<Span> {
   claim every minute: Int { is_covered(result, minute) == include(usual, day, minute) }
+  claim stretches.are_apart(result)
 
   var spans = List<Span>()
   for line in usual {

@@ -5,9 +5,30 @@ pub spec fn is_covered(spans: [Span], minute: Int) -> Bool {
   any span in spans { span.start <= minute < span.end }
 }
 
+// Whether spans are in order, with a minute or more between each two.
+pub spec fn are_apart(spans: [Span]) -> Bool {
+  every later in 0..spans.size {
+    every earlier in 0..later { spans[earlier].end < spans[later].start }
+  }
+}
+
+pub spec fn are_in_one_run(spans: [Span], one: Int, other: Int) -> Bool {
+  every between in min(one, other)..max(one, other) + 1 { is_covered(spans, between) }
+}
+
+pub proof fn run_is_whole(runs: [Span], run: Span, minute: Int) {
+  require are_apart(runs), runs.has(run), run.start <= minute < run.end
+  claim every other: Int {
+    if are_in_one_run(runs, minute, other) { run.start <= other < run.end }
+  }
+
+  prove not is_covered(runs, run.start - 1) and not is_covered(runs, run.end)
+}
+
 // The unbroken runs of minutes in these spans, in order.
 pub fn unite(spans: [Span]) -> List<Span> {
   claim every minute: Int { is_covered(result, minute) == is_covered(spans, minute) }
+  claim are_apart(result)
 
   in_order = spans.sorted_by(span => span.start)
   var runs = List<Span>()
