@@ -1480,3 +1480,62 @@ test "'no naps' spares a sleep during which its writer was away" with scenarios 
     expect run_command("daycare mum --text --start 0") == CommandResult { stdout: expected }
   })
 }
+
+test "a nap isn't dropped for moving just past a nap's hours" with scenarios {
+  lines = in_march([
+    (4, "awake 09:00, slept 12:00-13:30, slept 20:15-20:55, slept 22:30-09:00"),
+    (8, "awake 09:00, slept 12:00-13:30, slept 20:25-21:05, slept 22:30-09:00"),
+  ])
+  expected = """
+    Nap A: usually 12:00-13:30. Still taken.
+    Nap B: usually 20:15-20:55. Last seen 5 Mar 2026, but the notes don't show that it was dropped.
+    Bedtime: 22:30 at first and 20:25 lately, drifting between 20:25 and 22:30.
+    Each day starts at 00:00.
+
+    day         asleep  unknown
+    2026-03-02    3h40     9h00
+    2026-03-03   12h40     0h00
+    2026-03-04   12h40     0h00
+    2026-03-05   12h40     0h00
+    2026-03-06   12h40     0h00
+    2026-03-07   12h40     0h00
+    2026-03-08   12h40     0h00
+    2026-03-09   12h40     0h00
+    2026-03-10   12h40     0h00
+    2026-03-11   12h40     0h00
+    2026-03-12   12h40     0h00
+    2026-03-13   12h40     0h00
+    2026-03-14    9h00    15h00
+
+    """
+  expect_output(lines, "--text --start 0", expected)
+}
+
+test "a night's sleep is a possible nap if it's at most three hours, and an hour from any other"
+    with scenarios {
+  lines = in_march([
+    (3, "awake 07:00, slept 12:00-13:30, slept 18:15-19:00, slept 21:00-07:00"),
+    (1, "awake 07:00, slept 12:00-13:30, slept 18:15-21:15, slept 22:15-07:00"),
+    (1, "awake 07:00, slept 12:00-13:30, slept 18:15-21:16, slept 22:16-07:00"),
+    (1, "awake 07:00, slept 12:00-13:30, slept 18:15-21:15, slept 22:14-07:00"),
+    (1, "awake 07:00, slept 12:00-13:30, slept 18:15-07:00"),
+  ])
+  expected = """
+    Nap A: usually 12:00-13:30. Still taken.
+    Nap B: usually 18:15-19:00. Dropped: last seen 4 Mar 2026, confirmed 8 Mar 2026.
+    Bedtime: 21:00 at first and 18:15 lately, drifting between 18:15 and 21:00.
+    Each day starts at 00:00.
+
+    day         asleep  unknown
+    2026-03-02    5h15     7h00
+    2026-03-03   12h15     0h00
+    2026-03-04   12h15     0h00
+    2026-03-05   13h15     0h00
+    2026-03-06   13h15     0h00
+    2026-03-07   13h16     0h00
+    2026-03-08   14h15     0h00
+    2026-03-09    7h00    17h00
+
+    """
+  expect_output(lines, "--text --start 0 --drop-after 3", expected)
+}
