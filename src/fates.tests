@@ -354,6 +354,41 @@ test "a nap-like sleep at the usual time never counts against a nap, however nea
   }
 }
 
+// A sleep of any length that includes some minute, and how long the child is awake on each side.
+type SleepLength = Int where 1 <= it <= 200
+type Awake = Int where 50 <= it <= 70
+data Lone { length: SleepLength, back: SleepLength, before: Awake, after: Awake }
+type LoneSleeps = List<Lone> where it.size <= 6
+
+test "a sleep at a nap's time counts against it only if it's long, or near another" (
+  is_morning: Bool,
+  later: LoneSleeps,
+) {
+  // Each later sleep includes this minute and the next, and so crosses the edge of a nap's hours.
+  (usual, edge) = if is_morning {
+    (Span { start: 6 * 60, end: 7 * 60 }, 6 * 60 - 1)
+  } else {
+    (Span { start: 20 * 60, end: 21 * 60 }, 21 * 60 - 1)
+  }
+
+  var lines = List.filled(3, between_nights(usual, 60, 60)), without = List<Int>()
+  for sleep in later {
+    start = edge - sleep.back % sleep.length
+    end = start + sleep.length + 1
+    is_nap_like = end - start <= 180 and min(sleep.before, sleep.after) >= 60
+    if not is_nap_like { without.push(lines.size + 1) }
+    sleeps = [
+      Span { start: 60, end: start - sleep.before },
+      Span { start, end },
+      Span { start: end + sleep.after, end: if is_morning { 23 * 60 } else { 27 * 60 } },
+    ]
+    lines.append(["", sleeps.map(span => "slept {span.text()}").join(", ")])
+  }
+
+  [story] = charted(diary(lines)).stories else panic("there's one regular nap")
+  expect story.absences.map(absence => absence.day) == without
+}
+
 type UnderAnHour = Int where 0 <= it < 60
 
 // What a day has in the hour from 06:00, or from 19:00. A doze is too near the night to be a nap.
