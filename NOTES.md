@@ -6,7 +6,7 @@
 ## Rules that must always hold
 1. A minute that several of us report asleep counts once, and no sleep that we agree on is lost.
 2. Time that nobody recorded, or that our notes disagree about, is unknown. It's never shown as asleep or awake. Time that somebody's usual hours fill counts as recorded.
-3. A nap is called dropped only after several well-recorded days without it. Time that nobody wrote about never counts against it. Nor does a day with a nap-like sleep at its usual time, just because the night was near. A nap that really has gone is still called dropped, even if it was given up by turns. A child's only nap isn't dropped just for moving.
+3. A nap is called dropped only after several well-recorded days without it. Time that nobody wrote about never counts against it. Nor does a day with a nap-like sleep at its usual time, just because the night was near or that sleep was outside a nap's hours. A nap that really has gone is still called dropped, even if it was given up by turns. A child's only nap isn't dropped just for moving.
 4. The rows start at an hour that cuts through as few sleeps as any other.
 5. Every nap is on exactly one track, and no track has two naps on one day.
 6. The order of the files and of their lines, and notes that are given twice, make no difference.
@@ -67,7 +67,8 @@ Naps and bedtime:
 - Any other nap lies between 06:00 and 21:00, lasts at most 90 minutes if it starts from 18:00, and is at least an hour from any sleep that doesn't fit those times. All other sleep is night.
 - For that hour, a sleep is also night if it doesn't fit those times once disputed minutes count as sleep, and so is an event from 18:00 to 07:00 with no other end.
 - A sleep that starts from 18:00 or lasts past 19:00, and whose waking nobody saw, is night unless it would be short and early enough for a nap had it gone on to the next event. Leaving a sleep with `until` gets no warning.
-- A possible nap, which is night though what's agreed of it fits a nap's times, isn't a sighting of any nap, or one of the day's naps, and it spares only the naps whose usual time it shares a minute with.
+- For a possible nap's three hours, and its hour from every other sleep, each sleep runs from its first agreed minute to its last. A sleep that's all disputed, or has only one end, is no other sleep for this.
+- A possible nap isn't a sighting of any nap, or one of the day's naps, and it spares only the naps whose usual time it shares a minute with.
 - Bedtime is the first night sleep that starts from 16:00 and before 01:00. There's none if an event with no other end comes between 18:00 and it, or if more than 30 minutes in all are disputed from 18:00 up to it. No later sleep stands in, and a night with none takes no part in bedtime's line. That is the median over three days each side.
 - A nap's usual time is the median of its last five sightings. A nap can continue a regular track up to about three hours from that, or two if the usual time is unknown that day.
 - A track with a possible nap at its usual time doesn't take a nap from the usual time of a regular track that has none.

@@ -99,6 +99,8 @@ Other sleeps can fit a nap's hours and length too: from 06:00 to 21:00, and at m
 
 The night counts for this even if it's disputed, or only one end of it was noted. An evening sleep that you leave with `until` is a possible nap too, unless a later note shows that it ended in time to be a nap.
 
+Any other sleep that's drawn as night is a possible nap as well, if it lasts at most three hours and is at least an hour from every other sleep. So a nap isn't dropped for slipping past 21:00, or to before 06:00.
+
 A nap is still dropped when the night itself moves over its usual time.
 
 ## When a nap is called merged
@@ -123,6 +125,7 @@ Bedtime is the first agreed minute of the night's sleep. A night has none if the
 - A turn that's long enough to drop a nap ends the turns. If that nap comes back it has a new letter, and is taken for the other one, moved.
 - Daily disagreement near a nap's time, or a two-month break in the notes, can keep it from being dropped.
 - A nap that moved by over three hours can be called dropped when the notes stop early.
+- A nap that slips outside a nap's hours is only a possible nap, so it's drawn as night and may be taken for bedtime.
 - Clock changes aren't understood. Times are as the wall clock showed them, so that night's total is an hour out.
 - A mistyped year can become the end of the notes.
 

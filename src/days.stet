@@ -9,7 +9,7 @@ pub data Day {
   number: Int,
   states: List<State>,
   naps: List<Span>,
-  possible_naps: List<Span>,  // sleeps that are night, though they have a nap's hours and length
+  possible_naps: List<Span>,  // sleeps that are night, though they can't be told from naps
 }
 
 pub fn Day.has_possible_nap(self, during: Span) -> Bool {

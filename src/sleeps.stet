@@ -16,9 +16,13 @@ const always_a_nap = Span { start: 7 * hour, end: 19 * hour }
 // Any other that's nearer than this to the night's is taken for a false start or a lie-in.
 const shortest_break_from_night = hour
 
+// A sleep outside a nap's hours may still be one, if it's no longer than this and stands alone.
+const longest_possible_nap = 3 * hour
+const shortest_break_when_alone = hour
+
 pub type Kind =
   | nap
-  | possible_nap  // night, though it has a nap's hours and length
+  | possible_nap  // night, though the notes can't tell it from a nap
   | night
 
 pub data Sleep { span: Span, kind: Kind }
@@ -35,14 +39,22 @@ pub fn find(timeline: Timeline, events: [Int], loose_ends: [Int]) -> List<Sleep>
     loose_ends.filter(at => not is_daytime(at)).sorted().map(at => Span { start: at, end: at }),
   ]
 
-  agreed.map(span => {
+  List.filled_by(agreed.size, index => {
+    span = agreed[index]
     is_nap = not is_left_in_evening(span, events)
       and (is_always_a_nap(span) or not nights.any(some_nights => is_near(span, some_nights)))
-    Sleep {
-      span,
-      kind: if is_nap { :nap } else if is_by_day(span) { :possible_nap } else { :night },
-    }
+    may_be_nap = is_by_day(span) or is_short_and_alone(agreed, index)
+    Sleep { span, kind: if is_nap { :nap } else if may_be_nap { :possible_nap } else { :night } }
   })
+}
+
+fn is_short_and_alone(in_order: [Span], index: Int) -> Bool {
+  sleep = in_order[index]
+  sleep.length() <= longest_possible_nap
+    and not (in_order.get(index - 1) is some(before)
+      and sleep.start - before.end < shortest_break_when_alone)
+    and not (in_order.get(index + 1) is some(after)
+      and after.start - sleep.end < shortest_break_when_alone)
 }
 
 // Each sleep runs from one agreed minute to another, unless disputed minutes count as sleep too. A
