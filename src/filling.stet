@@ -85,6 +85,8 @@ fn was_there_for(sleep: Span, file: File, own: [Entry]) -> Bool {
   all_stretches = hours.stretches_on(file.hours, day)
   stretch = all_stretches.first_where(span => span.contains(sleep)) else return false
   absences = away(stretch, own)
+
+  // An entry that shows the writer away during the sleep is in this stretch, so `away` sees it.
   prove every minute in sleep.start..sleep.end {
     every entry: Entry {
       if shows_away(entry, file, minute) and are_in_one_stretch(file.hours, day, minute, entry.at) {
@@ -95,7 +97,6 @@ fn was_there_for(sleep: Span, file: File, own: [Entry]) -> Bool {
     stretches.run_is_whole(all_stretches, stretch, minute)
     prove stretches.are_in_one_run(all_stretches, minute, entry.at)
     prove hours.include(file.hours, day, minute) and hours.include(file.hours, day, entry.at)
-    prove own.has(entry)
     prove if entry.word == :until {
       follows(entry, own, 1440, minute)
     } else {

@@ -102,6 +102,7 @@ pub fn follow(calendar: [Day], needed: Several) -> List<Track> {
 
   var tracks = List<Track>(), open = List<Int>(), together: SeenTogether = Set()
   for today, day in calendar {
+    // The tracks have just the naps of the days so far.
     invariant every dated: Dated {
       times_tracked(tracks, dated) == times_taken(calendar[..today], dated)
     }
