@@ -80,7 +80,7 @@ A nap with a letter is called dropped after seven days that each meet all of the
 
 - At least 8 of the hours from 07:00 to 19:00 are known.
 - At most 10 minutes are unknown from an hour before its usual time to an hour after.
-- The child had fewer naps than the most on its last five days. Patchy notes don't lower that: a lettered nap that nobody watched on one of those days counts as taken then, if the two have ever been seen on the same day. Nor do they make this day look short: another nap is left out of the comparison if its time is unknown now. Or else, as when naps are taken by turns, each of the day's naps is another that has been seen on the same day as this one, and had its letter by the time this one was last seen.
+- The child had fewer naps than the most on its last five days. Patchy notes don't lower that: a lettered nap that nobody watched on one of those days counts as taken then, if the two have ever been seen on the same day. Nor do they make this day look short: another nap is left out of the comparison if its time is unknown now. For naps that are taken by turns, an earlier day of this nap's will do in place of the last five. Then each nap now has to be another that has been seen on the same day as this one, and had its letter by the time this one was last seen.
 - No possible nap, as described below, shares a minute with its usual time.
 
 Those days are drawn as dashed outlines. Other days neither count nor start the count again.
@@ -122,7 +122,7 @@ Bedtime is the first agreed minute of the night's sleep. A night has none if the
 - After an evening that nobody noted, a later sleep can be taken for bedtime. "Lately" means the last bedtimes noted, however old.
 - A line with no am or pm is read on the 24-hour clock, so `asleep 19:30, woke 11:30` is 16 hours of sleep.
 - A nap isn't dropped if it was never seen on the same day as the nap that's left, or if the hour on each side of it isn't watched.
-- A turn that's long enough to drop a nap ends the turns. If that nap comes back it has a new letter, and is taken for the other one, moved.
+- A turn that's long enough to drop a nap ends the turns. If that nap comes back it has a new letter, and the other isn't dropped for it, since it may only have moved.
 - Daily disagreement near a nap's time, or a two-month break in the notes, can keep it from being dropped.
 - A nap that moved by over three hours can be called dropped when the notes stop early.
 - A nap that slips outside a nap's hours is only a possible nap, so it's drawn as night and may be taken for bedtime.

@@ -242,6 +242,21 @@ test "nor is one that moves to the time of an old doze, or away from a nap that'
     == [:out_of_sight, :dropped(16, none), :continuing]
 }
 
+test "naps that only change places don't take turns, since the child has as many as ever" {
+  [first, second, third] = distant_naps else panic("there are three")
+  before = [[first, second], [first, third]].flat_map(naps => watched_days(5, naps))
+  expect fates(before + watched_days(1, [first, second]) + watched_days(9, [second, third]))
+    == [:out_of_sight, :continuing, :continuing]
+
+  // Here the naps that are two hours late leave a fourth track.
+  lines = watched_days(3, [morning, afternoon, late])
+    + watched_days(3, [(961, 90), (1141, 30)])
+    + watched_days(3, [])
+    + watched_days(3, [(609, 60), (879, 90), (1059, 30)])
+    + watched_days(3, [])
+  expect fates(lines).all(fate => fate is not :dropped(_, _))
+}
+
 // How much later than 11:00 a nap starts, on each day of the week.
 type Lateness = Int where 0 <= it <= 170
 type NapWeek = [Lateness; 7]

@@ -25,7 +25,7 @@ const regular_weight = 8
 const furthest_to_become_one = 3 * clock.hour
 const days_to_become_one = 7
 
-// `turns_lost` has the days, in order, on which each nap was another that's been seen beside this.
+// `turns_lost` has the days, in order, on which only other naps were taken: see has_lost_its_turn.
 pub data Track { sightings: List<Sighting>, turns_lost: List<Int> = [] } where sightings.size > 0
 
 // The pairs of tracks that have had a nap on the same day, by position and both ways round. Any
@@ -274,7 +274,8 @@ fn add_sighting(edit tracks: List<Track>, own: Int?, take sighting: Sighting) {
 }
 
 // Whether none of a day's naps can be this regular one, moved. Each has to be a nap that was seen
-// beside it, and that was more than a one-off while this one was still taken.
+// beside it, and that was more than a one-off while this one was still taken. There have to be
+// fewer than on some day that had it, too, or the naps may only have changed places.
 fn has_lost_its_turn(
   tracks: [Track],
   index: Int,
@@ -282,10 +283,13 @@ fn has_lost_its_turn(
   together: SeenTogether,
 ) -> Bool {
   if not tracks[index].is_regular() or continued.has(index) { return false }
-  last_day = tracks[index].habit().last_day
-  continued.all(own => {
+  sightings = tracks[index].sightings
+  last_day = sightings[sightings.size - 1].day
+  are_all_others = continued.all(own => {
     own is some(other) and together.has((index, other)) and tracks[other].was_regular_by(last_day)
   })
+
+  are_all_others and sightings.any(seen => continued.size <= seen.others.seen.size)
 }
 
 // A track ends when its nap is dropped, so that an odd nap weeks later doesn't undo that.
