@@ -4,6 +4,7 @@ import ./days { Day }
 import ./dropping { Several }
 import ./habit { Habit, OtherNaps, Sighting }
 import ./matching
+import ./watching
 
 // A nap is regular once it's been seen this often. Until then it's a one-off, which is forgotten
 // after a week.
@@ -193,7 +194,7 @@ fn takes_over(track: Track, other: Track, nap: Span, day: Day, lately: [Day]) ->
   (one, two) = (usual.middle(), nap.middle())
   (one - other.habit().usual.middle()).abs() <= furthest_to_become_one
     and not day.naps.any(third => min(one, two) < third.middle() < max(one, two))
-    and dropping.is_watched(day, usual)
+    and watching.is_watched(day, usual)
     and had_most_turns(track, other, lately)
 }
 
@@ -204,8 +205,8 @@ fn had_most_turns(first: Track, second: Track, lately: [Day]) -> Bool {
   for day in reverse lately {
     match (first.was_seen_on(day.number), second.was_seen_on(day.number)) {
       (true, true) => return false
-      (true, false) if dropping.is_watched(day, second_usual) => won += 1
-      (false, true) if dropping.is_watched(day, first_usual) => lost += 1
+      (true, false) if watching.is_watched(day, second_usual) => won += 1
+      (false, true) if watching.is_watched(day, first_usual) => lost += 1
       else => {}
     }
 
@@ -240,7 +241,7 @@ fn add_naps(
   unwatched = open.filter(index => {
     tracks[index].is_regular()
       and not continued.has(index)
-      and not dropping.is_watched(day, tracks[index].habit().usual)
+      and not watching.is_watched(day, tracks[index].habit().usual)
   })
 
   for position, nap in day.naps {
