@@ -1,7 +1,8 @@
 // Decides when a nap has been dropped. Only a day that would have shown the nap counts against it.
 import ./clock { Span, hour }
 import ./days { Day }
-import ./habit { Habit, OtherNaps }
+import ./gone_or_moved
+import ./habit { Habit }
 import ./watching
 
 // How many well-recorded days without a nap it takes. They have to fit in a habit's lifetime.
@@ -15,28 +16,21 @@ pub spec fn shows_absence(day: Day, nap: Habit) -> Bool {
   nap.last_day < day.number <= nap.last_day + 60
     and watching.known(day, 420, 1140) >= 480
     and watching.would_show(day, nap.usual)
-    and (nap.turns_lost.has(day.number) or any others in nap.others {
-      day.naps.size
-        <= others.seen.count(other => watching.says_something_of(day, other))
-          + others.unwatched.count(other => watching.accounts_for(day, other))
-    })
+    and any others in nap.others {
+      others.turns.has(day.number)
+        or day.naps.size
+          <= others.seen.count(other => watching.says_something_of(day, other))
+            + others.unwatched.count(other => watching.accounts_for(day, other))
+    }
 }
 
-// Whether a day is short of a nap, beside an earlier one that had it and these others. One that was
-// unwatched then is taken to have gone on. Any that may be going on unseen now is left out.
-fn has_fewer_naps(day: Day, others: OtherNaps) -> Bool {
-  day.naps.size
-    <= others.seen.count(times => not watching.is_hidden(day, times))
-      + others.unwatched.count(usual => watching.is_counted(day, usual))
-}
-
-// Whether a day after the last sighting is well recorded and lacks the nap. It has to be short of
-// a nap too, or have just the naps that take turns with it, since otherwise it may only have moved.
+// Whether a day after the last sighting is well recorded, and shows that the nap wasn't taken at
+// its usual time or at any other.
 pub fn is_missed(day: Day, nap: Habit) -> Bool {
   claim result == shows_absence(day, nap)
 
   nap.last_day < day.number <= nap.last_day + habit.lifetime
-    and (nap.turns_lost.has(day.number) or nap.others.any(others => has_fewer_naps(day, others)))
+    and gone_or_moved.rules_out_a_move(day, nap.others)
     and watching.known_minutes(day, daytime.start, daytime.end) >= least_known_daytime
     and watching.is_watched(day, nap.usual)
 }
@@ -88,8 +82,9 @@ pub fn drop_day(calendar: [Day], nap: Habit, needed: Several) -> Int? {
   claim if result is not none {
     any day in calendar {
       day.number > nap.last_day
-        and (nap.turns_lost.has(day.number)
-          or any others in nap.others { day.naps.size <= others.seen.size + others.unwatched.size })
+        and (any others in nap.others {
+          others.turns.has(day.number) or day.naps.size <= others.seen.size + others.unwatched.size
+        })
         and day.states.any(state => state.is_known)
     }
   }

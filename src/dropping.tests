@@ -1,3 +1,4 @@
+import ./gone_or_moved { OtherNaps }
 import ./helpers { afternoon, days_in, diary, late, on_day_zero, watched_day, watched_days }
 
 // A morning nap, from 09:30 to 10:30, that was one of two until yesterday.

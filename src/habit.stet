@@ -1,5 +1,6 @@
 // What's usual for a nap.
 import ./clock { Span }
+import ./gone_or_moved { OtherNaps }
 
 // A habit is judged by this many of the latest sightings, so that one odd day doesn't move it.
 pub const memory = 5
@@ -7,21 +8,16 @@ pub const memory = 5
 // After this many days, a habit says nothing about what the child should be doing.
 pub const lifetime = 60
 
-// The other naps on a day that had this one. A patchy day shows too few, so `unwatched` has the
-// usual times of the regular naps that may have been taken with nobody to see.
-pub data OtherNaps { seen: List<Span>, unwatched: List<Span> = [] }
-
 // A nap on one day, with its times counted from that day's midnight.
 pub data Sighting { day: Int, nap: Span, others: OtherNaps }
 
 pub data Habit {
   last_day: Int,
   usual: Span,
-  others: List<OtherNaps>,     // one for each of the latest sightings
-  turns_lost: List<Int> = [],  // later days whose naps are all known to be other ones
+  others: List<OtherNaps>,  // one for each of the latest sightings
 }
 
-pub fn Habit.new(sightings: [Sighting], turns_lost: [Int] = []) -> Habit {
+pub fn Habit.new(sightings: [Sighting]) -> Habit {
   require sightings.size > 0
   claim result.last_day == sightings[sightings.size - 1].day
   claim result.others == sightings.last_items(5).map(sighting => sighting.others)
@@ -31,7 +27,6 @@ pub fn Habit.new(sightings: [Sighting], turns_lost: [Int] = []) -> Habit {
     last_day: sightings[sightings.size - 1].day,
     usual: typical(recent),
     others: recent.map(sighting => sighting.others),
-    turns_lost,
   }
 }
 

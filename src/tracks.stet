@@ -2,7 +2,8 @@
 import ./clock { Span }
 import ./days { Day }
 import ./dropping { Several }
-import ./habit { Habit, OtherNaps, Sighting }
+import ./gone_or_moved { OtherNaps }
+import ./habit { Habit, Sighting }
 import ./matching
 import ./watching
 
@@ -26,21 +27,20 @@ const regular_weight = 8
 const furthest_to_become_one = 3 * clock.hour
 const days_to_become_one = 7
 
-// `turns_lost` has the days, in order, on which only other naps were taken: see has_lost_its_turn.
-pub data Track { sightings: List<Sighting>, turns_lost: List<Int> = [] } where sightings.size > 0
+pub data Track {
+  sightings: List<Sighting>,
+  companions: Set<Int> = Set(),  // the tracks that have had a nap on one of its days, by `began`
+} where sightings.size > 0
 
-// The pairs of tracks that have had a nap on the same day, by position and both ways round. Any
-// other two may be one nap that moved.
-type SeenTogether = Set<(Int, Int)>
+// The minute at which its first nap began. No two tracks share that, so it serves as their name.
+pub fn Track.began(self) -> Int { clock.midnight(@sightings[0].day) + @sightings[0].nap.start }
 
+pub fn Track.last_day(self) -> Int { @sightings[@sightings.size - 1].day }
+pub fn Track.usual(self) -> Span { habit.typical(@sightings.last_items(habit.memory)) }
 pub fn Track.habit(self) -> Habit { @habit_after(@sightings.size) }
 
 // The habit as of one of its sightings, counting from 1.
-pub fn Track.habit_after(self, nth: Int) -> Habit {
-  last_day = @sightings[nth - 1].day
-  since = @turns_lost[@turns_lost.partition_point(day => day <= last_day)..]
-  Habit(@sightings[..nth], since.first_items(habit.lifetime))
-}
+pub fn Track.habit_after(self, nth: Int) -> Habit { Habit(@sightings[..nth]) }
 
 pub fn Track.is_regular(self) -> Bool { @sightings.size >= sightings_to_be_regular }
 
@@ -48,7 +48,7 @@ fn Track.was_seen_on(self, day: Int) -> Bool {
   @sightings.get(@sightings.partition_point(seen => seen.day < day))?.day == day
 }
 
-fn Track.was_regular_by(self, day: Int) -> Bool {
+pub fn Track.was_regular_by(self, day: Int) -> Bool {
   @is_regular() and @sightings[sightings_to_be_regular - 1].day <= day
 }
 
@@ -65,9 +65,9 @@ pub fn Track.time_on(self, day: Int) -> Span {
 pub fn Track.is_current(self, day: Int, calendar: [Day]) -> Bool {
   if @sightings.all(seen => seen.day > day) { return false }
   if @sightings.any(seen => seen.day >= day) { return true }
-  last_day = @sightings[@sightings.size - 1].day
+  last_day = @last_day()
   if day - last_day > habit.lifetime { return false }
-  middle = @habit().usual.middle()
+  middle = @usual().middle()
   not calendar.any(since => last_day < since.number <= day and since.states[middle].is_known)
 }
 
@@ -76,6 +76,11 @@ pub spec fn is_daily(track: Track) -> Bool {
   every later in 0..track.sightings.size {
     every earlier in 0..later { track.sightings[earlier].day < track.sightings[later].day }
   }
+}
+
+pub spec fn have_the_same_naps(one: Track, other: Track) -> Bool {
+  one.sightings.map(seen => (seen.day, seen.nap))
+    == other.sightings.map(seen => (seen.day, seen.nap))
 }
 
 // A nap on one day, as the claims count it.
@@ -101,45 +106,55 @@ pub fn follow(calendar: [Day], needed: Several) -> List<Track> {
   claim every dated: Dated { times_tracked(result, dated) == times_taken(calendar, dated) }
   claim every track in result { is_daily(track) }
 
-  var tracks = List<Track>(), open = List<Int>(), together: SeenTogether = Set()
+  var open = List<Track>(), ended = List<Track>()
   for today, day in calendar {
     // The tracks have just the naps of the days so far.
     invariant every dated: Dated {
-      times_tracked(tracks, dated) == times_taken(calendar[..today], dated)
+      times_tracked(open, dated) + times_tracked(ended, dated)
+        == times_taken(calendar[..today], dated)
     }
 
-    invariant are_distinct_below(open, tracks.size)
+    invariant every track in ended { is_daily(track) }
+    invariant every track in open {
+      is_daily(track) and today > 0 and ends_by(track, calendar[today - 1].number)
+    }
 
     lately = calendar[..today].last_items(habit.lifetime)
-    open.retain(index => is_expected(tracks[index], day, lately, needed))
-    open.sort_by(index => tracks[index].habit().usual.middle())
-    continued = continued_tracks(tracks, open, day, lately)
-    for index in open {
-      if has_lost_its_turn(tracks, index, continued, together) {
-        tracks[index].turns_lost.push(day.number)
-      }
-    }
-
-    known = tracks.size
-    add_naps(edit tracks, day, continued, open, together)
-    for index in known..tracks.size { open.push(index) }
-    taken = open.filter(index => index >= known or continued.has(index))
-    for one in taken {
-      for other in taken { together.add((one, other)) }
-    }
+    ended.append(remove_ended(edit open, day, lately, needed))
+    open.sort_by(track => track.usual().middle())
+    continued = continued_tracks(open, day, lately)
+    add_naps(edit open, day, continued)
+    gone_or_moved.add_day(edit open, day)
   }
 
-  tracks
+  ended.append(open)
+  ended.sort_by(track => track.began())
+  ended
+}
+
+// Takes out the tracks that can't have a nap on this day or any later one, and returns them.
+fn remove_ended(edit open: List<Track>, day: Day, lately: [Day], needed: Several) -> List<Track> {
+  claim every dated: Dated {
+    times_tracked(open, dated) + times_tracked(result, dated) == times_tracked(old open, dated)
+  }
+
+  claim every track in open + result { (old open).has(track) }
+
+  var ended = List<Track>()
+  for done, track in replace(edit open, []) {
+    invariant every dated: Dated {
+      times_tracked(open, dated) + times_tracked(ended, dated)
+        == times_tracked((old open)[..done], dated)
+    }
+
+    if is_expected(track, day, lately, needed) { open.push(track) } else { ended.push(track) }
+  }
+
+  ended
 }
 
 spec fn ends_by(track: Track, number: Int) -> Bool {
   every seen in track.sightings { seen.day <= number }
-}
-
-spec fn are_distinct_below(positions: [Int], end: Int) -> Bool {
-  (every position in positions { 0 <= position < end }) and every later in 0..positions.size {
-    every earlier in 0..later { positions[earlier] != positions[later] }
-  }
 }
 
 spec fn has_no_repeat(continued: [Int?]) -> Bool {
@@ -151,36 +166,35 @@ spec fn has_no_repeat(continued: [Int?]) -> Bool {
 }
 
 // For each of a day's naps, the position of the open track that it continues, if any.
-fn continued_tracks(tracks: [Track], open: [Int], day: Day, lately: [Day]) -> List<Int?> {
-  proved require are_distinct_below(open, tracks.size)
+fn continued_tracks(open: [Track], day: Day, lately: [Day]) -> List<Int?> {
   claim result.size == day.naps.size and has_no_repeat(result)
   claim every own in result {
-    if own is some(index) { 0 <= index < tracks.size }
+    if own is some(index) { 0 <= index < open.size }
   }
 
-  usual_times =
-    open.filter(index => tracks[index].is_regular()).map(index => tracks[index].habit().usual)
+  usual_times = open.filter_map(track => if track.is_regular() { track.usual() } else { none })
   at_stake = usual_times.filter(usual => not day.has_possible_nap(usual))
-  gains = open.map(index => day.naps.map(nap => gain(tracks[index], day, nap, at_stake)))
+  gains = open.map(track => day.naps.map(nap => gain(track, day, nap, at_stake)))
   var continued: List<Int?> = List.filled(day.naps.size, none)
   pairs = matching.best_pairs(gains, day.naps.size)
   for done, pair in pairs {
     invariant every own in continued {
       if own is some(index) {
-        any earlier in pairs[..done] { index == open[earlier.expected] }
+        any earlier in pairs[..done] { index == earlier.expected }
       }
     }
 
-    continued[pair.actual] = open[pair.expected]
+    continued[pair.actual] = pair.expected
   }
 
   for position, nap in day.naps {
     own = continued[position] else continue
-    heir = open.first_where(index => {
-      not continued.has(index) and takes_over(tracks[index], tracks[own], nap, day, lately)
-    })
-
-    if heir is some(index) { continued[position] = index }
+    for index, track in open {
+      if not continued.has(index) and takes_over(track, open[own], nap, day, lately) {
+        continued[position] = index
+        break
+      }
+    }
   }
 
   continued
@@ -190,9 +204,9 @@ fn continued_tracks(tracks: [Track], open: [Int], day: Day, lately: [Day]) -> Li
 // become one. Otherwise a nap whose time varies would keep both of them going.
 fn takes_over(track: Track, other: Track, nap: Span, day: Day, lately: [Day]) -> Bool {
   if not (track.is_regular() and other.is_regular()) { return false }
-  usual = track.habit().usual
+  usual = track.usual()
   (one, two) = (usual.middle(), nap.middle())
-  (one - other.habit().usual.middle()).abs() <= furthest_to_become_one
+  (one - other.usual().middle()).abs() <= furthest_to_become_one
     and not day.naps.any(third => min(one, two) < third.middle() < max(one, two))
     and watching.is_watched(day, usual)
     and had_most_turns(track, other, lately)
@@ -200,7 +214,7 @@ fn takes_over(track: Track, other: Track, nap: Span, day: Day, lately: [Day]) ->
 
 // Whether the last days that could tell each had just one of two naps, and mostly the first.
 fn had_most_turns(first: Track, second: Track, lately: [Day]) -> Bool {
-  (first_usual, second_usual) = (first.habit().usual, second.habit().usual)
+  (first_usual, second_usual) = (first.usual(), second.usual())
   var won = 0, lost = 0
   for day in reverse lately {
     match (first.was_seen_on(day.number), second.was_seen_on(day.number)) {
@@ -217,20 +231,13 @@ fn had_most_turns(first: Track, second: Track, lately: [Day]) -> Bool {
 }
 
 // Puts each of a day's naps on the track that it continues, or else on a new one.
-fn add_naps(
-  edit tracks: List<Track>,
-  day: Day,
-  continued: [Int?],
-  open: [Int],
-  together: SeenTogether,
-) {
+fn add_naps(edit tracks: List<Track>, day: Day, continued: [Int?]) {
   proved require continued.size == day.naps.size and has_no_repeat(continued)
   proved require every own in continued {
     if own is some(index) { 0 <= index < tracks.size }
   }
 
   proved require every track in tracks { is_daily(track) and ends_by(track, day.number - 1) }
-  claim tracks.size >= old tracks.size
   claim every track in tracks { is_daily(track) and ends_by(track, day.number) }
   claim every dated: Dated {
     times_tracked(tracks, dated)
@@ -238,25 +245,13 @@ fn add_naps(
         + if day.number == dated.day { day.naps.count_of(dated.nap) } else { 0 }
   }
 
-  unwatched = open.filter(index => {
-    tracks[index].is_regular()
-      and not continued.has(index)
-      and not watching.is_watched(day, tracks[index].habit().usual)
-  })
-
   for position, nap in day.naps {
     invariant every own in continued[position..] {
       if own is some(index) { ends_by(tracks[index], day.number - 1) }
     }
 
-    own = continued[position]
-    companions = unwatched.filter(other => own is some(index) and together.has((index, other)))
-    others = OtherNaps {
-      seen: day.naps[..position] + day.naps[position + 1..],
-      unwatched: companions.map(other => tracks[other].habit().usual),
-    }
-
-    add_sighting(edit tracks, own, Sighting { day: day.number, nap, others })
+    others = OtherNaps { seen: day.naps[..position] + day.naps[position + 1..] }
+    add_sighting(edit tracks, continued[position], Sighting { day: day.number, nap, others })
   }
 }
 
@@ -274,25 +269,6 @@ fn add_sighting(edit tracks: List<Track>, own: Int?, take sighting: Sighting) {
   }
 }
 
-// Whether none of a day's naps can be this regular one, moved. Each has to be a nap that was seen
-// beside it, and that was more than a one-off while this one was still taken. There have to be
-// fewer than on some day that had it, too, or the naps may only have changed places.
-fn has_lost_its_turn(
-  tracks: [Track],
-  index: Int,
-  continued: [Int?],
-  together: SeenTogether,
-) -> Bool {
-  if not tracks[index].is_regular() or continued.has(index) { return false }
-  sightings = tracks[index].sightings
-  last_day = sightings[sightings.size - 1].day
-  are_all_others = continued.all(own => {
-    own is some(other) and together.has((index, other)) and tracks[other].was_regular_by(last_day)
-  })
-
-  are_all_others and sightings.any(seen => continued.size <= seen.others.seen.size)
-}
-
 // A track ends when its nap is dropped, so that an odd nap weeks later doesn't undo that.
 fn is_expected(track: Track, day: Day, lately: [Day], needed: Several) -> Bool {
   lifetime = if track.is_regular() { habit.lifetime } else { one_off_lifetime }
@@ -303,13 +279,13 @@ fn is_expected(track: Track, day: Day, lately: [Day], needed: Several) -> Bool {
 // How good a match a nap is for a track. Between two that fit alike, the one seen lately wins.
 // `at_stake` has the usual times of the regular naps that no possible nap can stand for.
 fn gain(track: Track, day: Day, nap: Span, at_stake: [Span]) -> Int {
-  Habit { last_day, usual, .. } = track.habit()
+  usual = track.usual()
 
   // A track that may have had its own nap mustn't take another's, which would then look missed.
   if day.has_possible_nap(usual) and at_stake.any(other => nap.overlaps(other)) { return 0 }
   difference = (nap.middle() - usual.middle()).abs()
     + (nap.length() - usual.length()).abs() / 4
-    + 2 * min(day.number - last_day, one_off_lifetime)
+    + 2 * min(day.number - track.last_day(), one_off_lifetime)
   if not day.states[usual.middle()].is_known and difference > unwatched_reach { return 0 }
   if track.is_regular() {
     (regular_reach - difference) * regular_weight
