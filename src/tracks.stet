@@ -1,31 +1,17 @@
-// Follows each nap from day to day.
+// Follows each nap from day to day. A track is the naps from different days that are taken for the
+// same one, and it's open while that nap may come again. placing.stet says which open track each of
+// a day's naps goes on, and gone_or_moved.stet what the day shows about those that got none.
 import ./clock { Span }
 import ./days { Day }
 import ./dropping { Several }
 import ./gone_or_moved { OtherNaps }
 import ./habit { Habit, Sighting }
-import ./matching
-import ./watching
+import ./placing { Placement }
 
 // A nap is regular once it's been seen this often. Until then it's a one-off, which is forgotten
 // after a week.
 pub const sightings_to_be_regular = 3
 const one_off_lifetime = 7
-
-// How different a nap can be from the usual one and still be the same nap, roughly in minutes.
-const regular_reach = 200
-const one_off_reach = 150
-
-// If nobody was watching at the usual time, the nap may have been taken then, so a distant one is
-// no match.
-const unwatched_reach = 120
-
-// A regular nap has the first call on anything within its reach.
-const regular_weight = 8
-
-// Two regular naps that are this close have become one, once this many days had just one of them.
-const furthest_to_become_one = 3 * clock.hour
-const days_to_become_one = 7
 
 pub data Track {
   sightings: List<Sighting>,
@@ -44,7 +30,7 @@ pub fn Track.habit_after(self, nth: Int) -> Habit { Habit(@sightings[..nth]) }
 
 pub fn Track.is_regular(self) -> Bool { @sightings.size >= sightings_to_be_regular }
 
-fn Track.was_seen_on(self, day: Int) -> Bool {
+pub fn Track.was_seen_on(self, day: Int) -> Bool {
   @sightings.get(@sightings.partition_point(seen => seen.day < day))?.day == day
 }
 
@@ -122,8 +108,8 @@ pub fn follow(calendar: [Day], needed: Several) -> List<Track> {
     lately = calendar[..today].last_items(habit.lifetime)
     ended.append(remove_ended(edit open, day, lately, needed))
     open.sort_by(track => track.usual().middle())
-    continued = continued_tracks(open, day, lately)
-    add_naps(edit open, day, continued)
+    placement = placing.place(day, open, lately)
+    add_naps(edit open, day, placement)
     gone_or_moved.add_day(edit open, day)
   }
 
@@ -153,90 +139,20 @@ fn remove_ended(edit open: List<Track>, day: Day, lately: [Day], needed: Several
   ended
 }
 
+// A track ends when its nap is dropped, so that an odd nap weeks later doesn't undo that.
+fn is_expected(track: Track, day: Day, lately: [Day], needed: Several) -> Bool {
+  lifetime = if track.is_regular() { habit.lifetime } else { one_off_lifetime }
+  nap = track.habit()
+  day.number - nap.last_day <= lifetime and dropping.drop_day(lately, nap, needed) is none
+}
+
 spec fn ends_by(track: Track, number: Int) -> Bool {
   every seen in track.sightings { seen.day <= number }
 }
 
-spec fn has_no_repeat(continued: [Int?]) -> Bool {
-  every later in 0..continued.size {
-    every earlier in 0..later {
-      continued[later] is none or continued[earlier] != continued[later]
-    }
-  }
-}
-
-// For each of a day's naps, the position of the open track that it continues, if any.
-fn continued_tracks(open: [Track], day: Day, lately: [Day]) -> List<Int?> {
-  claim result.size == day.naps.size and has_no_repeat(result)
-  claim every own in result {
-    if own is some(index) { 0 <= index < open.size }
-  }
-
-  usual_times = open.filter_map(track => if track.is_regular() { track.usual() } else { none })
-  at_stake = usual_times.filter(usual => not day.has_possible_nap(usual))
-  gains = open.map(track => day.naps.map(nap => gain(track, day, nap, at_stake)))
-  var continued: List<Int?> = List.filled(day.naps.size, none)
-  pairs = matching.best_pairs(gains, day.naps.size)
-  for done, pair in pairs {
-    invariant every own in continued {
-      if own is some(index) {
-        any earlier in pairs[..done] { index == earlier.expected }
-      }
-    }
-
-    continued[pair.actual] = pair.expected
-  }
-
-  for position, nap in day.naps {
-    own = continued[position] else continue
-    for index, track in open {
-      if not continued.has(index) and takes_over(track, open[own], nap, day, lately) {
-        continued[position] = index
-        break
-      }
-    }
-  }
-
-  continued
-}
-
-// Whether a track that has no nap today takes one that was matched to another, because the two have
-// become one. Otherwise a nap whose time varies would keep both of them going.
-fn takes_over(track: Track, other: Track, nap: Span, day: Day, lately: [Day]) -> Bool {
-  if not (track.is_regular() and other.is_regular()) { return false }
-  usual = track.usual()
-  (one, two) = (usual.middle(), nap.middle())
-  (one - other.usual().middle()).abs() <= furthest_to_become_one
-    and not day.naps.any(third => min(one, two) < third.middle() < max(one, two))
-    and watching.is_watched(day, usual)
-    and had_most_turns(track, other, lately)
-}
-
-// Whether the last days that could tell each had just one of two naps, and mostly the first.
-fn had_most_turns(first: Track, second: Track, lately: [Day]) -> Bool {
-  (first_usual, second_usual) = (first.usual(), second.usual())
-  var won = 0, lost = 0
-  for day in reverse lately {
-    match (first.was_seen_on(day.number), second.was_seen_on(day.number)) {
-      (true, true) => return false
-      (true, false) if watching.is_watched(day, second_usual) => won += 1
-      (false, true) if watching.is_watched(day, first_usual) => lost += 1
-      else => {}
-    }
-
-    if won + lost == days_to_become_one { return won > lost }
-  }
-
-  false
-}
-
 // Puts each of a day's naps on the track that it continues, or else on a new one.
-fn add_naps(edit tracks: List<Track>, day: Day, continued: [Int?]) {
-  proved require continued.size == day.naps.size and has_no_repeat(continued)
-  proved require every own in continued {
-    if own is some(index) { 0 <= index < tracks.size }
-  }
-
+fn add_naps(edit tracks: List<Track>, day: Day, placement: Placement) {
+  proved require placement.fits(day, tracks)
   proved require every track in tracks { is_daily(track) and ends_by(track, day.number - 1) }
   claim every track in tracks { is_daily(track) and ends_by(track, day.number) }
   claim every dated: Dated {
@@ -246,12 +162,13 @@ fn add_naps(edit tracks: List<Track>, day: Day, continued: [Int?]) {
   }
 
   for position, nap in day.naps {
-    invariant every own in continued[position..] {
+    invariant every own in placement.track_of_nap[position..] {
       if own is some(index) { ends_by(tracks[index], day.number - 1) }
     }
 
     others = OtherNaps { seen: day.naps[..position] + day.naps[position + 1..] }
-    add_sighting(edit tracks, continued[position], Sighting { day: day.number, nap, others })
+    sighting = Sighting { day: day.number, nap, others }
+    add_sighting(edit tracks, placement.track_of_nap[position], sighting)
   }
 }
 
@@ -266,30 +183,5 @@ fn add_sighting(edit tracks: List<Track>, own: Int?, take sighting: Sighting) {
     tracks[index].sightings.push(sighting)
   } else {
     tracks.push(Track { sightings: [sighting] })
-  }
-}
-
-// A track ends when its nap is dropped, so that an odd nap weeks later doesn't undo that.
-fn is_expected(track: Track, day: Day, lately: [Day], needed: Several) -> Bool {
-  lifetime = if track.is_regular() { habit.lifetime } else { one_off_lifetime }
-  nap = track.habit()
-  day.number - nap.last_day <= lifetime and dropping.drop_day(lately, nap, needed) is none
-}
-
-// How good a match a nap is for a track. Between two that fit alike, the one seen lately wins.
-// `at_stake` has the usual times of the regular naps that no possible nap can stand for.
-fn gain(track: Track, day: Day, nap: Span, at_stake: [Span]) -> Int {
-  usual = track.usual()
-
-  // A track that may have had its own nap mustn't take another's, which would then look missed.
-  if day.has_possible_nap(usual) and at_stake.any(other => nap.overlaps(other)) { return 0 }
-  difference = (nap.middle() - usual.middle()).abs()
-    + (nap.length() - usual.length()).abs() / 4
-    + 2 * min(day.number - track.last_day(), one_off_lifetime)
-  if not day.states[usual.middle()].is_known and difference > unwatched_reach { return 0 }
-  if track.is_regular() {
-    (regular_reach - difference) * regular_weight
-  } else {
-    one_off_reach - difference
   }
 }
