@@ -22,6 +22,27 @@ fn with_notes(scene: fn()) {
   scenarios.run(main, autostart: false, files: files.map(x => (x.0, x.1.bytes)), scene)
 }
 
+// Runs the command once on these files, each a name and its notes, in this order.
+fn run_on(files: [(Str, Str)], options: Str) -> CommandResult {
+  names = files.map(file => file.0).join(" ")
+  var result = CommandResult {}
+  scenarios.run(main, autostart: false, files: files.map(file => (file.0, file.1.bytes)), () => {
+    result = run_command("{names} {options}")
+  })
+
+  result
+}
+
+fn expect_output(files: [(Str, Str)], options: Str, expected: Str, warnings: [Str] = []) {
+  expect run_on(files, options) == CommandResult { stdout: expected, stderr: as_lines(warnings) }
+}
+
+fn expect_bad_notes(files: [(Str, Str)], options: Str, errors: [Str]) {
+  expect run_on(files, options) == CommandResult { exit_code: 1, stderr: as_lines(errors) }
+}
+
+fn as_lines(messages: [Str]) -> Text { messages.map(message => "{message}\n").join("") }
+
 test "three people's notes add up to whole days" with scenarios {
   expected = """
     Bedtime: usually 19:22.
@@ -67,14 +88,12 @@ test "a nap that comes back keeps its letter, unless --drop-after has dropped it
 }
 
 test "a loose end is a warning" with scenarios {
-  with_notes(() => {
-    result = run_command("mum daycare")
-    expect result.exit_code == 0
-    expect result.stderr.lines() == [
-      "mum:1: warning: nobody noted the falling asleep before 'woke 06:30'",
-      "mum:1: warning: nobody noted the waking after 'asleep 19:30'",
-    ]
-  })
+  result = run_on([("mum", mum), ("daycare", daycare)], "")
+  expect result.exit_code == 0
+  expect result.stderr.lines() == [
+    "mum:1: warning: nobody noted the falling asleep before 'woke 06:30'",
+    "mum:1: warning: nobody noted the waking after 'asleep 19:30'",
+  ]
 }
 
 test "every bad line is pointed out, and nothing is saved" with scenarios {
@@ -92,25 +111,18 @@ test "every bad line is pointed out, and nothing is saved" with scenarios {
 }
 
 test "a time that may lack its pm is pointed out" with scenarios {
-  with_notes(() => {
-    write_file(
-      "gran",
-      """
-        2026-03-02 asleep 7:30pm, woke 11:30
-        2026-03-04 asleep 11:30, woke 2am
-        2026-03-06 asleep 11pm, woke 11:00
-        2026-03-08 asleep 12:30, woke 2pm
-        """,
-    )
-    result = run_command("gran --text")
-    expect (result.exit_code, result.stdout) == (1, "")
-    expect result.stderr.lines() == [
-      "gran:1: 11:30 could be morning or evening: add am or pm",
-      "gran:2: 11:30 could be morning or evening: add am or pm",
-      "gran:3: 11:00 could be morning or evening: add am or pm",
-      "sleepchart: 3 lines can't be read",
-    ]
-  })
+  lines = """
+    2026-03-02 asleep 7:30pm, woke 11:30
+    2026-03-04 asleep 11:30, woke 2am
+    2026-03-06 asleep 11pm, woke 11:00
+    2026-03-08 asleep 12:30, woke 2pm
+    """
+  expect_bad_notes([("gran", lines)], "--text", [
+    "gran:1: 11:30 could be morning or evening: add am or pm",
+    "gran:2: 11:30 could be morning or evening: add am or pm",
+    "gran:3: 11:00 could be morning or evening: add am or pm",
+    "sleepchart: 3 lines can't be read",
+  ])
 }
 
 test "it needs none if it's near its neighbors, or only a comment has am or pm" with scenarios {
@@ -128,7 +140,7 @@ test "it needs none if it's near its neighbors, or only a comment has am or pm" 
     2026-03-03   12h30    11h30
 
     """
-  expect_output(lines, "--text --start 12", expected)
+  expect_output([("gran", lines)], "--text --start 12", expected)
 }
 
 test "each other failure has its exit code" with scenarios {
@@ -269,13 +281,6 @@ fn in_march(stretches: [(Int, Str)]) -> Text {
   text
 }
 
-fn expect_output(lines: Str, options: Str, expected: Str) {
-  with_notes(() => {
-    write_file("gran", lines)
-    expect run_command("gran {options}") == CommandResult { stdout: expected }
-  })
-}
-
 test "settling the child again isn't bedtime, though it disputes the evening" with scenarios {
   expected = """
     Bedtime: not recorded.
@@ -285,12 +290,8 @@ test "settling the child again isn't bedtime, though it disputes the evening" wi
     2026-03-02    7h00    17h00
 
     """
-  with_notes(() => {
-    write_file("mum", "2026-03-02 asleep 19:30, woke 06:30\n")
-    write_file("dad", "2026-03-02 asleep 23:30\n")
-    result = run_command("mum dad --text")
-    expect (result.exit_code, result.stdout[..]) == (0, expected)
-  })
+  files = [("mum", "2026-03-02 asleep 19:30, woke 06:30\n"), ("dad", "2026-03-02 asleep 23:30\n")]
+  expect_output(files, "--text", expected)
 }
 
 test "a night has a bedtime after 30 disputed minutes, but not after 31" with scenarios {
@@ -309,7 +310,7 @@ test "a night has a bedtime after 30 disputed minutes, but not after 31" with sc
     2026-03-03    8h59    13h01
 
     """
-  expect_output(lines, "--text", expected)
+  expect_output([("gran", lines)], "--text", expected)
 }
 
 test "a nap is still taken when bedtime comes within an hour of it" with scenarios {
@@ -345,7 +346,7 @@ test "a nap is still taken when bedtime comes within an hour of it" with scenari
     2026-03-14   13h35     0h00
 
     """
-  expect_output(lines, "--text", expected)
+  expect_output([("gran", lines)], "--text", expected)
 }
 
 test "a nap is still taken when the morning waking comes within an hour of it" with scenarios {
@@ -376,7 +377,7 @@ test "a nap is still taken when the morning waking comes within an hour of it" w
     2026-03-09   13h50     0h00
 
     """
-  expect_output(lines, "--text --drop-after 3", expected)
+  expect_output([("gran", lines)], "--text --drop-after 3", expected)
 }
 
 test "a sleep from 07:00, or until 19:00, is a nap however near the night" with scenarios {
@@ -398,7 +399,7 @@ test "a sleep from 07:00, or until 19:00, is a nap however near the night" with 
     2026-03-04   10h30     2h00
 
     """
-  expect_output(lines, "--text --start 0", expected)
+  expect_output([("gran", lines)], "--text --start 0", expected)
 }
 
 test "a sleep from 06:59, or until 19:01, is night if the night is near" with scenarios {
@@ -418,7 +419,7 @@ test "a sleep from 06:59, or until 19:01, is night if the night is near" with sc
     2026-03-04   10h32     2h00
 
     """
-  expect_output(lines, "--text --start 0", expected)
+  expect_output([("gran", lines)], "--text --start 0", expected)
 }
 
 test "a nap isn't dropped while there's a sleep at its time that may be it" with scenarios {
@@ -452,7 +453,7 @@ test "a nap isn't dropped while there's a sleep at its time that may be it" with
     2026-03-12   12h40     0h00
 
     """
-  expect_output(lines, "--text", expected)
+  expect_output([("gran", lines)], "--text", expected)
 }
 
 test "such a sleep neither counts nor restarts the count, if it shares a minute with the nap"
@@ -491,7 +492,7 @@ test "such a sleep neither counts nor restarts the count, if it shares a minute 
     2026-03-09   12h00     0h00
 
     """
-  expect_output(lines, "--text --drop-after 3", expected)
+  expect_output([("gran", lines)], "--text --drop-after 3", expected)
 }
 
 test "a nap is dropped when the night moves over it" with scenarios {
@@ -517,7 +518,7 @@ test "a nap is dropped when the night moves over it" with scenarios {
     2026-03-07   14h00     0h00
 
     """
-  expect_output(lines, "--text --drop-after 3", expected)
+  expect_output([("gran", lines)], "--text --drop-after 3", expected)
 }
 
 test "the late nap doesn't merge into the morning nap, across the midday one" with scenarios {
@@ -553,7 +554,7 @@ test "the late nap doesn't merge into the morning nap, across the midday one" wi
     2026-03-13   14h00     0h00
 
     """
-  expect_output(lines, "--text", expected)
+  expect_output([("gran", lines)], "--text", expected)
 }
 
 test "a nap merges into its neighbor, though a nap beyond that moved further" with scenarios {
@@ -589,7 +590,7 @@ test "a nap merges into its neighbor, though a nap beyond that moved further" wi
     2026-03-13   14h30     0h00
 
     """
-  expect_output(lines, "--text", expected)
+  expect_output([("gran", lines)], "--text", expected)
 }
 
 test "the first nap doesn't merge into the last, across the midday one" with scenarios {
@@ -625,7 +626,7 @@ test "the first nap doesn't merge into the last, across the midday one" with sce
     2026-03-13   13h30     0h00
 
     """
-  expect_output(lines, "--text", expected)
+  expect_output([("gran", lines)], "--text", expected)
 }
 
 test "of two neighbors, a nap merges into the one that moved further" with scenarios {
@@ -661,7 +662,7 @@ test "of two neighbors, a nap merges into the one that moved further" with scena
     2026-03-13   13h45     0h00
 
     """
-  expect_output(lines, "--text", expected)
+  expect_output([("gran", lines)], "--text", expected)
 }
 
 test "a nap doesn't merge across one that's dropped too" with scenarios {
@@ -694,7 +695,7 @@ test "a nap doesn't merge across one that's dropped too" with scenarios {
     2026-03-13   13h00     0h00
 
     """
-  expect_output(lines, "--text", expected)
+  expect_output([("gran", lines)], "--text", expected)
 }
 
 test "a nap merges across a one-off" with scenarios {
@@ -734,7 +735,7 @@ test "a nap merges across a one-off" with scenarios {
     2026-03-13   13h00     0h00
 
     """
-  expect_output(lines, "--text", expected)
+  expect_output([("gran", lines)], "--text", expected)
 }
 
 test "a nap doesn't merge across one that was seen on just one of its last five days"
@@ -777,7 +778,7 @@ test "a nap doesn't merge across one that was seen on just one of its last five 
     2026-03-15   14h00     0h00
 
     """
-  expect_output(lines, "--text", expected)
+  expect_output([("gran", lines)], "--text", expected)
 }
 
 test "a sleep can be written as a range" with scenarios {
@@ -793,10 +794,7 @@ test "a sleep can be written as a range" with scenarios {
     2026-03-02   13h15     4h00
 
     """
-  with_notes(() => {
-    write_file("mum", from_mum)
-    expect run_command("mum --text") == CommandResult { stdout: expected }
-  })
+  expect_output([("mum", from_mum)], "--text", expected)
 }
 
 test "a file's hours on a date are all its lines that match it" with scenarios {
@@ -822,10 +820,7 @@ test "a file's hours on a date are all its lines that match it" with scenarios {
     2026-03-10    2h00    22h00
 
     """
-  with_notes(() => {
-    write_file("dad", from_dad)
-    expect run_command("dad --text --start 0") == CommandResult { stdout: expected }
-  })
+  expect_output([("dad", from_dad)], "--text --start 0", expected)
 }
 
 test "a nap is dropped on days that usual hours fill" with scenarios {
@@ -857,10 +852,7 @@ test "a nap is dropped on days that usual hours fill" with scenarios {
     2026-03-11    1h30    15h30
 
     """
-  with_notes(() => {
-    write_file("daycare", from_daycare)
-    expect run_command("daycare --text --drop-after 3") == CommandResult { stdout: expected }
-  })
+  expect_output([("daycare", from_daycare)], "--text --drop-after 3", expected)
 }
 
 test "usual hours leave the time beside a loose end unknown" with scenarios {
@@ -885,17 +877,11 @@ test "usual hours leave the time beside a loose end unknown" with scenarios {
     2026-03-04    1h30    17h00
 
     """
-  with_notes(() => {
-    write_file("daycare", from_daycare)
-    write_file("mum", from_mum)
-    result = run_command("daycare mum --text --start 0")
-    expect (result.exit_code, result.stdout) == (0, expected)
-    expect result.stderr.lines() == [
-      "daycare:3: warning: nobody noted the waking after 'asleep 14:00'",
-      "daycare:4: warning: nobody noted the falling asleep before 'woke 10:30'",
-      "mum:1: warning: nobody noted the waking after 'asleep 19:30'",
-    ]
-  })
+  expect_output([("daycare", from_daycare), ("mum", from_mum)], "--text --start 0", expected, [
+    "daycare:3: warning: nobody noted the waking after 'asleep 14:00'",
+    "daycare:4: warning: nobody noted the falling asleep before 'woke 10:30'",
+    "mum:1: warning: nobody noted the waking after 'asleep 19:30'",
+  ])
 }
 
 test "usual hours count on a day with a nap inside them, or with 'no naps'" with scenarios {
@@ -923,11 +909,7 @@ test "usual hours count on a day with a nap inside them, or with 'no naps'" with
     2026-03-07    1h30    22h30
 
     """
-  with_notes(() => {
-    write_file("daycare", from_daycare)
-    write_file("mum", from_mum)
-    expect run_command("daycare mum --text --start 0") == CommandResult { stdout: expected }
-  })
+  expect_output([("daycare", from_daycare), ("mum", from_mum)], "--text --start 0", expected)
 }
 
 test "usual hours leave out the time after leaving early, or before coming late" with scenarios {
@@ -955,11 +937,7 @@ test "usual hours leave out the time after leaving early, or before coming late"
     2026-03-05    1h00    15h00
 
     """
-  with_notes(() => {
-    write_file("daycare", from_daycare)
-    write_file("mum", from_mum)
-    expect run_command("daycare mum --text --start 0") == CommandResult { stdout: expected }
-  })
+  expect_output([("daycare", from_daycare), ("mum", from_mum)], "--text --start 0", expected)
 }
 
 test "'no naps' disputes another's nap, and leaves the nights alone" with scenarios {
@@ -982,11 +960,7 @@ test "'no naps' disputes another's nap, and leaves the nights alone" with scenar
     2026-03-08    6h30    17h30
 
     """
-  with_notes(() => {
-    write_file("mum", from_mum)
-    write_file("dad", from_dad)
-    expect run_command("mum dad --text --start 0") == CommandResult { stdout: expected }
-  })
+  expect_output([("mum", from_mum), ("dad", from_dad)], "--text --start 0", expected)
 }
 
 test "malformed hours, ranges and 'no naps' are all pointed out" with scenarios {
@@ -1000,20 +974,15 @@ test "malformed hours, ranges and 'no naps' are all pointed out" with scenarios 
     2026-03-03 slept 10:30-11:30pm
     2026-03-07 no naps
     """
-  with_notes(() => {
-    write_file("daycare", lines)
-    result = run_command("daycare --text")
-    expect (result.exit_code, result.stdout) == (1, "")
-    expect result.stderr.lines() == [
-      "daycare:3: expected days such as mon or mon-fri, but found '08:00-16:30'",
-      "daycare:4: expected hours that end later on the same day, but found '19:00-07:00'",
-      "daycare:5: expected the 'to' date to be on or after the 'from' date",
-      "daycare:6: expected a time such as 19:30 or 7:30pm, but found '1'",
-      "daycare:7: 10:30 could be morning or evening: add am or pm",
-      "daycare:8: 'no naps' needs usual hours: expected an 'hours' line for 2026-03-07 in this file",
-      "sleepchart: 6 lines can't be read",
-    ]
-  })
+  expect_bad_notes([("daycare", lines)], "--text", [
+    "daycare:3: expected days such as mon or mon-fri, but found '08:00-16:30'",
+    "daycare:4: expected hours that end later on the same day, but found '19:00-07:00'",
+    "daycare:5: expected the 'to' date to be on or after the 'from' date",
+    "daycare:6: expected a time such as 19:30 or 7:30pm, but found '1'",
+    "daycare:7: 10:30 could be morning or evening: add am or pm",
+    "daycare:8: 'no naps' needs usual hours: expected an 'hours' line for 2026-03-07 in this file",
+    "sleepchart: 6 lines can't be read",
+  ])
 }
 
 test "empty, long and misplaced remarks are all pointed out" with scenarios {
@@ -1026,19 +995,14 @@ test "empty, long and misplaced remarks are all pointed out" with scenarios {
     2026-03-03 slept 12:30-14:00, note fever
     note fever
     """
-  with_notes(() => {
-    write_file("mum", lines)
-    result = run_command("mum --text")
-    expect (result.exit_code, result.stdout) == (1, "")
-    expect result.stderr.lines() == [
-      "mum:3: expected a remark of 1 to 40 characters after 'note', but found 0",
-      "mum:4: expected a remark of 1 to 40 characters after 'note', but found 0",
-      "mum:5: expected a remark of 1 to 40 characters after 'note', but found 41",
-      "mum:6: expected slept, asleep, woke, awake or until, but found 'note'",
-      "mum:7: expected a date such as 2026-03-02, but found 'note'",
-      "sleepchart: 5 lines can't be read",
-    ]
-  })
+  expect_bad_notes([("mum", lines)], "--text", [
+    "mum:3: expected a remark of 1 to 40 characters after 'note', but found 0",
+    "mum:4: expected a remark of 1 to 40 characters after 'note', but found 0",
+    "mum:5: expected a remark of 1 to 40 characters after 'note', but found 41",
+    "mum:6: expected slept, asleep, woke, awake or until, but found 'note'",
+    "mum:7: expected a date such as 2026-03-02, but found 'note'",
+    "sleepchart: 5 lines can't be read",
+  ])
 }
 
 const table_from_five = """
@@ -1055,11 +1019,14 @@ test "a remark follows its day's totals, whoever wrote it" with scenarios {
     2026-03-03    3h00    21h00  fever
 
     """
-  with_notes(() => {
-    write_file("mum", "2026-03-02 slept 12:30-14:00\n2026-03-03 slept 12:00-15:00\n")
-    write_file("dad", "2026-03-03 note fever\n")
-    expect run_command("mum dad --text") == CommandResult { stdout: expected }
-  })
+  expect_output(
+    [
+      ("mum", "2026-03-02 slept 12:30-14:00\n2026-03-03 slept 12:00-15:00\n"),
+      ("dad", "2026-03-03 note fever\n"),
+    ],
+    "--text",
+    expected,
+  )
 }
 
 test "a remark is shown as typed, even on a row with no other notes" with scenarios {
@@ -1076,7 +1043,7 @@ test "a remark is shown as typed, even on a row with no other notes" with scenar
     2026-03-04    1h00    23h00
 
     """
-  expect_output(lines, "--text", expected)
+  expect_output([("gran", lines)], "--text", expected)
 }
 
 test "a remark goes on the row that's named for its date" with scenarios {
@@ -1088,11 +1055,8 @@ test "a remark goes on the row that's named for its date" with scenarios {
     2026-03-03   11h00    13h00  teething
 
     """
-  expect_output(
-    "2026-03-02 slept 19:30-06:30\n2026-03-03 note teething",
-    "--text --start 18",
-    expected,
-  )
+  lines = "2026-03-02 slept 19:30-06:30\n2026-03-03 note teething"
+  expect_output([("gran", lines)], "--text --start 18", expected)
 }
 
 test "a row's remarks are joined, whatever their order and however often they're given"
@@ -1108,28 +1072,20 @@ test "a row's remarks are joined, whatever their order and however often they're
 }
 
 fn no_row_warning(place: Str, date: Str) -> Text {
-  "{place}: warning: the chart has no row for {date}, so this remark is left out\n"
+  "{place}: warning: the chart has no row for {date}, so this remark is left out"
 }
 
 test "a remark with no row is a warning" with scenarios {
-  with_notes(() => {
-    write_file("mum", "2026-03-02 slept 12:30-14:00\n2026-03-09 note shots\n")
-    expect run_command("mum --text") == CommandResult {
-      stdout: "{table_from_five}\n2026-03-02    1h30    22h30\n",
-      stderr: no_row_warning("mum:2", "2026-03-09"),
-    }
-  })
+  lines = "2026-03-02 slept 12:30-14:00\n2026-03-09 note shots\n"
+  expected = "{table_from_five}\n2026-03-02    1h30    22h30\n"
+  expect_output([("mum", lines)], "--text", expected, [no_row_warning("mum:2", "2026-03-09")])
 }
 
 test "remarks alone make no chart, and are warned about" with scenarios {
-  with_notes(() => {
-    write_file("mum", "2026-03-09 note shots\n")
-    expect run_command("mum") == CommandResult {
-      exit_code: 1,
-      stderr: no_row_warning("mum:1", "2026-03-09")
-        + "sleepchart: the notes don't cover any stretch of time\n",
-    }
-  })
+  expect_bad_notes([("mum", "2026-03-09 note shots\n")], "", [
+    no_row_warning("mum:1", "2026-03-09"),
+    "sleepchart: the notes don't cover any stretch of time",
+  ])
 }
 
 // From before a generated child's notes, through any long silence, to after them.
@@ -1153,7 +1109,7 @@ test "each remark is on its row or warned about, and nothing else changes" (
       if edit rows.first_where(line => line.starts_with(date)) is some(row) {
         row.add(if row.contains("no naps") { "; {text}" } else { "  {text}" })
       } else {
-        warnings.add(no_row_warning("gran:{lines.count("\n")}", date))
+        warnings.add(no_row_warning("gran:{lines.count("\n")}", date) + "\n")
       }
     }
 
@@ -1258,7 +1214,7 @@ test "a nap that's given up by turns is dropped" with scenarios {
     2026-03-23    6h30    17h30
 
     """
-  expect_output(lines, "--text --start 0", expected)
+  expect_output([("gran", lines)], "--text --start 0", expected)
 }
 
 test "so is one of three naps that become two by turns" with scenarios {
@@ -1299,7 +1255,7 @@ test "so is one of three naps that become two by turns" with scenarios {
     2026-03-23    6h30    17h30
 
     """
-  expect_output(lines, "--text --start 0", expected)
+  expect_output([("gran", lines)], "--text --start 0", expected)
 }
 
 test "a child's only nap isn't dropped for moving" with scenarios {
@@ -1332,7 +1288,7 @@ test "a child's only nap isn't dropped for moving" with scenarios {
     2026-03-17    6h30    17h30
 
     """
-  expect_output(lines, "--text --start 0", expected)
+  expect_output([("gran", lines)], "--text --start 0", expected)
 }
 
 test "one nap that's later at weekends isn't called two" with scenarios {
@@ -1349,14 +1305,11 @@ test "one nap that's later at weekends isn't called two" with scenarios {
     "{clock.date(monday + day)} awake 06:30, {naps}, slept 19:30-06:30\n"
   })
 
-  with_notes(() => {
-    write_file("gran", lines.join(""))
-    expect run_command("gran --text").stdout.lines()[..3] == [
-      "Nap A: moved from 09:30-10:30 to 11:00-12:30. Still taken.",
-      "Nap B: usually 13:30-15:00. Dropped, merging into Nap A: last seen 15 Mar 2026, confirmed 22 Mar 2026.",
-      "Bedtime: usually 19:30.",
-    ]
-  })
+  expect run_on([("gran", lines.join(""))], "--text").stdout.lines()[..3] == [
+    "Nap A: moved from 09:30-10:30 to 11:00-12:30. Still taken.",
+    "Nap B: usually 13:30-15:00. Dropped, merging into Nap A: last seen 15 Mar 2026, confirmed 22 Mar 2026.",
+    "Bedtime: usually 19:30.",
+  ]
 }
 
 test "two half-noted sleeps aren't joined into one" with scenarios {
@@ -1374,12 +1327,8 @@ test "two half-noted sleeps aren't joined into one" with scenarios {
     2026-03-02    0h20    23h40
 
     """
-  stderr = "mum:1: warning: nobody noted the falling asleep before 'woke 06:30'\n"
-  with_notes(() => {
-    write_file("daycare", from_daycare)
-    write_file("mum", from_mum)
-    expect run_command("daycare mum --text") == CommandResult { stdout: expected, stderr }
-  })
+  warnings = ["mum:1: warning: nobody noted the falling asleep before 'woke 06:30'"]
+  expect_output([("daycare", from_daycare), ("mum", from_mum)], "--text", expected, warnings)
 }
 
 test "a falling asleep from 07:00 to 17:59 is joined to a waking within four hours" with scenarios {
@@ -1417,18 +1366,13 @@ test "a falling asleep from 07:00 to 17:59 is joined to a waking within four hou
     2026-03-13    6h00    18h00
 
     """
-  stderr = """
-    mum:2: warning: nobody noted the waking after 'asleep 07:00'
-    mum:4: warning: nobody noted the waking after 'asleep 17:59'
-    dad:2: warning: nobody noted the falling asleep before 'woke 11:01'
-    dad:4: warning: nobody noted the falling asleep before 'woke 06:30'
-
-    """
-  with_notes(() => {
-    write_file("mum", from_mum)
-    write_file("dad", from_dad)
-    expect run_command("mum dad --text --start 0") == CommandResult { stdout: expected, stderr }
-  })
+  warnings = [
+    "mum:2: warning: nobody noted the waking after 'asleep 07:00'",
+    "mum:4: warning: nobody noted the waking after 'asleep 17:59'",
+    "dad:2: warning: nobody noted the falling asleep before 'woke 11:01'",
+    "dad:4: warning: nobody noted the falling asleep before 'woke 06:30'",
+  ]
+  expect_output([("mum", from_mum), ("dad", from_dad)], "--text --start 0", expected, warnings)
 }
 
 test "'no naps' spares a sleep during which its writer was away" with scenarios {
@@ -1474,11 +1418,7 @@ test "'no naps' spares a sleep during which its writer was away" with scenarios 
     2026-03-19    0h00    19h30
 
     """
-  with_notes(() => {
-    write_file("daycare", from_daycare)
-    write_file("mum", from_mum)
-    expect run_command("daycare mum --text --start 0") == CommandResult { stdout: expected }
-  })
+  expect_output([("daycare", from_daycare), ("mum", from_mum)], "--text --start 0", expected)
 }
 
 test "a nap isn't dropped for moving just past a nap's hours" with scenarios {
@@ -1508,7 +1448,7 @@ test "a nap isn't dropped for moving just past a nap's hours" with scenarios {
     2026-03-14    9h00    15h00
 
     """
-  expect_output(lines, "--text --start 0", expected)
+  expect_output([("gran", lines)], "--text --start 0", expected)
 }
 
 test "a night's sleep is a possible nap if it's at most three hours, and an hour from any other"
@@ -1537,5 +1477,5 @@ test "a night's sleep is a possible nap if it's at most three hours, and an hour
     2026-03-09    7h00    17h00
 
     """
-  expect_output(lines, "--text --start 0 --drop-after 3", expected)
+  expect_output([("gran", lines)], "--text --start 0 --drop-after 3", expected)
 }
