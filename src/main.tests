@@ -3,11 +3,11 @@ import server/scenarios { CommandResult, read_file, run_command, write_file }
 import ./clock
 import ./helpers { Childhood, afternoon, diary, notes_of, watched_days }
 
-const mum = "2026-03-02 woke 06:30, until 08:30, awake 17:00, asleep 19:30\n"
+pub const mum = "2026-03-02 woke 06:30, until 08:30, awake 17:00, asleep 19:30\n"
 pub const dad = "2026-03-01 asleep 7:15pm\n2026-03-03 woke 6:40am\n"
 pub const daycare = "2026-03-02 awake 08:30, asleep 12:30, woke 14:00, until 17:00\n"
 
-const older_chart = """
+pub const older_chart = """
   Bedtime: not recorded.
   Each day starts at 05:00.
 
@@ -22,7 +22,7 @@ pub fn with_notes(scene: fn()) {
 }
 
 // Runs the command once on these files, each a name and its notes, in this order.
-fn run_on(files: [(Str, Str)], options: Str) -> CommandResult {
+pub fn run_on(files: [(Str, Str)], options: Str) -> CommandResult {
   names = files.map(file => file.0).join(" ")
   var result = CommandResult {}
   scenarios.run(main, autostart: false, files: files.map(file => (file.0, file.1.bytes)), () => {
@@ -32,11 +32,11 @@ fn run_on(files: [(Str, Str)], options: Str) -> CommandResult {
   result
 }
 
-fn expect_output(files: [(Str, Str)], options: Str, expected: Str, warnings: [Str] = []) {
+pub fn expect_output(files: [(Str, Str)], options: Str, expected: Str, warnings: [Str] = []) {
   expect run_on(files, options) == CommandResult { stdout: expected, stderr: as_lines(warnings) }
 }
 
-fn expect_bad_notes(files: [(Str, Str)], options: Str, errors: [Str]) {
+pub fn expect_bad_notes(files: [(Str, Str)], options: Str, errors: [Str]) {
   expect run_on(files, options) == CommandResult { exit_code: 1, stderr: as_lines(errors) }
 }
 
@@ -86,62 +86,6 @@ test "a nap that comes back keeps its letter, unless --drop-after has dropped it
   })
 }
 
-test "a loose end is a warning" with scenarios {
-  result = run_on([("mum", mum), ("daycare", daycare)], "")
-  expect result.exit_code == 0
-  expect result.stderr.lines() == [
-    "mum:1: warning: nobody noted the falling asleep before 'woke 06:30'",
-    "mum:1: warning: nobody noted the waking after 'asleep 19:30'",
-  ]
-}
-
-test "every bad line is pointed out, and nothing is saved" with scenarios {
-  with_notes(() => {
-    write_file("gran", "2026-03-02 asleep 1:00\n\n2026-03-03 dozed 13:00\n")
-    result = run_command("mum gran -o chart")
-    expect result.exit_code == 1
-    expect result.stderr.lines() == [
-      "gran:1: 1:00 could be morning or evening: write 01:00 or 1:00pm",
-      "gran:3: expected slept, asleep, woke, awake or until, but found 'dozed'",
-      "sleepchart: 2 lines can't be read",
-    ]
-    expect read_file("chart") == older_chart
-  })
-}
-
-test "a time that may lack its pm is pointed out" with scenarios {
-  lines = """
-    2026-03-02 asleep 7:30pm, woke 11:30
-    2026-03-04 asleep 11:30, woke 2am
-    2026-03-06 asleep 11pm, woke 11:00
-    2026-03-08 asleep 12:30, woke 2pm
-    """
-  expect_bad_notes([("gran", lines)], "--text", [
-    "gran:1: 11:30 could be morning or evening: add am or pm",
-    "gran:2: 11:30 could be morning or evening: add am or pm",
-    "gran:3: 11:00 could be morning or evening: add am or pm",
-    "sleepchart: 3 lines can't be read",
-  ])
-}
-
-test "it needs none if it's near its neighbors, or only a comment has am or pm" with scenarios {
-  lines = """
-    2026-03-02 awake 8am, asleep 12:30, woke 2pm, asleep 11pm, woke 10:59
-    2026-03-03 asleep 23:00, woke 11:30 # slept until nearly 12pm
-    """
-  expected = """
-    Bedtime: usually 23:00.
-    Each day starts at 12:00.
-
-    day         asleep  unknown
-    2026-03-01    0h00    20h00
-    2026-03-02   13h29     1h01
-    2026-03-03   12h30    11h30
-
-    """
-  expect_output([("gran", lines)], "--text --start 12", expected)
-}
-
 test "each other failure has its exit code" with scenarios {
   with_notes(() => {
     write_file("empty", "# nothing yet\n")
@@ -169,38 +113,6 @@ fn in_march(stretches: [(Int, Str)]) -> Text {
   }
 
   text
-}
-
-test "settling the child again isn't bedtime, though it disputes the evening" with scenarios {
-  expected = """
-    Bedtime: not recorded.
-    Each day starts at 07:00.
-
-    day         asleep  unknown
-    2026-03-02    7h00    17h00
-
-    """
-  files = [("mum", "2026-03-02 asleep 19:30, woke 06:30\n"), ("dad", "2026-03-02 asleep 23:30\n")]
-  expect_output(files, "--text", expected)
-}
-
-test "a night has a bedtime after 30 disputed minutes, but not after 31" with scenarios {
-  lines = """
-    2026-03-02 asleep 19:30, woke 06:30
-    2026-03-03 asleep 21:00, woke 06:30
-    2026-03-02 awake 19:00, asleep 20:00, woke 06:30
-    2026-03-03 awake 19:00, asleep 21:31, woke 06:30
-    """
-  expected = """
-    Bedtime: usually 20:00.
-    Each day starts at 07:00.
-
-    day         asleep  unknown
-    2026-03-02   10h30    13h00
-    2026-03-03    8h59    13h01
-
-    """
-  expect_output([("gran", lines)], "--text", expected)
 }
 
 test "a nap is still taken when bedtime comes within an hour of it" with scenarios {
@@ -671,22 +583,6 @@ test "a nap doesn't merge across one that was seen on just one of its last five 
   expect_output([("gran", lines)], "--text", expected)
 }
 
-test "a sleep can be written as a range" with scenarios {
-  from_mum = """
-    2026-03-02 awake 8am, slept 09:30-10:15, SLEPT 12:30 – 2pm, until 5pm
-    2026-03-02 slept 7:30pm-6:30am
-    """
-  expected = """
-    Bedtime: usually 19:30.
-    Each day starts at 07:00.
-
-    day         asleep  unknown
-    2026-03-02   13h15     4h00
-
-    """
-  expect_output([("mum", from_mum)], "--text", expected)
-}
-
 test "a file's hours on a date are all its lines that match it" with scenarios {
   from_dad = """
     hours fri-mon 8am-12pm to 2026-03-08
@@ -851,28 +747,6 @@ test "'no naps' disputes another's nap, and leaves the nights alone" with scenar
 
     """
   expect_output([("mum", from_mum), ("dad", from_dad)], "--text --start 0", expected)
-}
-
-test "malformed hours, ranges and 'no naps' are all pointed out" with scenarios {
-  lines = """
-    hours mon-fri 08:00-16:30
-    2026-03-04 no naps
-    hours 08:00-16:30
-    hours mon 19:00-07:00
-    hours tue 08:00-16:30 from 2026-03-10 to 2026-03-09
-    2026-03-02 slept 1-2pm
-    2026-03-03 slept 10:30-11:30pm
-    2026-03-07 no naps
-    """
-  expect_bad_notes([("daycare", lines)], "--text", [
-    "daycare:3: expected days such as mon or mon-fri, but found '08:00-16:30'",
-    "daycare:4: expected hours that end later on the same day, but found '19:00-07:00'",
-    "daycare:5: expected the 'to' date to be on or after the 'from' date",
-    "daycare:6: expected a time such as 19:30 or 7:30pm, but found '1'",
-    "daycare:7: 10:30 could be morning or evening: add am or pm",
-    "daycare:8: 'no naps' needs usual hours: expected an 'hours' line for 2026-03-07 in this file",
-    "sleepchart: 6 lines can't be read",
-  ])
 }
 
 test "empty, long and misplaced remarks are all pointed out" with scenarios {
@@ -1141,69 +1015,6 @@ test "one nap that's later at weekends isn't called two" with scenarios {
     "Nap B: usually 13:30-15:00. Dropped, merging into Nap A: last seen 15 Mar 2026, confirmed 22 Mar 2026.",
     "Bedtime: usually 19:30.",
   ]
-}
-
-test "two half-noted sleeps aren't joined into one" with scenarios {
-  from_daycare = """
-    2026-03-02 asleep 16:40, until 17:00
-    """
-  from_mum = """
-    2026-03-03 woke 06:30
-    """
-  expected = """
-    Bedtime: not recorded.
-    Each day starts at 05:00.
-
-    day         asleep  unknown
-    2026-03-02    0h20    23h40
-
-    """
-  warnings = ["mum:1: warning: nobody noted the falling asleep before 'woke 06:30'"]
-  expect_output([("daycare", from_daycare), ("mum", from_mum)], "--text", expected, warnings)
-}
-
-test "a falling asleep from 07:00 to 17:59 is joined to a waking within four hours" with scenarios {
-  from_mum = """
-    2026-03-02 asleep 07:00
-    2026-03-04 asleep 07:00
-    2026-03-06 asleep 06:59
-    2026-03-08 asleep 17:59
-    2026-03-10 asleep 18:00
-    2026-03-12 slept 17:30-06:00
-    """
-  from_dad = """
-    2026-03-02 woke 11:00
-    2026-03-04 woke 11:01
-    2026-03-06 woke 12:00
-    2026-03-09 woke 06:30
-    2026-03-11 woke 06:30
-    """
-  expected = """
-    Bedtime: usually 17:45.
-    Each day starts at 00:00.
-
-    day         asleep  unknown
-    2026-03-02    4h00    20h00
-    2026-03-03    0h00    24h00
-    2026-03-04    0h00    24h00
-    2026-03-05    0h00    24h00
-    2026-03-06    5h01    18h59
-    2026-03-07    0h00    24h00
-    2026-03-08    0h00    24h00
-    2026-03-09    0h00    24h00
-    2026-03-10    6h00    18h00
-    2026-03-11    6h30    17h30
-    2026-03-12    6h30    17h30
-    2026-03-13    6h00    18h00
-
-    """
-  warnings = [
-    "mum:2: warning: nobody noted the waking after 'asleep 07:00'",
-    "mum:4: warning: nobody noted the waking after 'asleep 17:59'",
-    "dad:2: warning: nobody noted the falling asleep before 'woke 11:01'",
-    "dad:4: warning: nobody noted the falling asleep before 'woke 06:30'",
-  ]
-  expect_output([("mum", from_mum), ("dad", from_dad)], "--text --start 0", expected, warnings)
 }
 
 test "'no naps' spares a sleep during which its writer was away" with scenarios {
