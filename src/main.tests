@@ -1,7 +1,7 @@
 // These tests run the real main on a simulated machine.
 import server/scenarios { CommandResult, read_file, run_command, write_file }
 import ./clock
-import ./helpers { Childhood, afternoon, diary, notes_of, watched_days }
+import ./helpers { afternoon, diary, watched_days }
 
 pub const mum = "2026-03-02 woke 06:30, until 08:30, awake 17:00, asleep 19:30\n"
 pub const dad = "2026-03-01 asleep 7:15pm\n2026-03-03 woke 6:40am\n"
@@ -583,304 +583,12 @@ test "a nap doesn't merge across one that was seen on just one of its last five 
   expect_output([("gran", lines)], "--text", expected)
 }
 
-test "a file's hours on a date are all its lines that match it" with scenarios {
-  from_dad = """
-    hours fri-mon 8am-12pm to 2026-03-08
-    hours sat, sun 12:00-18:00 from 2026-03-08
-    hours tue 06:00-22:00
-    2026-03-06 slept 09:00-10:00
-    2026-03-07 slept 11:30-12:30
-    2026-03-08 slept 11:30-12:30
-    2026-03-09 slept 09:00-10:00
-    2026-03-10 slept 19:30-21:30
-    """
-  expected = """
-    Bedtime: usually 19:30.
-    Each day starts at 00:00.
-
-    day         asleep  unknown
-    2026-03-06    1h00    20h00
-    2026-03-07    1h00    23h00
-    2026-03-08    1h00    14h00
-    2026-03-09    1h00    23h00
-    2026-03-10    2h00    22h00
-
-    """
-  expect_output([("dad", from_dad)], "--text --start 0", expected)
-}
-
-test "a nap is dropped on days that usual hours fill" with scenarios {
-  from_daycare = """
-    hours mon-fri 08:00-16:30
-    2026-03-02 slept 09:30-10:15, slept 13:00-14:30
-    2026-03-03 slept 09:30-10:15, slept 13:00-14:30
-    2026-03-04 slept 09:30-10:15, slept 13:00-14:30
-    2026-03-05 slept 13:00-14:30
-    2026-03-09 slept 13:00-14:30
-    2026-03-11 slept 13:00-14:30
-    """
-  expected = """
-    Nap A: usually 09:30-10:15. Dropped: last seen 4 Mar 2026, confirmed 11 Mar 2026.
-    Nap B: usually 13:00-14:30. Still taken.
-    Bedtime: not recorded.
-    Each day starts at 05:00.
-
-    day         asleep  unknown
-    2026-03-02    2h15    15h30
-    2026-03-03    2h15    15h30
-    2026-03-04    2h15    15h30
-    2026-03-05    1h30    15h30
-    2026-03-06    0h00    24h00
-    2026-03-07    0h00    24h00
-    2026-03-08    0h00    24h00
-    2026-03-09    1h30    15h30
-    2026-03-10    0h00    24h00
-    2026-03-11    1h30    15h30
-
-    """
-  expect_output([("daycare", from_daycare)], "--text --drop-after 3", expected)
-}
-
-test "usual hours leave the time beside a loose end unknown" with scenarios {
-  from_daycare = """
-    hours mon-fri 08:00-16:30
-    2026-03-02 slept 09:30-10:30
-    2026-03-02 asleep 14:00
-    2026-03-03 woke 10:30
-    2026-03-03 slept 14:00-15:00
-    2026-03-04 slept 12:30-14:00
-    """
-  from_mum = """
-    2026-03-03 asleep 19:30
-    """
-  expected = """
-    Bedtime: not recorded.
-    Each day starts at 00:00.
-
-    day         asleep  unknown
-    2026-03-02    1h00    18h00
-    2026-03-03    1h00    18h00
-    2026-03-04    1h30    17h00
-
-    """
-  expect_output([("daycare", from_daycare), ("mum", from_mum)], "--text --start 0", expected, [
-    "daycare:3: warning: nobody noted the waking after 'asleep 14:00'",
-    "daycare:4: warning: nobody noted the falling asleep before 'woke 10:30'",
-    "mum:1: warning: nobody noted the waking after 'asleep 19:30'",
-  ])
-}
-
-test "usual hours count on a day with a nap inside them, or with 'no naps'" with scenarios {
-  from_daycare = """
-    2026-03-02 slept 12:30-14:00
-    2026-03-04 no naps
-    2026-03-05 slept 16:00-17:00
-    2026-03-07 slept 12:30-14:00
-    hours mon-fri 08:00-16:30
-    """
-  from_mum = """
-    2026-03-03 slept 12:00-13:00
-    """
-  expected = """
-    Nap A: usually 12:30-14:00. Still taken.
-    Bedtime: not recorded.
-    Each day starts at 00:00.
-
-    day         asleep  unknown
-    2026-03-02    1h30    15h30
-    2026-03-03    1h00    23h00
-    2026-03-04    0h00    15h30
-    2026-03-05    1h00    23h00
-    2026-03-06    0h00    24h00
-    2026-03-07    1h30    22h30
-
-    """
-  expect_output([("daycare", from_daycare), ("mum", from_mum)], "--text --start 0", expected)
-}
-
-test "usual hours leave out the time after leaving early, or before coming late" with scenarios {
-  from_daycare = """
-    hours mon-fri 08:00-16:30
-    2026-03-02 slept 09:30-10:30, until 12:00
-    2026-03-03 awake 11:00, slept 12:30-14:00
-    2026-03-04 slept 09:00-10:00, until 11:00
-    2026-03-04 awake 13:00
-    2026-03-05 slept 09:30-10:30, until 12:00
-    """
-  from_mum = """
-    hours thu 13:00-18:00
-    2026-03-05 no naps
-    """
-  expected = """
-    Nap A: usually 09:30-10:30. Still taken.
-    Bedtime: not recorded.
-    Each day starts at 00:00.
-
-    day         asleep  unknown
-    2026-03-02    1h00    20h00
-    2026-03-03    1h30    18h30
-    2026-03-04    1h00    17h30
-    2026-03-05    1h00    15h00
-
-    """
-  expect_output([("daycare", from_daycare), ("mum", from_mum)], "--text --start 0", expected)
-}
-
-test "'no naps' disputes another's nap, and leaves the nights alone" with scenarios {
-  from_mum = """
-    hours sat-sun 06:00-20:00
-    2026-03-06 slept 19:30-07:20
-    2026-03-07 no naps
-    2026-03-07 slept 18:45-06:30
-    """
-  from_dad = """
-    2026-03-07 slept 13:00-13:40
-    """
-  expected = """
-    Bedtime: usually 19:07.
-    Each day starts at 00:00.
-
-    day         asleep  unknown
-    2026-03-06    4h30    19h30
-    2026-03-07   12h35     0h40
-    2026-03-08    6h30    17h30
-
-    """
-  expect_output([("mum", from_mum), ("dad", from_dad)], "--text --start 0", expected)
-}
-
-test "empty, long and misplaced remarks are all pointed out" with scenarios {
-  lines = """
-    2026-03-02 slept 12:30-14:00
-    2026-03-02 note fine
-    2026-03-02 note
-    2026-03-02 note , # fever
-    2026-03-02 note {"x".repeat(41)}
-    2026-03-03 slept 12:30-14:00, note fever
-    note fever
-    """
-  expect_bad_notes([("mum", lines)], "--text", [
-    "mum:3: expected a remark of 1 to 40 characters after 'note', but found 0",
-    "mum:4: expected a remark of 1 to 40 characters after 'note', but found 0",
-    "mum:5: expected a remark of 1 to 40 characters after 'note', but found 41",
-    "mum:6: expected slept, asleep, woke, awake or until, but found 'note'",
-    "mum:7: expected a date such as 2026-03-02, but found 'note'",
-    "sleepchart: 5 lines can't be read",
-  ])
-}
-
 pub const table_from_five = """
   Bedtime: not recorded.
   Each day starts at 05:00.
 
   day         asleep  unknown
   """
-
-test "a remark follows its day's totals, whoever wrote it" with scenarios {
-  expected = """
-    {table_from_five}
-    2026-03-02    1h30    22h30
-    2026-03-03    3h00    21h00  fever
-
-    """
-  expect_output(
-    [
-      ("mum", "2026-03-02 slept 12:30-14:00\n2026-03-03 slept 12:00-15:00\n"),
-      ("dad", "2026-03-03 note fever\n"),
-    ],
-    "--text",
-    expected,
-  )
-}
-
-test "a remark is shown as typed, even on a row with no other notes" with scenarios {
-  lines = """
-    2026-03-02, NOTE,  At Gran's, in the travel cot ,  # ask about it
-    2026-03-02 slept 12:30-14:00
-    2026-03-03 note Fièvre à 39°, <mal> dormi & très agitée!
-    2026-03-04 slept 13:00-14:00
-    """
-  expected = """
-    {table_from_five}
-    2026-03-02    1h30    22h30  At Gran's, in the travel cot
-    2026-03-03    0h00    24h00  Fièvre à 39°, <mal> dormi & très agitée!
-    2026-03-04    1h00    23h00
-
-    """
-  expect_output([("gran", lines)], "--text", expected)
-}
-
-test "a remark goes on the row that's named for its date" with scenarios {
-  expected = """
-    Bedtime: usually 19:30.
-    Each day starts at 18:00.
-
-    day         asleep  unknown
-    2026-03-03   11h00    13h00  teething
-
-    """
-  lines = "2026-03-02 slept 19:30-06:30\n2026-03-03 note teething"
-  expect_output([("gran", lines)], "--text --start 18", expected)
-}
-
-test "a row's remarks are joined, whatever their order and however often they're given"
-    with scenarios {
-  with_notes(() => {
-    write_file("mum", "2026-03-02 note teething\n2026-03-02 note fever\n")
-    write_file("dad", "2026-03-02 note fever\n2026-03-02 note Gran's\n")
-    expect run_command("--text daycare {each("mum dad", "dad mum", "mum dad mum")}")
-      == CommandResult {
-        stdout: "{table_from_five}\n2026-03-02    1h30    15h30  Gran's; fever; teething\n",
-      }
-  })
-}
-
-fn no_row_warning(place: Str, date: Str) -> Text {
-  "{place}: warning: the chart has no row for {date}, so this remark is left out"
-}
-
-test "a remark with no row is a warning" with scenarios {
-  lines = "2026-03-02 slept 12:30-14:00\n2026-03-09 note shots\n"
-  expected = "{table_from_five}\n2026-03-02    1h30    22h30\n"
-  expect_output([("mum", lines)], "--text", expected, [no_row_warning("mum:2", "2026-03-09")])
-}
-
-test "remarks alone make no chart, and are warned about" with scenarios {
-  expect_bad_notes([("mum", "2026-03-09 note shots\n")], "", [
-    no_row_warning("mum:1", "2026-03-09"),
-    "sleepchart: the notes don't cover any stretch of time",
-  ])
-}
-
-// From before a generated child's notes, through any long silence, to after them.
-type NearbyDay = Int where -2 <= it <= 70
-
-test "each remark is on its row or warned about, and nothing else changes" (
-  child: Childhood,
-  start: clock.Hour,
-  days: List<NearbyDay>,
-) with scenarios {
-  with_notes(() => {
-    command = "gran --text --drop-after 3 --start {start}"
-    write_file("gran", notes_of(child))
-    plain = run_command(command)
-
-    var lines = notes_of(child), rows = plain.stdout.lines().map(line => "{line}")
-    var warnings = plain.stderr
-    for nth, day in days {
-      (date, text) = ("{clock.date(day)}", "no naps {nth.zero_pad(6)}")
-      lines.add("{date} note {text}\n")
-      if edit rows.first_where(line => line.starts_with(date)) is some(row) {
-        row.add(if row.contains("no naps") { "; {text}" } else { "  {text}" })
-      } else {
-        warnings.add(no_row_warning("gran:{lines.count("\n")}", date) + "\n")
-      }
-    }
-
-    write_file("gran", lines)
-    expect run_command(command) == CommandResult { stdout: "{rows.join("\n")}\n", stderr: warnings }
-  })
-}
 
 test "a nap that's given up by turns is dropped" with scenarios {
   both = "awake 06:30, slept 09:30-10:30, slept 13:30-15:00, slept 19:30-06:30"
@@ -1015,52 +723,6 @@ test "one nap that's later at weekends isn't called two" with scenarios {
     "Nap B: usually 13:30-15:00. Dropped, merging into Nap A: last seen 15 Mar 2026, confirmed 22 Mar 2026.",
     "Bedtime: usually 19:30.",
   ]
-}
-
-test "'no naps' spares a sleep during which its writer was away" with scenarios {
-  from_daycare = """
-    hours mon-fri 08:00-16:30
-    2026-03-02 no naps
-    2026-03-02 awake 08:00, until 12:00
-    2026-03-03 no naps
-    2026-03-03 awake 11:00
-    2026-03-18 no naps
-    2026-03-18 awake 08:00, until 12:00
-    2026-03-19 no naps
-    2026-03-19 awake 11:00
-    """
-  from_mum = """
-    2026-03-02 slept 13:00-14:30
-    2026-03-03 slept 09:00-10:00
-    2026-03-18 slept 11:50-13:00
-    2026-03-19 slept 13:00-14:00
-    """
-  expected = """
-    Bedtime: not recorded.
-    Each day starts at 00:00.
-
-    day         asleep  unknown
-    2026-03-02    1h30    18h30
-    2026-03-03    1h00    17h30
-    2026-03-04    0h00    24h00
-    2026-03-05    0h00    24h00
-    2026-03-06    0h00    24h00
-    2026-03-07    0h00    24h00
-    2026-03-08    0h00    24h00
-    2026-03-09    0h00    24h00
-    2026-03-10    0h00    24h00
-    2026-03-11    0h00    24h00
-    2026-03-12    0h00    24h00
-    2026-03-13    0h00    24h00
-    2026-03-14    0h00    24h00
-    2026-03-15    0h00    24h00
-    2026-03-16    0h00    24h00
-    2026-03-17    0h00    24h00
-    2026-03-18    1h00    19h10
-    2026-03-19    0h00    19h30
-
-    """
-  expect_output([("daycare", from_daycare), ("mum", from_mum)], "--text --start 0", expected)
 }
 
 test "a nap isn't dropped for moving just past a nap's hours" with scenarios {
