@@ -36,6 +36,19 @@ pub fn diary(lines: [Text]) -> Text {
   text
 }
 
+// Notes from 2 March 2026 onward, in which each line is repeated for its number of days.
+pub fn in_march(stretches: [(Int, Str)]) -> Text {
+  var text = "", date = 2
+  for (count, line) in stretches {
+    for _ in 0..count {
+      text.add("2026-03-{date.zero_pad(2)} {line}\n")
+      date += 1
+    }
+  }
+
+  text
+}
+
 // A line for a day on which somebody was with the child from 06:00 to 21:00. Each nap is a start
 // and a length, in minutes.
 pub fn watched_day(naps: [(Int, Int)]) -> Text {
