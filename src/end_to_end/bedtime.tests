@@ -33,3 +33,29 @@ test "a night has a bedtime after 30 disputed minutes, but not after 31" with sc
     """
   expect_output([("gran", lines)], "--text", expected)
 }
+
+test "a sleep just before a night with no waking is bedtime, and so is one that was left"
+    with scenarios {
+  lines = """
+    2026-03-02 slept 18:30-19:10, asleep 20:00
+    2026-03-03 slept 18:30-19:10, asleep 20:00
+    2026-03-04 slept 18:30-19:10, asleep 20:00
+    2026-04-06 asleep 19:30, until 20:30
+    """
+  expected = """
+    Bedtime: 18:30 at first and 19:30 lately, drifting between 18:30 and 19:30.
+    Each day starts at 05:00.
+
+    day         asleep  unknown
+    2026-03-02    0h40    22h30
+    2026-03-03    0h40    22h30
+    2026-03-04    0h40    22h30
+    2026-04-06    1h00    23h00
+
+    """
+  expect_output([("mum", lines)], "--text", expected, [
+    "mum:1: warning: nobody noted the waking after 'asleep 20:00'",
+    "mum:2: warning: nobody noted the waking after 'asleep 20:00'",
+    "mum:3: warning: nobody noted the waking after 'asleep 20:00'",
+  ])
+}

@@ -156,3 +156,105 @@ test "one nap that's later at weekends isn't called two" with scenarios {
     "Bedtime: usually 19:30.",
   ]
 }
+
+test "a nap that's missed on three days that could tell is fading" with scenarios {
+  lines = in_march([
+    (5, "awake 06:30, slept 09:30-10:30, slept 13:30-15:00, slept 19:30-06:30"),
+    (1, "awake 06:30, slept 13:30-15:00, slept 19:30-06:30"),
+    (1, "awake 06:30, slept 09:30-10:30, slept 13:30-15:00, slept 19:30-06:30"),
+    (1, "awake 06:30, slept 13:30-15:00, slept 19:30-06:30"),
+    (1, "slept 13:30-15:00"),
+    (1, "awake 06:30, slept 13:30-15:00, slept 19:30-06:30"),
+  ])
+  expected = """
+    Nap A: usually 09:30-10:30. Fading: missed on 3 of the last 7 days that could tell.
+    Nap B: usually 13:30-15:00. Still taken.
+    Bedtime: usually 19:30.
+    Each day starts at 00:00.
+
+    day         asleep  unknown
+    2026-03-02    7h00     6h30
+    2026-03-03   13h30     0h00
+    2026-03-04   13h30     0h00
+    2026-03-05   13h30     0h00
+    2026-03-06   13h30     0h00
+    2026-03-07   12h30     0h00
+    2026-03-08   13h30     0h00
+    2026-03-09   12h30     0h00
+    2026-03-10    8h00    16h00
+    2026-03-11    6h00     6h30
+    2026-03-12    6h30    17h30
+
+    """
+  expect_output([("mum", lines)], "--text --start 0", expected)
+}
+
+test "a turn that's long enough to drop a nap ends the turns" with scenarios {
+  lines = in_march([
+    (3, "awake 06:30, slept 09:30-10:30, slept 13:30-15:00, slept 19:30-06:30"),
+    (7, "awake 06:30, slept 09:30-10:30, slept 19:30-06:30"),
+    (8, "awake 06:30, slept 13:30-15:00, slept 19:30-06:30"),
+  ])
+  expected = """
+    Nap A: usually 09:30-10:30. Last seen 11 Mar 2026, but the notes don't show that it was dropped.
+    Nap B: usually 13:30-15:00. Dropped: last seen 4 Mar 2026, confirmed 11 Mar 2026.
+    Nap C: usually 13:30-15:00. Still taken.
+    Bedtime: usually 19:30.
+    Each day starts at 00:00.
+
+    day         asleep  unknown
+    2026-03-02    7h00     6h30
+    2026-03-03   13h30     0h00
+    2026-03-04   13h30     0h00
+    2026-03-05   12h00     0h00
+    2026-03-06   12h00     0h00
+    2026-03-07   12h00     0h00
+    2026-03-08   12h00     0h00
+    2026-03-09   12h00     0h00
+    2026-03-10   12h00     0h00
+    2026-03-11   12h00     0h00
+    2026-03-12   12h30     0h00
+    2026-03-13   12h30     0h00
+    2026-03-14   12h30     0h00
+    2026-03-15   12h30     0h00
+    2026-03-16   12h30     0h00
+    2026-03-17   12h30     0h00
+    2026-03-18   12h30     0h00
+    2026-03-19   12h30     0h00
+    2026-03-20    6h30    17h30
+
+    """
+  expect_output([("mum", lines)], "--text --start 0", expected)
+}
+
+test "a nap is dropped though nobody watched the other on its last five days" with scenarios {
+  lines = in_march([
+    (5, "awake 06:30, slept 09:30-10:30, slept 13:30-15:00, slept 19:30-06:30"),
+    (5, "awake 06:30, slept 09:30-10:30, until 12:00"),
+    (3, "awake 06:30, slept 13:30-15:00, slept 19:30-06:30"),
+  ])
+  expected = """
+    Nap A: usually 09:30-10:30. Dropped: last seen 11 Mar 2026, confirmed 14 Mar 2026.
+    Nap B: usually 13:30-15:00. Still taken.
+    Bedtime: usually 19:30.
+    Each day starts at 00:00.
+
+    day         asleep  unknown
+    2026-03-02    7h00     6h30
+    2026-03-03   13h30     0h00
+    2026-03-04   13h30     0h00
+    2026-03-05   13h30     0h00
+    2026-03-06   13h30     0h00
+    2026-03-07    7h30    12h00
+    2026-03-08    1h00    18h30
+    2026-03-09    1h00    18h30
+    2026-03-10    1h00    18h30
+    2026-03-11    1h00    18h30
+    2026-03-12    6h00     6h30
+    2026-03-13   12h30     0h00
+    2026-03-14   12h30     0h00
+    2026-03-15    6h30    17h30
+
+    """
+  expect_output([("mum", lines)], "--text --start 0 --drop-after 3", expected)
+}

@@ -73,3 +73,25 @@ test "a falling asleep from 07:00 to 17:59 is joined to a waking within four hou
   ]
   expect_output([("mum", from_mum), ("dad", from_dad)], "--text --start 0", expected, warnings)
 }
+
+test "reports of one sleep count once, even if a file is given twice" with scenarios {
+  from_mum = """
+    2026-03-02 slept 13:00-14:00
+    2026-03-02 slept 19:30-06:30
+    """
+  from_dad = """
+    2026-03-02 slept 13:10-14:05
+    2026-03-03 woke 2am, asleep 2:20am, woke 6:30am
+    """
+  from_daycare = "2026-03-02 slept 1pm-2pm"
+  expected = """
+    Bedtime: usually 19:30.
+    Each day starts at 07:00.
+
+    day         asleep  unknown
+    2026-03-02   11h30    12h30
+
+    """
+  files = [("mum", from_mum), ("dad", from_dad), ("daycare", from_daycare), ("mum", from_mum)]
+  expect_output(files, "--text", expected)
+}

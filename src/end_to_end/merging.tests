@@ -262,3 +262,46 @@ test "a nap doesn't merge across one that was seen on just one of its last five 
     """
   expect_output([("gran", lines)], "--text", expected)
 }
+
+test "of two close naps, the one that had fewer of seven days merges into the other"
+    with scenarios {
+  lines = in_march([
+    (7, "awake 06:30, slept 09:30-10:30, slept 13:30-15:00, slept 19:30-06:30"),
+    (5, "awake 06:30, slept 11:00-12:30, slept 19:30-06:30"),
+    (2, "awake 06:30, slept 12:30-14:00, slept 19:30-06:30"),
+    (5, "awake 06:30, slept 11:00-12:30, slept 19:30-06:30"),
+    (2, "awake 06:30, slept 12:30-14:00, slept 19:30-06:30"),
+  ])
+  expected = """
+    Nap A: moved from 09:30-10:30 to 11:00-12:30. Still taken.
+    Nap B: usually 13:30-15:00. Dropped, merging into Nap A: last seen 15 Mar 2026, confirmed 22 Mar 2026.
+    Bedtime: usually 19:30.
+    Each day starts at 00:00.
+
+    day         asleep  unknown
+    2026-03-02    7h00     6h30
+    2026-03-03   13h30     0h00
+    2026-03-04   13h30     0h00
+    2026-03-05   13h30     0h00
+    2026-03-06   13h30     0h00
+    2026-03-07   13h30     0h00
+    2026-03-08   13h30     0h00
+    2026-03-09   12h30     0h00
+    2026-03-10   12h30     0h00
+    2026-03-11   12h30     0h00
+    2026-03-12   12h30     0h00
+    2026-03-13   12h30     0h00
+    2026-03-14   12h30     0h00
+    2026-03-15   12h30     0h00
+    2026-03-16   12h30     0h00
+    2026-03-17   12h30     0h00
+    2026-03-18   12h30     0h00
+    2026-03-19   12h30     0h00
+    2026-03-20   12h30     0h00
+    2026-03-21   12h30     0h00
+    2026-03-22   12h30     0h00
+    2026-03-23    6h30    17h30
+
+    """
+  expect_output([("mum", lines)], "--text --start 0", expected)
+}

@@ -87,3 +87,23 @@ test "malformed hours, ranges and 'no naps' are all pointed out" with scenarios 
     "sleepchart: 6 lines can't be read",
   ])
 }
+
+test "mistakes in times, order and years are all pointed out, on any kind of line" with scenarios {
+  lines = """
+    2026-03-02 woke 6:40
+    2026-03-02 asleep 13:30, woke 13:10
+    2026-03-02 until 13:30
+    hours mon 10:00-10pm
+    hours tue 10:01-10pm
+    2026-03-03 awake 10:01, until 10pm
+    9999-12-31 note fever
+    """
+  expect_bad_notes([("mum", lines)], "--text", [
+    "mum:1: 6:40 could be morning or evening: write 06:40 or 6:40pm",
+    "mum:2: 13:10 isn't later than the time before it",
+    "mum:3: 'until' has to follow asleep, woke or awake",
+    "mum:4: 10:00 could be morning or evening: add am or pm",
+    "mum:7: the year has to be from 0001 to 9998",
+    "sleepchart: 5 lines can't be read",
+  ])
+}

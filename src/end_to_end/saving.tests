@@ -171,3 +171,14 @@ test "two runs can save the same chart at once" with scenarios {
 test "whatever fails, the saved chart is the old one or the new one" with scenarios {
   with_notes(() => check_all_or_nothing("daycare -o chart"))
 }
+
+test "a text with a remark that the notes no longer have is left as it was" with scenarios {
+  with_notes(() => {
+    saved = "{table_from_five}\n2026-03-02    1h30    22h30  fever; teething\n"
+    write_file("mum", "2026-03-02 slept 12:30-14:00\n2026-03-02 note fever\n")
+    write_file("chart", saved)
+    result = run_command("mum --text -o chart")
+    expect (result.exit_code, result.stdout) == (2, "") and result.stderr.contains("teething")
+    expect read_file("chart") == saved
+  })
+}
