@@ -1,11 +1,13 @@
-import ./chart
 import ./clock
 import ./helpers {
-  Break, NapMinute, Plan, Reach, afternoon, between_nights, charted, diary, joined, late, midday,
-  morning, nap_like, watched_day, watched_days,
+  Break, NapMinute, Plan, Reach, afternoon, between_nights, charted, diary, late, midday, morning,
+  nap_like, watched_day, watched_days,
 }
 
-fn fates(lines: [Text]) -> List<Fate> { charted(diary(lines)).stories.map(story => story.fate) }
+fn fates(lines: [Text], drop_after: Several = 7) -> List<Fate> {
+  charted(diary(lines), drop_after: drop_after).stories.map(story => story.fate)
+}
+
 fn two_naps() -> List<Text> { watched_days(10, [morning, afternoon]) }
 
 test "a nap fades, and is dropped on the seventh day without it" {
@@ -171,11 +173,6 @@ test "a nap that's only taken at weekends isn't dropped" {
   expect fates(two_naps() + one_week + one_week) == [:fading(5, 7), :continuing]
 }
 
-fn fates_with(drop_after: Several, lines: [Text]) -> List<Fate> {
-  made = chart.make(joined(diary(lines)), 7, drop_after) else panic("there are notes")
-  made.stories.map(story => story.fate)
-}
-
 // These are too far apart for one to be taken for another, even after a Shift.
 const distant_naps: List<(Int, Int)> = [(470, 45), (750, 60), (1050, 45)]
 type NapIndex = Int where 0 <= it < 3
@@ -201,7 +198,7 @@ test "a nap that's given up is dropped on time, whatever turns the naps took bef
 
   gone = skipped
   left = (naps[..gone] + naps[gone + 1..]).map(((start, length)) => (start + shift, length))
-  told = fates_with(needed, lines + watched_days(needed, left))
+  told = fates(lines + watched_days(needed, left), needed)
   expect told.size == naps.size
   for index, fate in told {
     expect (fate is :dropped(_, _)) == (index == gone)
@@ -225,7 +222,7 @@ fn one_nap_a_day(moves: Moves) -> List<Text> {
 }
 
 test "a child's only nap is never dropped, however it moves" (moves: Moves, needed: Several) {
-  told = fates_with(needed, watched_days(3, [morning]) + one_nap_a_day(moves))
+  told = fates(watched_days(3, [morning]) + one_nap_a_day(moves), needed)
   expect told.all(fate => fate is not :dropped(_, _))
 }
 

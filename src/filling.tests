@@ -1,6 +1,6 @@
 import random
 import ./chart
-import ./helpers { Childhood, Phase, notes_in, notes_of, on_day_zero }
+import ./helpers { Childhood, Phase, chart_of, notes_in, notes_of, on_day_zero }
 import ./summary
 import ./timeline { State, Timeline }
 
@@ -274,8 +274,7 @@ test "filled minutes give the same findings and totals as minutes that are noted
   by_hours = join(notes_in([text]))
   awake = by_hours.to_fill.map(span => Report { span, is_asleep: false })
   by_hand = Joined { ..by_hours, reports: by_hours.reports + awake, to_fill: [] }
-  charts =
-    [by_hours, by_hand].map(joined => chart.make(joined, none, 3) else panic("there are notes"))
+  charts = [by_hours, by_hand].map(joined => chart_of(joined, start: none, drop_after: 3))
   expect charts[0].stories == charts[1].stories
   expect summary.text(charts[0]) == summary.text(charts[1])
 }

@@ -1,9 +1,11 @@
 import ./chart { Chart }
-import ./clock { Span }
+import ./clock { Hour, Span }
 import ./days { Day }
+import ./dropping { Several }
 import ./filling
 import ./joining { Joined }
 import ./notes { Notes }
+import ./remarks { Remark }
 import ./timeline { Timeline }
 
 pub fn notes_in(files: [Str]) -> Notes {
@@ -17,8 +19,18 @@ pub fn joined(text: Str) -> Joined { filling.join(notes_in([text])) }
 
 pub fn merged(text: Str) -> Timeline { joined(text).merged() }
 
-pub fn charted(text: Str) -> Chart {
-  chart.make(joined(text), 7, 7) else panic("nothing to chart")
+pub fn chart_of(
+  notes: Joined,
+  start: Hour? = 7,
+  drop_after: Several = 7,
+  remarks: [Remark] = [],
+) -> Chart {
+  chart.make(notes, start, drop_after, remarks) else panic("nothing to chart")
+}
+
+pub fn charted(text: Str, start: Hour? = 7, drop_after: Several = 7) -> Chart {
+  written = notes_in([text])
+  chart_of(filling.join(written), start, drop_after, written.remarks())
 }
 
 pub fn days_in(text: Str) -> List<Day> { charted(text).days }

@@ -1,5 +1,5 @@
 import ./clock { Hour }
-import ./helpers { Plan, afternoon, charted, diary, joined, midday, morning, watched_days }
+import ./helpers { Plan, afternoon, charted, diary, midday, morning, watched_days }
 
 fn drawn(made: Chart) -> Text { draw(made, Layout(made.rows, 0)).into_text() }
 
@@ -39,8 +39,8 @@ test "bedtime's line is broken where nights weren't recorded" {
 test "the hour at which rows start changes no finding" (plans: List<Plan>, start: Hour) {
   text =
     diary(watched_days(3, [morning, afternoon]) + plans.first_items(20).map(plan => plan.line()))
-  made = chart.make(joined(text), start, 3) else panic("there are notes")
-  expect made.stories == chart.make(joined(text), none, 3)?.stories
+  made = charted(text, start, drop_after: 3)
+  expect made.stories == charted(text, start: none, drop_after: 3).stories
   expect drawn(made).contains(nap_b)
 }
 

@@ -5,8 +5,8 @@ import ./clock { Hour, Span }
 import ./dropping
 import ./fates
 import ./helpers {
-  Childhood, PhaseLength, watched_day, afternoon, charted, diary, joined, merged, morning, notes_of,
-  notes_in, on_day_zero, watched_days,
+  Childhood, PhaseLength, watched_day, afternoon, chart_of, charted, diary, joined, merged, morning,
+  notes_of, on_day_zero, watched_days,
 }
 import ./viewer { Finding, Picture }
 
@@ -277,7 +277,7 @@ fn letters_across_a_change(notes: Str, made: Chart, picture: Picture, findings: 
 }
 
 fn expect_true_picture(notes: Str, start: Hour, drop_after: dropping.Several) {
-  made = chart.make(joined(notes), start, drop_after) else panic("there are notes")
+  made = charted(notes, start, drop_after)
   picture = Picture(svg(made, ""))
   expect picture.rows.all(row => row.start.floor_mod(1440) == start * 60)
   expect_true_colors(notes, made, picture)
@@ -326,8 +326,8 @@ test "the order of the lines, and lines that are given twice, don't change the p
   var rng = random.new(seed)
   lines.append(notes.lines().filter(_ => rng.below(3) == 0))
   rng.shuffle(edit lines)
-  shuffled = chart.make(joined(lines.join("\n")), none, 3) else panic("there are notes")
-  in_order = chart.make(joined(notes), none, 3) else panic("there are notes")
+  shuffled = charted(lines.join("\n"), start: none, drop_after: 3)
+  in_order = charted(notes, start: none, drop_after: 3)
   expect svg(shuffled, "") == svg(in_order, "")
 }
 
@@ -371,7 +371,7 @@ fn days_of(story: fates.Story) -> Set<Int> {
 test "naps that share a day never share a color, unless that day or an earlier has over eight" (
   spells: Infancy,
 ) {
-  made = chart.make(joined(notes_of_baby(spells)), 7, 3) else panic("there are notes")
+  made = charted(notes_of_baby(spells), drop_after: 3)
   (periods, drawn_in) = (made.stories.map(story => days_of(story)), colors_in(made))
   for day in made.days {
     var current = List<Text>()
@@ -386,8 +386,7 @@ test "naps that share a day never share a color, unless that day or an earlier h
 
 test "a nap keeps its color to itself while any number of others come and go" {
   comes_and_goes = watched_days(3, [morning, afternoon]) + watched_days(3, [afternoon])
-  made = chart.make(joined(diary(List.filled(30, comes_and_goes).flat_map(days => days))), 7, 3)
-    else panic("there are notes")
+  made = charted(diary(List.filled(30, comes_and_goes).flat_map(days => days)), drop_after: 3)
   drawn_in = colors_in(made)
   expect drawn_in.size == 31 and drawn_in.count(color => color == drawn_in[1]) == 1
 }
@@ -416,7 +415,7 @@ test "each nap's color is easy to tell from every other in the picture" {
 }
 
 fn letters_in(notes: Str, start: Hour) -> (Int, Picture) {
-  made = chart.make(joined(notes), start, 3) else panic("there are notes")
+  made = charted(notes, start, drop_after: 3)
   picture = Picture(svg(made, ""))
   (letters_across_a_change(notes, made, picture, picture.findings(summary.text(made))), picture)
 }
@@ -458,22 +457,18 @@ test "letters after Z have room for their numbers" {
 test "usual hours have a plain shade near awake's, which the legend has only if it's used" {
   var notes = joined(on_day_zero(["awake 08:00, until 12:00"]))
   notes.to_fill.push(Span { start: 480, end: 720 })
-  expect not svg(chart.make(notes, 7, 7) else panic("there are notes"), "").contains("usual hours")
+  expect not svg(chart_of(notes), "").contains("usual hours")
 
   notes.to_fill.push(Span { start: 720, end: 721 })
-  picture = Picture(svg(chart.make(notes, 7, 7) else panic("there are notes"), ""))
+  picture = Picture(svg(chart_of(notes), ""))
   shade = picture.key("awake: usual hours")
   expect minutes_in(picture, "fill", shade) == [720]
   expect 0.04 <= difference(shade, picture.key("awake")) < 0.08
 }
 
-fn with_remarks(notes: Str, start: Hour) -> Chart {
-  chart.make(joined(notes), start, 3, notes_in([notes]).remarks()) else panic("there are notes")
-}
-
 // A nap's note takes under 6 pixels a character, and these remarks take under 7.
 fn expect_true_remarks(plain: Str, written: Str, start: Hour) {
-  made = with_remarks("{plain}{written}", start)
+  made = charted("{plain}{written}", start, drop_after: 3)
   picture = Picture(svg(made, ""))
   drawn = picture.elements.filter(element => element.is_remark())
   listed = summary.text(made).lines().last_items(picture.rows.size)
@@ -500,7 +495,7 @@ fn expect_true_remarks(plain: Str, written: Str, start: Hour) {
   }
 
   // Nothing else changes but the first line, which has the width.
-  without = Picture(svg(with_remarks(plain, start), ""))
+  without = Picture(svg(charted(plain, start, drop_after: 3), ""))
   expect picture.elements[1..].filter(element => not element.is_remark()) == without.elements[1..]
   if drawn.is_empty() { expect picture.elements[0] == without.elements[0] }
 }
@@ -520,7 +515,7 @@ test "the picture has the text's remarks on their rows, clear of the rest of the
 test "remarks are clear of a merge's note, and of notes that are stacked" {
   after = each<List<(Int, Int)>>([(735, 135)], [])
   plain = diary(watched_days(5, [morning, afternoon]) + watched_days(5, after))
-  expect summary.text(with_remarks(plain, 7)).contains("Dropped")
+  expect summary.text(charted(plain, drop_after: 3)).contains("Dropped")
   expect_true_remarks(plain, diary(List.filled(10, "note 12:30")), 7)
 }
 
@@ -531,7 +526,7 @@ test "a remark is clear of stacked notes that reach past a silence, and so lie b
 }
 
 test "a remark can't add markup" {
-  image = svg(with_remarks(on_day_zero(["slept 1pm-2pm", "note <b>  & é"]), 7), "")
+  image = svg(charted(on_day_zero(["slept 1pm-2pm", "note <b>  & é"])), "")
   expect image.contains(">&lt;b&gt;  &amp; é</text>")
 }
 
@@ -539,8 +534,7 @@ test "the page grows for wide letters" {
   // These are about their widths at size 10, in a wide font.
   (letter, width) =
     each(("W", 9.9), ("@", 10.2), ("m", 9.7), ("Щ", 10.9), ("熱", 10.0), ("😴", 16.0))
-  picture =
-    Picture(svg(with_remarks(on_day_zero(["slept 1pm-2pm", "note {letter.repeat(40)}"]), 7), ""))
+  picture = Picture(svg(charted(on_day_zero(["slept 1pm-2pm", "note {letter.repeat(40)}"])), ""))
   remark = picture.elements.first_where(element => element.is_remark()) else panic("it's drawn")
   expect remark.number("x") + 40.0 * width <= picture.elements[0].number("width")
 }
