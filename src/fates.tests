@@ -73,6 +73,27 @@ test "a nap is dropped though its last days showed only part of the day" {
   expect fates(lines) == [:dropped(21, none), :continuing]
 }
 
+// A line for a day with three naps, of which only some parts were written about.
+fn parts_of_a_day(is_kept: [Bool; 3]) -> Text {
+  parts = [
+    "awake 06:00, asleep 09:30, woke 10:30, until 11:59",
+    "awake 12:00, asleep 14:00, woke 15:30, until 16:14",
+    "awake 16:15, asleep 17:00, woke 17:30, until 21:00",
+  ]
+  var written = List<Text>()
+  for index, part in parts {
+    if is_kept[index] { written.push(part) }
+  }
+
+  written.join(", ")
+}
+
+test "losing some of the notes never drops a nap that's taken every day" (kept: List<[Bool; 3]>) {
+  lines = kept.flat_map(parts => List.filled(4, parts_of_a_day(parts)))
+  told = fates(watched_days(3, [morning, afternoon, late]) + lines)
+  expect told.all(fate => fate is :continuing | :out_of_sight)
+}
+
 type PatchyDays = List<[Bool; 3]> where it.size <= 12
 
 test "a nap that has gone is dropped on the seventh day, whatever notes were lost before" (
@@ -226,12 +247,12 @@ test "a child's only nap is never dropped, however it moves" (moves: Moves, need
   expect told.all(fate => fate is not :dropped(_, _))
 }
 
-test "nor is the nap that's left once another was dropped" (moves: Moves) {
+test "the nap that's left once another was dropped isn't dropped for moving" (moves: Moves) {
   told = fates(two_naps() + watched_days(7, [morning]) + one_nap_a_day(moves))
   expect told.count(fate => fate is :dropped(_, _)) == 1
 }
 
-test "nor is one that moves to the time of an old doze, or away from a nap that's going" {
+test "a nap isn't dropped for moving to the time of an old doze, or away from one that's going" {
   with_doze = watched_days(5, [morning]) + watched_days(1, [morning, afternoon])
   expect fates(with_doze + watched_days(5, [morning]) + watched_days(9, [afternoon]))
     == [:out_of_sight, :continuing]
@@ -311,28 +332,6 @@ test "two close naps aren't taken for one just because they're noted on differen
   }
 }
 
-// A line for a day with three naps, of which only some parts were written about.
-fn parts_of_a_day(is_kept: [Bool; 3]) -> Text {
-  parts = [
-    "awake 06:00, asleep 09:30, woke 10:30, until 11:59",
-    "awake 12:00, asleep 14:00, woke 15:30, until 16:14",
-    "awake 16:15, asleep 17:00, woke 17:30, until 21:00",
-  ]
-  var written = List<Text>()
-  for index, part in parts {
-    if is_kept[index] { written.push(part) }
-  }
-
-  written.join(", ")
-}
-
-test "losing some of the notes never drops a nap that's taken every day" (plans: List<Plan>) {
-  // Here a plan's naps say which parts of the day anybody wrote about.
-  lines = plans.flat_map(plan => List.filled(4, parts_of_a_day(plan.naps)))
-  told = fates(watched_days(3, [morning, afternoon, late]) + lines)
-  expect told.all(fate => fate is :continuing | :out_of_sight)
-}
-
 test "a dropped nap had seven noted days without it, after its last sighting" (plans: List<Plan>) {
   lines = watched_days(3, [morning, afternoon, late])
     + plans.flat_map(plan => List.filled(3, plan.line()))
@@ -407,7 +406,7 @@ type UnderAnHour = Int where 0 <= it < 60
 type EdgeHour = awake | night | doze(start: UnderAnHour, extra_length: UnderAnHour)
 type EdgeHours = List<EdgeHour> where it.size <= 30
 
-test "every other watched day counts, so a nap that has gone is dropped" (
+test "each watched day with no possible nap counts, so a nap that has gone is dropped" (
   is_morning: Bool,
   later: EdgeHours,
 ) {

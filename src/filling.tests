@@ -26,7 +26,7 @@ test "hours count only with both ends of a sleep inside them, on one of their fi
   expect filled([daycare([]), on_day_zero(["slept 12:00-13:00"])]) == ""
 }
 
-test "the sleep has to be within 07:00-19:00, though the hours needn't" {
+test "a sleep makes hours count only within 07:00-19:00, though the hours may go beyond" {
   expect filled([all_day(["slept 07:00-19:00"])]) == "06:00-07:00 19:00-22:00"
   expect filled([all_day(["slept 06:59-08:00", "slept 18:00-19:01"])]) == ""
 }

@@ -157,7 +157,7 @@ fn complaint(written: Str) -> Text {
   ""
 }
 
-test "the rule's edges are 10:00, 12:59 and 12 hours" {
+test "a bare time is doubted just from 10:00 to 12:59, and from 12 hours away" {
   for line in ["awake 9pm, awake 10:00", "awake 9pm, awake 12:59", "awake 10:30, awake 10:30 PM"] {
     expect complaint("2026-03-02 {line}").ends_with("add am or pm")
   }
