@@ -16,7 +16,7 @@ test "the nap's usual time, and an hour each side, has to be watched" {
   expect not counts(["awake 06:00, until 11:19", "awake 11:30, until 19:00"])
 }
 
-test "most of the daytime has to be known" {
+test "a day counts against a nap only if most of its daytime is known" {
   expect counts(["awake 08:00, until 16:00"])
   expect not counts(["awake 08:00, until 15:59"])
 }

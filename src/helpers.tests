@@ -2,6 +2,7 @@ import ./chart { Chart }
 import ./clock { Hour, Span }
 import ./days { Day }
 import ./dropping { Several }
+import ./fates { Fate }
 import ./filling
 import ./joining { Joined }
 import ./notes { Notes }
@@ -34,6 +35,10 @@ pub fn charted(text: Str, start: Hour? = 7, drop_after: Several = 7) -> Chart {
 }
 
 pub fn days_in(text: Str) -> List<Day> { charted(text).days }
+
+pub fn fates_in(lines: [Text], drop_after: Several = 7) -> List<Fate> {
+  charted(diary(lines), drop_after: drop_after).stories.map(story => story.fate)
+}
 
 // Notes in which every line is about the first day of 1970, which is day 0.
 pub fn on_day_zero(lines: [Str]) -> Text { lines.map(line => "1970-01-01 {line}\n").join("") }
@@ -80,6 +85,8 @@ pub const midday = (12 * 60, 130)
 pub const afternoon = (14 * 60, 90)
 pub const late = (17 * 60, 30)
 
+pub fn two_naps() -> List<Text> { watched_days(10, [morning, afternoon]) }
+
 // A generated day: whether it has notes, which naps it has, and how late they all are.
 pub data Plan { is_noted: Bool, naps: [Bool; 3], delay: u8 }
 
@@ -92,6 +99,9 @@ pub fn Plan.line(self) -> Text {
 
   watched_day(taken)
 }
+
+// How many days in a row are alike.
+pub type Stay = Int where 1 <= it <= 9
 
 // How long the child is awake between two sleeps. It's always long enough to keep them apart.
 pub type Break = Int where 16 <= it <= 90
