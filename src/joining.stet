@@ -6,6 +6,7 @@ part meaning, promises, joining_lemmas
 
 import ./clock { Span, hour }
 import ./notes { Entry, Line, Word, are_in_time_order, is_by_time }
+import ./place { Place }
 import ./stretches { is_covered }
 import ./timeline { Report, State, Timeline, is_reported }
 
@@ -20,7 +21,7 @@ const nap_starts = Span { start: 7 * hour, end: 18 * hour }
 const longest_joined_nap = 4 * hour
 
 // A falling asleep with no waking, or a waking with no falling asleep.
-pub data LooseEnd { file: Text, line_number: Int, entry: Entry }
+pub data LooseEnd { place: Place, entry: Entry }
 
 // `events` says when anybody saw the child wake, fall asleep or be awake, in order.
 pub data Joined {
@@ -97,7 +98,7 @@ fn Joined.add_line(edit self, line: Line, events: [Entry]) {
     if sleep_at(entry, events) is some(span) {
       @reports.push(Report { span, is_asleep: true })
     } else {
-      @loose_ends.push(LooseEnd { file: line.file, line_number: line.number, entry })
+      @loose_ends.push(LooseEnd { place: line.place, entry })
     }
   }
 }

@@ -67,7 +67,7 @@ test "a forgotten event doesn't invent sleep or waking" {
 
 test "an end is loose unless some note ties up the same event" {
   loose = joined(on_day_zero(["woke 06:30", "asleep 13:00, woke 14:00", "asleep 19:00"])).loose_ends
-  expect loose.map(end => end.line_number) == [1, 3]
+  expect loose.map(end => end.place.line_number) == [1, 3]
   expect joined(on_day_zero(["asleep 13:00", "awake 13:55", "woke 14:00"])).loose_ends == []
 }
 
@@ -83,7 +83,7 @@ fn Jotting.line(self) -> Line {
     entries.push(Entry { word, at })
   }
 
-  Line { file: "notes", number: 1, entries }
+  Line { place: Place { file: "notes", line_number: 1 }, entries }
 }
 
 test "the order of lines, and lines that are given twice, make no difference" (

@@ -55,12 +55,12 @@ fn read_notes(options: Options) -> Notes {
 fn warn(end: LooseEnd) {
   missing = if end.entry.word == :asleep { "the waking after" } else { "the falling asleep before" }
   event = "'{end.entry.word.name} {clock.time_text(end.entry.at)}'"
-  io.print_error("{end.file}:{end.line_number}: warning: nobody noted {missing} {event}")
+  io.print_error("{end.place.text()}: warning: nobody noted {missing} {event}")
 }
 
 fn warn_of_no_row(remark: Remark) {
   problem = "the chart has no row for {clock.date(remark.day)}, so this remark is left out"
-  io.print_error("{remark.file}:{remark.line_number}: warning: {problem}")
+  io.print_error("{remark.place.text()}: warning: {problem}")
 }
 
 // These are added to and never replaced, even when the shell has sent them to a file.
@@ -97,7 +97,7 @@ fn write(out: Path?, output: Str, all_remarks: [Remark]) {
 fn run(options: Options) {
   written = read_notes(options) catch io.Error(e) { fail Failure.unusable_file("{e}") }
   for bad in written.bad_lines {
-    io.print_error("{bad.file}:{bad.number}: {bad.mistake.message()}")
+    io.print_error("{bad.place.text()}: {bad.mistake.message()}")
   }
 
   if not written.bad_lines.is_empty() {

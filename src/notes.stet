@@ -11,6 +11,7 @@ import time
 import unicode
 import ./clock { Span, hour, minutes_per_day }
 import ./hours { Hours, Weekday, weekdays_between }
+import ./place { Place }
 import ./remarks { Remark }
 
 // A time that's earlier than the one before it is on the next day. But if that would put it this
@@ -31,7 +32,7 @@ pub type Word =
   | until   // the writer left, and nothing had changed
 
 pub data Entry { word: Word, at: Int }
-pub data Line { file: Text, number: Int, entries: List<Entry> }
+pub data Line { place: Place, entries: List<Entry> }
 
 // What one person wrote.
 pub data File {
@@ -100,7 +101,7 @@ fn shown(found: Str) -> Text {
   if found.is_empty() { "nothing" } else { "'{found}'" }
 }
 
-pub data BadLine { file: Text, number: Int, mistake: Mistake }
+pub data BadLine { place: Place, mistake: Mistake }
 
 pub type Notes { pub readonly files: List<File> = [], pub readonly bad_lines: List<BadLine> = [] }
   claim every file in @files { are_in_time_order(file.lines) }
@@ -155,40 +156,39 @@ pub fn Notes.read(edit self, file: Str, text: Str) {
       == old @bad_lines.size + lines_of(text).count(line => not line.is_empty())
 
   all_lines = lines_of(text)
-  var kept = File {}, bad = List<BadLine>(), no_naps = List<(Int, Int)>()
+  var kept = File {}, bad = List<BadLine>(), no_naps = List<(Place, Int)>()
   for index, written in all_lines {
     invariant line_count(kept) + bad.size + no_naps.size
       == all_lines[..index].count(line => not line.is_empty())
 
-    number = index + 1
     if written.is_empty() { continue }
+    place = Place { file, line_number: index + 1 }
     statement = parse_line(written) catch mistake {
-      bad.push(BadLine { file, number, mistake })
+      bad.push(BadLine { place, mistake })
       continue
     }
 
     match take statement {
-      :entries(entries) => kept.lines.push(Line { file, number, entries })
+      :entries(entries) => kept.lines.push(Line { place, entries })
       :hours(usual) => kept.hours.push(usual)
-      :no_naps(day) => no_naps.push((number, day))
-      :remark(day, words) =>
-        kept.remarks.push(Remark { file, line_number: number, day, text: words })
+      :no_naps(day) => no_naps.push((place, day))
+      :remark(day, words) => kept.remarks.push(Remark { place, day, text: words })
     }
   }
 
   // These wait until the end, since the hours that they need may come later in the file.
-  for done, (number, day) in no_naps {
+  for done, (place, day) in no_naps {
     invariant line_count(kept) + bad.size + no_naps.size - done
       == all_lines.count(line => not line.is_empty())
 
     if hours.stretches_on(kept.hours, day).is_empty() {
-      bad.push(BadLine { file, number, mistake: :no_hours(day) })
+      bad.push(BadLine { place, mistake: :no_hours(day) })
     } else {
       kept.no_nap_days.push(day)
     }
   }
 
-  @bad_lines.append(bad.sorted_by(line => line.number))
+  @bad_lines.append(bad.sorted_by(line => line.place.line_number))
   @files.push(kept)
 }
 

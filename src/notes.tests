@@ -47,8 +47,8 @@ expect parse_line("9999-12-31 asleep 7pm, woke 7am") fails :out_of_calendar
 test "comments and blank lines are passed over, and every bad line is kept" {
   var notes = Notes()
   notes.read("dad", "\u{feff}# March\r\n\r\noops\n2026-03-02 woke 7am # teething\n2026-03-03")
-  expect notes.lines().map(line => line.number) == [4]
-  expect notes.bad_lines.map(line => line.number) == [3, 5]
+  expect notes.lines().map(line => line.place.line_number) == [4]
+  expect notes.bad_lines.map(line => line.place.line_number) == [3, 5]
 }
 
 test "a damaged line is read or refused, and never lost" (position: u8, typed: Char) {
@@ -65,7 +65,7 @@ test "a comment ends with its line, in a file whose lines end in CR" {
     "dad",
     "2026-03-02 asleep 1pm, woke 2pm # in the car\r2026-03-03 asleep 1pm, woke 2pm\r",
   )
-  expect notes.lines().map(line => line.number) == [1, 2]
+  expect notes.lines().map(line => line.place.line_number) == [1, 2]
 }
 
 table Ending          | characters: Str {
@@ -99,8 +99,10 @@ test "every line is kept or pointed out by its number, however it ends" (
 
   var notes = Notes()
   notes.read("dad", text)
-  expect (notes.lines().map(line => line.number), notes.bad_lines.map(line => line.number))
-    == (good, bad)
+  expect (
+    notes.lines().map(line => line.place.line_number),
+    notes.bad_lines.map(line => line.place.line_number),
+  ) == (good, bad)
 }
 
 type Minute = Int where 0 <= it < 1440
@@ -262,7 +264,7 @@ test "'no naps' needs hours on its date, anywhere in its own file" {
   var notes = Notes()
   notes.read("mum", "hours mon-sun 8am-4pm")
   notes.read("dad", "2026-03-02 no naps\n2026-03-03 no naps\noops\nhours mon 8am-4pm")
-  expect notes.bad_lines.map(line => line.number) == [2, 3]
+  expect notes.bad_lines.map(line => line.place.line_number) == [2, 3]
   expect notes.files[1].no_nap_days.map(day => "{clock.date(day)}") == ["2026-03-02"]
 }
 
@@ -295,5 +297,6 @@ expect parse_line("9999-12-31 note fever") fails :out_of_calendar
 test "a remark ends at a comment, and knows its file and line" {
   var notes = Notes()
   notes.read("dad", "\n1970-01-03 note fever # 39, and rising")
-  expect notes.remarks() == [Remark { file: "dad", line_number: 2, day: 2, text: "fever" }]
+  expect notes.remarks()
+    == [Remark { place: Place { file: "dad", line_number: 2 }, day: 2, text: "fever" }]
 }

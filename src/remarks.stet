@@ -1,9 +1,10 @@
 // A few words about a day, such as "fever". They stand beside its row, and affect nothing else.
+import ./place { Place }
 import ./rows { Row }
 
 pub const separator = "; "
 
-pub data Remark { file: Text, line_number: Int, day: Int, text: Text }
+pub data Remark { place: Place, day: Int, text: Text }
 
 // Each row has all the remarks of the day that it's named for, and no others.
 pub spec fn are_on_their_rows(all: [Remark], day_rows: [Row], shown: [List<Text>]) -> Bool {
