@@ -2,9 +2,10 @@
 part filling_promises
 
 import ./clock { Span }
+import ./entries { Entry, Line, Word, is_by_time }
 import ./hours { Hours }
 import ./joining { Joined, longest_joined_sleep }
-import ./notes { Entry, File, Line, Notes, Word, is_by_time }
+import ./notes { File, Notes }
 import ./sleeps
 import ./stretches { is_covered }
 import ./timeline { Report, State, is_reported }

@@ -5,7 +5,7 @@
 part meaning, promises, joining_lemmas
 
 import ./clock { Span, hour }
-import ./notes { Entry, Line, Word, are_in_time_order, is_by_time }
+import ./entries { Entry, Line, Word, are_in_time_order, is_by_time }
 import ./place { Place }
 import ./stretches { is_covered }
 import ./timeline { Report, State, Timeline, is_reported }

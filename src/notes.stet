@@ -10,8 +10,10 @@
 import time
 import unicode
 import ./clock { Span, hour, minutes_per_day }
+import ./entries { Entry, Line, Word, are_in_time_order, is_rising }
 import ./hours { Hours, Weekday, weekdays_between }
 import ./place { Place }
+import ./reading/mistakes { Mistake, longest_remark }
 import ./remarks { Remark }
 
 // A time that's earlier than the one before it is on the next day. But if that would put it this
@@ -21,18 +23,6 @@ const implausible_step = 18 * hour
 // On a line that uses am or pm, a time that could have lost its own is doubted if it's this far
 // from the entry before or after it.
 const doubtful_step = 12 * hour
-
-// In characters as a reader sees them, so that every language has the same room.
-const longest_remark = 40
-
-pub type Word =
-  | asleep  // fell asleep
-  | woke    // woke up
-  | awake   // was awake, though the writer didn't see the waking
-  | until   // the writer left, and nothing had changed
-
-pub data Entry { word: Word, at: Int }
-pub data Line { place: Place, entries: List<Entry> }
 
 // What one person wrote.
 pub data File {
@@ -47,59 +37,6 @@ type Statement =
   | hours(Hours)
   | no_naps(day: Int)
   | remark(day: Int, text: Text)
-
-pub type Mistake =
-  | bad_date(Text)
-  | no_entries
-  | bad_word(Text)
-  | no_time(Text)
-  | bad_time(Text)
-  | bad_range(Text)
-  | ambiguous_time(Text)
-  | needs_am_or_pm(Text)
-  | out_of_order(Text)
-  | out_of_order_or_needs_am_or_pm(Text, doubted: Text)
-  | nothing_before_until
-  | out_of_calendar
-  | bad_days(Text)
-  | backward_hours(Text)
-  | backward_dates
-  | bad_end_of_hours(Text)
-  | bad_no_naps
-  | no_hours(day: Int)
-  | bad_remark(length: Int)
-
-pub fn Mistake.message(self) -> Text {
-  match self {
-    :bad_date(text) => "expected a date such as 2026-03-02, but found {shown(text)}"
-    :no_entries => "the date has nothing after it"
-    :bad_word(text) => "expected slept, asleep, woke, awake or until, but found '{text}'"
-    :no_time(word) => "'{word}' needs a time after it"
-    :bad_time(text) => "expected a time such as 19:30 or 7:30pm, but found '{text}'"
-    :bad_range(text) => "expected a range of times such as 12:30-14:00, but found {shown(text)}"
-    :ambiguous_time(text) => "{text} could be morning or evening: write 0{text} or {text}pm"
-    :needs_am_or_pm(text) => "{text} could be morning or evening: add am or pm"
-    :out_of_order(text) => "{text} isn't later than the time before it"
-    :out_of_order_or_needs_am_or_pm(text, doubted) =>
-      "{text} isn't later than the time before it: mend the order, or add am or pm to {doubted}"
-    :nothing_before_until => "'until' has to follow asleep, woke or awake"
-    :out_of_calendar => "the year has to be from 0001 to 9998"
-    :bad_days(text) => "expected days such as mon or mon-fri, but found {shown(text)}"
-    :backward_hours(text) => "expected hours that end later on the same day, but found '{text}'"
-    :backward_dates => "expected the 'to' date to be on or after the 'from' date"
-    :bad_end_of_hours(text) =>
-      "expected only 'from DATE' and then 'to DATE' after the times, but found '{text}'"
-    :bad_no_naps => "expected 'no naps' straight after the date, and nothing else on the line"
-    :no_hours(day) =>
-      "'no naps' needs usual hours: expected an 'hours' line for {clock.date(day)} in this file"
-    :bad_remark(length) =>
-      "expected a remark of 1 to {longest_remark} characters after 'note', but found {length}"
-  }
-}
-
-fn shown(found: Str) -> Text {
-  if found.is_empty() { "nothing" } else { "'{found}'" }
-}
 
 pub data BadLine { place: Place, mistake: Mistake }
 
@@ -126,21 +63,6 @@ pub fn Notes.remarks(self) -> List<Remark> {
   }
 
   @files.flat_map(file => file.remarks)
-}
-
-pub spec fn are_in_time_order(lines: [Line]) -> Bool {
-  every line in lines { is_rising(line.entries) }
-}
-
-spec fn is_rising(entries: [Entry]) -> Bool {
-  every index in 1..entries.size { entries[index - 1].at < entries[index].at }
-}
-
-// Entries from several lines may tie.
-pub spec fn is_by_time(entries: [Entry]) -> Bool {
-  every later in 0..entries.size {
-    every earlier in 0..later { entries[earlier].at <= entries[later].at }
-  }
 }
 
 spec fn line_count(file: File) -> Int {
