@@ -14,15 +14,12 @@ import ./entries { Entry, Line, Word, are_in_time_order, is_rising }
 import ./hours { Hours, Weekday, weekdays_between }
 import ./place { Place }
 import ./reading/mistakes { Mistake, longest_remark }
+import ./reading/times { Doubt, parse_time }
 import ./remarks { Remark }
 
 // A time that's earlier than the one before it is on the next day. But if that would put it this
 // much later, the two are more likely out of order.
 const implausible_step = 18 * hour
-
-// On a line that uses am or pm, a time that could have lost its own is doubted if it's this far
-// from the entry before or after it.
-const doubtful_step = 12 * hour
 
 // What one person wrote.
 pub data File {
@@ -166,7 +163,7 @@ fn parse_entries(date: time.Date, words: [Str]) -> List<Entry> {
 
   spelled_out = without_slept(words)
   clock_texts = spelled_out.chunks(2).filter_map(pair => pair.get(1))
-  uses_am_or_pm = clock_texts.any(text => without_am_or_pm(text) is not none)
+  doubt = Doubt(clock_texts.map(text => text[..]))
   var entries = List<Entry>()
   for pair in spelled_out.chunks(2) {
     if pair[0] == "no" { fail Mistake.bad_no_naps }
@@ -178,13 +175,10 @@ fn parse_entries(date: time.Date, words: [Str]) -> List<Entry> {
     }
 
     at = if entries.last() is some(previous) {
-      both = [clock_texts[entries.size - 1], clock_text]
-      doubted = both.first_where(text => uses_am_or_pm and fits_both_clocks(text))
-      next = next_time(previous.at, time_of_day) else fail order_mistake(clock_text, doubted)
-      if doubted is some(text) and next - previous.at >= doubtful_step {
-        fail Mistake.needs_am_or_pm(text)
-      }
-
+      earlier = clock_texts[entries.size - 1]
+      next = next_time(previous.at, time_of_day)
+        else fail order_mistake(clock_text, doubt.suspect(earlier, clock_text))
+      doubt.check_step(earlier, clock_text, next - previous.at)
       next
     } else {
       clock.midnight(date.day_number()) + time_of_day
@@ -233,13 +227,7 @@ fn parse_times_of_hours(range: Str) -> Span {
   (start, end) = times_in(range)
   times = Span { start: parse_time(start), end: parse_time(end) }
   if times.length() <= 0 { fail Mistake.backward_hours(range) }
-  both = [start, end]
-  if times.length() >= doubtful_step
-      and both.any(text => without_am_or_pm(text) is not none)
-      and both.first_where(text => fits_both_clocks(text)) is some(doubted) {
-    fail Mistake.needs_am_or_pm(doubted)
-  }
-
+  Doubt([start, end]).check_step(start, end, times.length())
   times
 }
 
@@ -299,32 +287,4 @@ fn next_time(previous: Int, time_of_day: Int) -> Int? {
 fn order_mistake(clock_text: Str, doubted: Str?) -> Mistake {
   text = doubted else return :out_of_order(clock_text)
   :out_of_order_or_needs_am_or_pm(clock_text, text)
-}
-
-fn without_am_or_pm(text: Str) -> Str? { text.strip_suffix("am") else text.strip_suffix("pm") }
-
-// Whether a time is written the same on the 24-hour clock as on the 12-hour one without am or pm.
-fn fits_both_clocks(text: Str) -> Bool { hours_and_minutes(text) is some((10..=12, _)) }
-
-// Reads 19:30, 7:30pm or 7pm, as minutes since midnight.
-fn parse_time(text: Str) -> Int {
-  if without_am_or_pm(text) is some(digits) {
-    (hours, minutes) = hours_and_minutes(digits) else fail Mistake.bad_time(text)
-    if not (1 <= hours <= 12) { fail Mistake.bad_time(text) }
-    return (hours % 12 + if text.ends_with("pm") { 12 } else { 0 }) * hour + minutes
-  }
-
-  (hours, minutes) = hours_and_minutes(text) else fail Mistake.bad_time(text)
-  if hours > 23 or not text.has(':') { fail Mistake.bad_time(text) }
-  if hours > 0 and text.find(':') == 1 { fail Mistake.ambiguous_time(text) }
-  hours * hour + minutes
-}
-
-fn hours_and_minutes(text: Str) -> (Int, Int)? {
-  (before, after) = text.cut(':')
-  minute_digits = after else "00"
-  if before.size > 2 or minute_digits.size != 2 { return none }
-  minutes = try minute_digits.parse_digits(10)
-  if minutes >= hour { return none }
-  (try before.parse_digits(10), minutes)
 }
