@@ -14,6 +14,7 @@ import ./entries { Entry, Line, Word, are_in_time_order, is_rising }
 import ./hours { Hours, Weekday, weekdays_between }
 import ./place { Place }
 import ./reading/mistakes { Mistake, longest_remark }
+import ./reading/splitting { Words, lines_of }
 import ./reading/times { Doubt, parse_time }
 import ./remarks { Remark }
 
@@ -111,57 +112,33 @@ pub fn Notes.read(edit self, file: Str, text: Str) {
   @files.push(kept)
 }
 
-// Unicode's line breaks, other than LF.
-const line_breaks: List<Text> = ["\r\n", "\r", "\u{b}", "\u{c}", "\u{85}", "\u{2028}", "\u{2029}"]
-
-// A file's lines, without their comments or the space around them.
-fn lines_of(text: Str) -> List<Text> {
-  var plain: Text = text.trim_prefix("\u{feff}")
-  for line_break in line_breaks { plain = plain.replace(line_break, "\n") }
-  plain.lines().map(line => "{unicode.trim(line.cut('#').0)}")
-}
-
 fn parse_line(written: Str) -> Statement {
   claim if succeeds and result is :entries(entries) { is_rising(entries) }
 
-  plain = written.lower_ascii().replace(",", " ").replace(" am", "am").replace(" pm", "pm")
-  words = plain.words().list()
-  first = words.first() else fail Mistake.bad_date(written)
-  if first == "hours" { return :hours(parse_hours(words[1..])) }
+  var words = Words(written)
+  first = words.next() else fail Mistake.bad_date(written)
+  if first == "hours" { return :hours(parse_hours(edit words)) }
   date = time.Date.parse(first) else fail Mistake.bad_date(first)
-  if words.size == 1 { fail Mistake.no_entries }
-  if remark_in(written) is some(text) {
+  if words.is_empty() { fail Mistake.no_entries }
+  if words.typed_after("note") is some(text) {
     check_year(date)
     length = unicode.grapheme_count(text)
     if not (1 <= length <= longest_remark) { fail Mistake.bad_remark(length) }
     return :remark(date.day_number(), text)
   }
 
-  if words[1..] is ["no", "naps"] {
+  if words.are_just(["no", "naps"]) {
     check_year(date)
     return :no_naps(date.day_number())
   }
 
-  :entries(parse_entries(date, words[1..]))
+  :entries(parse_entries(date, edit words))
 }
 
-// The rest of a line whose second word is `note`, as it was typed.
-fn remark_in(written: Str) -> Str? {
-  (_, after_date) = first_word(written)
-  (word, rest) = first_word(after_date)
-  if word.equals_no_case_ascii("note") { unicode.trim_where(rest, is_gap) } else { none }
-}
-
-fn first_word(text: Str) -> (Str, Str) {
-  unicode.split_prefix_where(unicode.trim_where(text, is_gap), letter => not is_gap(letter))
-}
-
-fn is_gap(letter: Char) -> Bool { letter == ',' or letter.is_space() }
-
-fn parse_entries(date: time.Date, words: [Str]) -> List<Entry> {
+fn parse_entries(date: time.Date, edit words: Words) -> List<Entry> {
   claim if succeeds { is_rising(result) }
 
-  spelled_out = without_slept(words)
+  spelled_out = without_slept(edit words)
   clock_texts = spelled_out.chunks(2).filter_map(pair => pair.get(1))
   doubt = Doubt(clock_texts.map(text => text[..]))
   var entries = List<Entry>()
@@ -197,17 +174,16 @@ fn check_year(date: time.Date) {
 }
 
 // Reads what follows the word `hours`.
-fn parse_hours(words: [Str]) -> Hours {
-  var next = 0
-  var weekdays = parse_weekdays(take_range(words, edit next))
-  while words.get(next) is some(word) and not word[0].is_digit() and word is not ("from" | "to") {
-    weekdays.append(parse_weekdays(take_range(words, edit next)))
+fn parse_hours(edit words: Words) -> Hours {
+  var weekdays = parse_weekdays(words.next_range())
+  while words.peek() is some(word) and not word[0].is_digit() and word is not ("from" | "to") {
+    weekdays.append(parse_weekdays(words.next_range()))
   }
 
-  times = parse_times_of_hours(take_range(words, edit next))
-  first_day = take_day_after("from", words, edit next)
-  last_day = take_day_after("to", words, edit next)
-  if words.get(next) is some(extra) { fail Mistake.bad_end_of_hours(extra) }
+  times = parse_times_of_hours(words.next_range())
+  first_day = take_day_after("from", edit words)
+  last_day = take_day_after("to", edit words)
+  if words.next() is some(extra) { fail Mistake.bad_end_of_hours(extra) }
   if (first_day, last_day) is (some(first), some(last)) and last < first {
     fail Mistake.backward_dates
   }
@@ -232,23 +208,22 @@ fn parse_times_of_hours(range: Str) -> Span {
 }
 
 // Takes a keyword and the date after it, if that keyword is next.
-fn take_day_after(keyword: Str, words: [Str], edit next: Int) -> Int? {
-  if words.get(next) != keyword { return none }
-  text = words.get(next + 1) else fail Mistake.bad_date("")
+fn take_day_after(keyword: Str, edit words: Words) -> Int? {
+  if words.peek() != keyword { return none }
+  _ = words.next()
+  text = words.next() else fail Mistake.bad_date("")
   date = time.Date.parse(text) else fail Mistake.bad_date(text)
   check_year(date)
-  next += 2
   date.day_number()
 }
 
 // Rewrites each `slept A-B` as `asleep A woke B`, so that it follows all the same rules.
-fn without_slept(words: [Str]) -> List<Text> {
-  var spelled_out = List<Text>(), next = 0
-  while words.get(next) is some(word) {
-    next += 1
+fn without_slept(edit words: Words) -> List<Text> {
+  var spelled_out = List<Text>()
+  while words.next() is some(word) {
     is_time_due = spelled_out.size % 2 == 1
     if word == "slept" and not is_time_due {
-      (start, end) = times_in(take_range(words, edit next))
+      (start, end) = times_in(words.next_range())
       spelled_out.append(["asleep", start, "woke", end])
     } else {
       spelled_out.push(word)
@@ -256,20 +231,6 @@ fn without_slept(words: [Str]) -> List<Text> {
   }
 
   spelled_out
-}
-
-// Takes the next word and any that a dash ties to it, and returns them as one, with plain dashes.
-// It's empty at the end of the line.
-fn take_range(words: [Str], edit next: Int) -> Text {
-  var range = ""
-  while words.get(next) is some(word) {
-    plain = word.replace("–", "-")
-    if not (range.is_empty() or range.ends_with("-") or plain.starts_with("-")) { break }
-    range.add(plain)
-    next += 1
-  }
-
-  range
 }
 
 fn times_in(range: Str) -> (Text, Text) {
