@@ -1,4 +1,5 @@
-// Reads times of day, on the 24-hour clock or with am or pm.
+// Reads times of day, on the 24-hour clock or with am or pm, and checks years.
+import time
 import ../clock { hour }
 import ./mistakes { Mistake }
 
@@ -17,6 +18,18 @@ pub fn parse_time(text: Str) -> Int {
   if hours > 23 or not text.has(':') { fail Mistake.bad_time(text) }
   if hours > 0 and text.find(':') == 1 { fail Mistake.ambiguous_time(text) }
   hours * hour + minutes
+}
+
+// Splits 12:30-14:00 into its two times.
+pub fn times_in(range: Str) -> (Text, Text) {
+  [start, end] = range.split('-').list() else fail Mistake.bad_range(range)
+  if start.is_empty() or end.is_empty() { fail Mistake.bad_range(range) }
+  (start, end)
+}
+
+// A chart's rows reach a day past the notes, and those days need dates too.
+pub fn check_year(date: time.Date) {
+  if not (1 <= date.year <= 9998) { fail Mistake.out_of_calendar }
 }
 
 // The doubt about a bare time from 10:00 to 12:59. It looks the same on both clocks, so on a line
