@@ -1,5 +1,6 @@
 // Finds each night's bedtime, and follows it as it drifts.
 import ./clock { hour }
+import ./day_parts { evening_start }
 import ./habit
 import ./sleeps { Sleep }
 import ./timeline { Timeline }
@@ -38,7 +39,7 @@ pub fn find(timeline: Timeline, all_sleeps: [Sleep], loose_ends: [Int]) -> List<
 
   // After a loose end in the evening, the first sleep on record may be the night's second.
   for at in loose_ends {
-    day = clock.day_of(at - sleeps.evening)
+    day = clock.day_of(at - evening_start)
     if by_day.get(day) is some(bedtime) and at < clock.midnight(day) + bedtime {
       _ = by_day.swap_remove(day)
     }
@@ -54,7 +55,7 @@ fn disputed_before(night: Bedtime, timeline: Timeline) -> Int {
 
   midnight = clock.midnight(night.day)
   var disputed = 0
-  for minute in midnight + sleeps.evening..midnight + night.at {
+  for minute in midnight + evening_start..midnight + night.at {
     if timeline.at(minute) == :disputed { disputed += 1 }
   }
 

@@ -1,5 +1,6 @@
 // Decides when a nap has been dropped. Only a day that would have shown the nap counts against it.
-import ./clock { Span, hour }
+import ./clock { hour }
+import ./day_parts { daytime }
 import ./days { Day }
 import ./gone_or_moved
 import ./habit { Habit }
@@ -8,7 +9,6 @@ import ./watching
 // How many well-recorded days without a nap it takes. They have to fit in a habit's lifetime.
 pub type Several = Int where 3 <= it <= 30
 
-const daytime = Span { start: 7 * hour, end: 19 * hour }
 const least_known_daytime = 8 * hour
 
 // The rule as README.md gives it, with its own numbers.

@@ -1,3 +1,4 @@
+import ./clock { Span }
 import ./gone_or_moved { OtherNaps }
 import ./helpers { afternoon, days_in, diary, late, on_day_zero, watched_day, watched_days }
 

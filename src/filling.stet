@@ -2,11 +2,11 @@
 part filling_promises
 
 import ./clock { Span }
+import ./day_parts { daytime }
 import ./entries { Entry, Line, Word, is_by_time }
 import ./hours { Hours }
 import ./joining { Joined, longest_joined_sleep }
 import ./notes { File, Notes }
-import ./sleeps
 import ./stretches { is_covered }
 import ./timeline { Report, State, is_reported }
 
@@ -43,7 +43,7 @@ fn is_inside(sleep: Span, usual: [Hours]) -> Bool {
     lies_inside(sleep.start, sleep.end, usual, sleep.start.floor_div(1440))
   }
 
-  sleeps.is_always_a_nap(sleep)
+  daytime.contains(sleep)
     and hours.stretches_on(usual, clock.day_of(sleep.start)).any(stretch => stretch.contains(sleep))
 }
 

@@ -5,6 +5,7 @@
 part meaning, promises, joining_lemmas
 
 import ./clock { Span, hour }
+import ./day_parts { morning_and_afternoon }
 import ./entries { Entry, Line, Word, are_in_time_order, is_by_time }
 import ./place { Place }
 import ./stretches { is_covered }
@@ -16,8 +17,8 @@ const duplicate_window = 30
 // A bedtime and a waking on different lines that are further apart are taken for different sleeps.
 pub const longest_joined_sleep = 14 * hour
 
-// A sleep that starts in these hours is most likely a nap, so a later waking is another sleep's.
-const nap_starts = Span { start: 7 * hour, end: 18 * hour }
+// A sleep that starts in the morning or afternoon is most likely a nap, so a waking that's later
+// than this is another sleep's.
 const longest_joined_nap = 4 * hour
 
 // A falling asleep with no waking, or a waking with no falling asleep.
@@ -210,7 +211,7 @@ fn sleep_at(open: Entry, events: [Entry]) -> Span? {
     Span { start: falling.at, end: open.at }
   }
 
-  is_nap = nap_starts.start <= clock.time_of_day(span.start) < nap_starts.end
+  is_nap = morning_and_afternoon.has(span.start)
   longest = if is_nap { longest_joined_nap } else { longest_joined_sleep }
   if span.length() <= longest { span } else { none }
 }

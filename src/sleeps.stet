@@ -1,19 +1,15 @@
 // Finds each sleep, and tells the naps from the nights.
 import ./clock { Span, hour }
+import ./day_parts { daytime, evening_start, morning_and_afternoon, nap_hours }
 import ./timeline { Timeline }
 
 // A break of no more than this doesn't end a sleep.
 const longest_stir = 15
 
-const earliest_nap_start = 6 * hour
-const latest_nap_end = 21 * hour
-pub const evening = 18 * hour
 const longest_evening_nap = 90
 
-// A sleep within these hours is a nap, however near the night's it is.
-const always_a_nap = Span { start: 7 * hour, end: 19 * hour }
-
-// Any other that's nearer than this to the night's is taken for a false start or a lie-in.
+// Outside the daytime, a sleep that's nearer than this to the night may be a false start or a
+// lie-in.
 const shortest_break_from_night = hour
 
 // A sleep outside a nap's hours may still be one, if it's no longer than this and stands alone.
@@ -27,26 +23,49 @@ pub type Kind =
 
 pub data Sleep { span: Span, kind: Kind }
 
+// All that the notes show of the nights, which may be only a part of each. The lists can overlap
+// one another, so they're kept apart, and each is in order.
+data Nights {
+  agreed: List<Span>,         // sleeps that don't fit a nap, or that were left in the evening
+  with_disputes: List<Span>,  // those that don't fit one once disputed minutes count as sleep
+  loose_ends: List<Span>,     // the moments of events in the evening or night with no other end
+}
+
 // Returns the sleeps in order. `events` has the time of everything that anybody saw, in order, and
 // `loose_ends` the times of those that belong to a sleep which isn't on the timeline.
 pub fn find(timeline: Timeline, events: [Int], loose_ends: [Int]) -> List<Sleep> {
   agreed = spans(timeline, with_disputes: false)
+  ends_at_night = loose_ends.filter(at => not morning_and_afternoon.has(at)).sorted()
+  nights = Nights {
+    agreed: agreed.filter(sleep => not fits_a_nap(sleep) or is_left_in_evening(sleep, events)),
+    with_disputes: spans(timeline, with_disputes: true).filter(sleep => not fits_a_nap(sleep)),
+    loose_ends: ends_at_night.map(at => Span { start: at, end: at }),
+  }
 
-  // The notes may show a night only in part: by its start, by one end, or as disputed.
-  nights = [
-    agreed.filter(sleep => not is_by_day(sleep) or is_left_in_evening(sleep, events)),
-    spans(timeline, with_disputes: true).filter(sleep => not is_by_day(sleep)),
-    loose_ends.filter(at => not is_daytime(at)).sorted().map(at => Span { start: at, end: at }),
-  ]
-
-  List.filled_by(agreed.size, index => {
-    span = agreed[index]
-    is_nap = not is_left_in_evening(span, events)
-      and (is_always_a_nap(span) or not nights.any(some_nights => is_near(span, some_nights)))
-    may_be_nap = is_by_day(span) or is_short_and_alone(agreed, index)
-    Sleep { span, kind: if is_nap { :nap } else if may_be_nap { :possible_nap } else { :night } }
+  List.filled_by(agreed.size, index => Sleep {
+    span: agreed[index],
+    kind: kind_of(agreed, index, nights, events),
   })
 }
+
+fn kind_of(in_order: [Span], index: Int, nights: Nights, events: [Int]) -> Kind {
+  sleep = in_order[index]
+  if not fits_a_nap(sleep) {
+    return if is_short_and_alone(in_order, index) { :possible_nap } else { :night }
+  }
+
+  if is_left_in_evening(sleep, events) { return :possible_nap }
+  if daytime.contains(sleep) { return :nap }
+  if nights.are_near(sleep) { :possible_nap } else { :nap }
+}
+
+// Whether a sleep has a nap's hours and length.
+fn fits_a_nap(sleep: Span) -> Bool {
+  nap_hours.contains(sleep)
+    and (not starts_in_evening(sleep) or sleep.length() <= longest_evening_nap)
+}
+
+fn starts_in_evening(sleep: Span) -> Bool { clock.time_of_day(sleep.start) >= evening_start }
 
 fn is_short_and_alone(in_order: [Span], index: Int) -> Bool {
   sleep = in_order[index]
@@ -86,28 +105,18 @@ fn spans(timeline: Timeline, with_disputes: Bool) -> List<Span> {
 
 // Whether a sleep in the evening may have gone on into the night, after whoever noted it had left.
 fn is_left_in_evening(sleep: Span, events: [Int]) -> Bool {
-  start = clock.time_of_day(sleep.start)
-  if start < evening and start + sleep.length() <= always_a_nap.end { return false }
+  ends_after_daytime = clock.time_of_day(sleep.start) + sleep.length() > daytime.end
+  if not (starts_in_evening(sleep) or ends_after_daytime) { return false }
   next_event = events.get(events.partition_point(at => at < sleep.end)) else return true
-  not is_by_day(Span { start: sleep.start, end: next_event })
+  not fits_a_nap(Span { start: sleep.start, end: next_event })
+}
+
+fn Nights.are_near(self, sleep: Span) -> Bool {
+  is_near(sleep, @agreed) or is_near(sleep, @with_disputes) or is_near(sleep, @loose_ends)
 }
 
 // The nights have to be in order, and mustn't overlap.
 fn is_near(sleep: Span, nights: [Span]) -> Bool {
   too_early = nights.partition_point(night => sleep.start - night.end >= shortest_break_from_night)
   nights.get(too_early) is some(night) and night.start - sleep.end < shortest_break_from_night
-}
-
-fn is_daytime(minute: Int) -> Bool { always_a_nap.start <= clock.time_of_day(minute) < evening }
-
-pub fn is_always_a_nap(sleep: Span) -> Bool {
-  start = clock.time_of_day(sleep.start)
-  start >= always_a_nap.start and start + sleep.length() <= always_a_nap.end
-}
-
-fn is_by_day(sleep: Span) -> Bool {
-  start = clock.time_of_day(sleep.start)
-  start >= earliest_nap_start
-    and start + sleep.length() <= latest_nap_end
-    and (start < evening or sleep.length() <= longest_evening_nap)
 }
