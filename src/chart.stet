@@ -4,7 +4,7 @@ import ./clock { Hour }
 import ./days { Day }
 import ./dropping { Several }
 import ./fates { Story }
-import ./joining { Joined }
+import ./filling { WithHours }
 import ./remarks { Remark }
 import ./rows { Row }
 import ./sleeps
@@ -22,32 +22,32 @@ pub data Chart {
 
 // Returns none if the notes don't say what the child was doing at any time.
 pub fn make(
-  joined: Joined,
+  noted: WithHours,
   chosen_start: Hour?,
   drop_after: Several,
   all_remarks: [Remark] = [],
 ) -> Chart? {
   // The rows show what the reports and the usual hours say, and hold each such minute exactly once.
   claim if result is some(chart) {
-    rows.are_apart(chart.rows) and every row in chart.rows { rows.is_true_to(row, joined.merged()) }
+    rows.are_apart(chart.rows) and every row in chart.rows { rows.is_true_to(row, noted.merged()) }
   }
 
   claim every minute: Int {
-    if timeline.verdict(joined.reports, joined.to_fill, minute) != :unrecorded {
+    if timeline.verdict(noted.reports, noted.to_fill, minute) != :unrecorded {
       result is some(chart) and rows.is_in_a_row(chart.rows, minute)
     }
   }
 
   claim if result is some(chart) {
-    chart.start == (chosen_start else rows.best_start(joined.merged()))
+    chart.start == (chosen_start else rows.best_start(noted.merged()))
       and every row in chart.rows { row.start.floor_mod(1440) == chart.start * 60 }
   }
 
   // The findings are about the same minutes, whatever hour the rows start at.
   claim if result is some(chart) {
-    chart.days.map(day => day.number) == joined.merged().recorded_days()
+    chart.days.map(day => day.number) == noted.merged().recorded_days()
       and every day in chart.days {
-        day.states == joined.merged().day_from(clock.midnight(day.number))
+        day.states == noted.merged().day_from(clock.midnight(day.number))
       }
   }
 
@@ -59,19 +59,19 @@ pub fn make(
 
   // No bedtime comes after more than half an hour of evening that the reports disagree about.
   claim if result is some(chart) {
-    every night in chart.bedtimes { bedtime.evening_in_dispute(night, joined.merged()) <= 30 }
+    every night in chart.bedtimes { bedtime.evening_in_dispute(night, noted.merged()) <= 30 }
   }
 
   claim if result is some(chart) {
     remarks.are_on_their_rows(all_remarks, chart.rows, chart.remarks)
   }
 
-  merged = joined.merged()
+  merged = noted.merged()
   start = chosen_start else rows.best_start(merged)
   day_rows = rows.cut(merged, start)
   if day_rows.is_empty() { return none }
-  loose_ends = joined.loose_ends.map(end => end.entry.at)
-  all_sleeps = sleeps.find(merged, joined.events.map(event => event.at), loose_ends)
+  loose_ends = noted.loose_ends.map(end => end.entry.at)
+  all_sleeps = sleeps.find(merged, noted.events.map(event => event.at), loose_ends)
   calendar = days.find(merged, all_sleeps)
   regular = tracks.follow(calendar, drop_after).filter(track => track.is_regular())
   Chart {
@@ -86,13 +86,13 @@ pub fn make(
 
 // Remarks change no row and no finding, and never decide whether there's a chart.
 pub proof fn remarks_change_nothing_else(
-  joined: Joined,
+  noted: WithHours,
   start: Hour?,
   drop_after: Several,
   all_remarks: [Remark],
 ) {
-  claim if make(joined, start, drop_after, all_remarks) returns remarked
-      and make(joined, start, drop_after) returns plain {
+  claim if make(noted, start, drop_after, all_remarks) returns remarked
+      and make(noted, start, drop_after) returns plain {
     identical(
       remarked.map(chart => Chart { ..chart, remarks: [] }),
       plain.map(chart => Chart { ..chart, remarks: [] }),

@@ -5,13 +5,23 @@ import ./clock { Span }
 import ./day_parts { daytime }
 import ./entries { Entry, Line, Word, is_by_time }
 import ./hours { Hours }
-import ./joining { Joined, longest_joined_sleep }
+import ./joining { Joined, LooseEnd, longest_joined_sleep }
 import ./notes { File, Notes }
 import ./stretches { is_covered }
-import ./timeline { Report, State, is_reported }
+import ./timeline { Report, State, Timeline, is_reported }
+
+// What everybody's notes say, once usual hours and `no naps` have been applied to the joined lines.
+pub data WithHours {
+  reports: List<Report>,  // the lines' own, and those by which `no naps` disputes a sleep
+  to_fill: List<Span>,    // usual hours that count as awake wherever there's no report
+  loose_ends: List<LooseEnd>,
+  events: List<Entry>,
+}
+
+pub fn WithHours.merged(self) -> Timeline { timeline.merge(@reports, @to_fill) }
 
 // Joins the lines, and then applies each file's hours and its days with no naps.
-pub fn join(written: Notes) -> Joined {
+pub fn apply_hours(written: Notes) -> WithHours {
   claim every entry: Entry {
     result.events.has(entry) == (entry.word != :until and joining.is_noted(written.lines(), entry))
   }
@@ -27,15 +37,16 @@ pub fn join(written: Notes) -> Joined {
     only_denies(result.reports, joining.join(written.lines()), written.files, minute)
   }
 
-  var joined = joining.join(written.lines())
-  runs = stretches.unite(joined.sleeps)
+  Joined { reports, loose_ends, events, sleeps } = joining.join(written.lines())
+  runs = stretches.unite(sleeps)
+  var applied = WithHours { reports, to_fill: [], loose_ends, events }
   for file in written.files {
     if file.hours.is_empty() { continue }
-    joined.reports.append(denials(file, runs))
-    joined.to_fill.append(hours_to_fill(file, joined.events))
+    applied.reports.append(denials(file, runs))
+    applied.to_fill.append(hours_to_fill(file, applied.events))
   }
 
-  joined
+  applied
 }
 
 fn is_inside(sleep: Span, usual: [Hours]) -> Bool {

@@ -2,11 +2,11 @@ import random
 import ./chart
 import ./helpers { Childhood, Phase, chart_of, notes_in, notes_of, on_day_zero }
 import ./summary
-import ./timeline { State, Timeline }
+import ./timeline { State, Timeline, merge }
 
 // The stretches of the first two days that are in a state.
 fn times_in(state: State, files: [Str]) -> Text {
-  timeline = join(notes_in(files)).merged()
+  timeline = apply_hours(notes_in(files)).merged()
   minutes = List.filled_by(2880, start => Span { start, end: start + 1 })
   runs = stretches.unite(minutes.filter(minute => timeline.at(minute.start) == state))
   runs.map(run => run.text()).join(" ")
@@ -234,7 +234,7 @@ fn modeled_state(written: Notes, alone: Timeline, reported: [Span], minute: Int)
 test "each minute of any family's notes is as the slow model has it" (seed: u32) {
   written = read_all(drawn_family(seed))
   entries_alone = joining.join(written.lines())
-  (alone, timeline) = (entries_alone.merged(), join(written).merged())
+  (alone, timeline) = (merge(entries_alone.reports), apply_hours(written).merged())
   for edge in 0..3 * 1440 by step {
     for minute in [edge - 1, edge] {
       expect (minute, timeline.at(minute))
@@ -246,11 +246,11 @@ test "each minute of any family's notes is as the slow model has it" (seed: u32)
 test "hours fill the same in any order of files and lines, or if they're given twice" (seed: u32) {
   texts = drawn_family(seed)
   jumbled = texts.reversed().map(text => (text + text).lines().reversed().join("\n")) + texts[..1]
-  expect join(read_all(jumbled)).merged() == join(read_all(texts)).merged()
+  expect apply_hours(read_all(jumbled)).merged() == apply_hours(read_all(texts)).merged()
 }
 
-fn bedtimes_and_naps(joined: Joined) -> (List<Int>, List<Span>) {
-  made = chart.make(joined, none, 3) else return ([], [])
+fn bedtimes_and_naps(noted: WithHours) -> (List<Int>, List<Span>) {
+  made = chart.make(noted, none, 3) else return ([], [])
   (
     made.bedtimes.map(night => clock.midnight(night.day) + night.at),
     made.days.flat_map(day => day.naps.map(nap => nap.shifted(clock.midnight(day.number)))),
@@ -262,7 +262,9 @@ test "hours alone change no bedtime, nap or warning" (seed: u32) {
     text.lines().filter(line => not line.ends_with("no naps")).join("\n")
   }))
 
-  (alone, with_hours) = (joining.join(written.lines()), join(written))
+  Joined { reports, loose_ends, events, .. } = joining.join(written.lines())
+  (alone, with_hours) =
+    (WithHours { reports, to_fill: [], loose_ends, events }, apply_hours(written))
   expect bedtimes_and_naps(with_hours) == bedtimes_and_naps(alone)
   expect with_hours.loose_ends == alone.loose_ends
 }
@@ -271,10 +273,10 @@ test "filled minutes give the same findings and totals as minutes that are noted
   child: Childhood,
 ) {
   text = notes_of(child.map(phase => Phase { ..phase, notes: :only_sleeps }))
-  by_hours = join(notes_in([text]))
+  by_hours = apply_hours(notes_in([text]))
   awake = by_hours.to_fill.map(span => Report { span, is_asleep: false })
-  by_hand = Joined { ..by_hours, reports: by_hours.reports + awake, to_fill: [] }
-  charts = [by_hours, by_hand].map(joined => chart_of(joined, start: none, drop_after: 3))
+  by_hand = WithHours { ..by_hours, reports: by_hours.reports + awake, to_fill: [] }
+  charts = [by_hours, by_hand].map(noted => chart_of(noted, start: none, drop_after: 3))
   expect charts[0].stories == charts[1].stories
   expect summary.text(charts[0]) == summary.text(charts[1])
 }

@@ -2,7 +2,7 @@
 // promises.stet covers the state that the entries alone give a minute.
 part of filling
 
-fn state_at(written: Notes, minute: Int) -> State { join(written).merged().at(minute) }
+fn state_at(written: Notes, minute: Int) -> State { apply_hours(written).merged().at(minute) }
 
 // Whether all of a sleep is within a file's hours on a day, and within 07:00-19:00.
 spec fn lies_inside(start: Int, end: Int, usual: [Hours], day: Int) -> Bool {
@@ -129,7 +129,7 @@ pub proof fn half_noted_sleep_is_never_filled(written: Notes, noted: Entry, minu
     }
   }
 
-  events = join(written).events
+  events = apply_hours(written).events
   prove if noted.word != :until { events.has(noted) }
   prove every event in events {
     joining.is_noted(written.lines(), event) and event.word != :until

@@ -3,8 +3,7 @@ import ./clock { Hour, Span }
 import ./days { Day }
 import ./dropping { Several }
 import ./fates { Fate }
-import ./filling
-import ./joining { Joined }
+import ./filling { WithHours }
 import ./notes { Notes }
 import ./remarks { Remark }
 import ./timeline { Timeline }
@@ -16,12 +15,12 @@ pub fn notes_in(files: [Str]) -> Notes {
   written
 }
 
-pub fn joined(text: Str) -> Joined { filling.join(notes_in([text])) }
+pub fn with_hours(text: Str) -> WithHours { filling.apply_hours(notes_in([text])) }
 
-pub fn merged(text: Str) -> Timeline { joined(text).merged() }
+pub fn merged(text: Str) -> Timeline { with_hours(text).merged() }
 
 pub fn chart_of(
-  notes: Joined,
+  notes: WithHours,
   start: Hour? = 7,
   drop_after: Several = 7,
   remarks: [Remark] = [],
@@ -31,7 +30,7 @@ pub fn chart_of(
 
 pub fn charted(text: Str, start: Hour? = 7, drop_after: Several = 7) -> Chart {
   written = notes_in([text])
-  chart_of(filling.join(written), start, drop_after, written.remarks())
+  chart_of(filling.apply_hours(written), start, drop_after, written.remarks())
 }
 
 pub fn days_in(text: Str) -> List<Day> { charted(text).days }

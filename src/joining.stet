@@ -9,7 +9,7 @@ import ./day_parts { morning_and_afternoon }
 import ./entries { Entry, Line, Word, are_in_time_order, is_by_time }
 import ./place { Place }
 import ./stretches { is_covered }
-import ./timeline { Report, State, Timeline, is_reported }
+import ./timeline { Report, State, is_reported }
 
 // Two notes of falling asleep, or of waking, that are this close are about the same event.
 const duplicate_window = 30
@@ -24,16 +24,17 @@ const longest_joined_nap = 4 * hour
 // A falling asleep with no waking, or a waking with no falling asleep.
 pub data LooseEnd { place: Place, entry: Entry }
 
-// `events` says when anybody saw the child wake, fall asleep or be awake, in order.
+// What the lines of entries say, before usual hours and `no naps` are applied.
 pub data Joined {
   reports: List<Report>,
   loose_ends: List<LooseEnd>,
-  events: List<Entry> = [],
-  sleeps: List<Span> = [],   // what anybody reports asleep, whether or not it's disputed
-  to_fill: List<Span> = [],  // usual hours that count as awake wherever there's no report
+  events: List<Entry>,  // when anybody saw the child wake, fall asleep or be awake, in order
+  sleeps: List<Span>,   // what anybody reports asleep, whether or not it's disputed
 }
 
-pub fn Joined.merged(self) -> Timeline { timeline.merge(@reports, @to_fill) }
+// What each line says, with its open ends joined to other lines where they can be. No event has yet
+// disputed a report, and somebody else's note may still tie up an unpaired end.
+data Stated { reports: List<Report> = [], unpaired: List<LooseEnd> = [] }
 
 pub fn join(lines: [Line]) -> Joined {
   claim every minute: Int {
@@ -43,7 +44,7 @@ pub fn join(lines: [Line]) -> Joined {
     }
   }
 
-  claim result.to_fill.is_empty() and is_by_time(result.events)
+  claim is_by_time(result.events)
   claim every entry: Entry {
     result.events.has(entry) == (entry.word != :until and is_noted(lines, entry))
   }
@@ -53,30 +54,29 @@ pub fn join(lines: [Line]) -> Joined {
   }
 
   events = events_in(lines)
-  Joined { reports, loose_ends, .. } = stated_in(lines, events)
+  Stated { reports, unpaired } = stated_in(lines, events)
   sleeps = reports.filter(report => report.is_asleep).map(report => report.span)
   Joined {
     reports: with_objections(reports, events),
-    loose_ends: untied(loose_ends, sleeps),
+    loose_ends: untied(unpaired, sleeps),
     events,
     sleeps,
   }
 }
 
-// What each line says, with its open ends joined to other lines where they can be.
-fn stated_in(lines: [Line], events: [Entry]) -> Joined {
+fn stated_in(lines: [Line], events: [Entry]) -> Stated {
   proved require is_in_order(events)
   claim every report: Report {
     result.reports.has(report) == is_stated(lines, events, report)
   }
 
-  var stated = Joined { reports: [], loose_ends: [] }
+  var stated = Stated {}
   for line in lines { stated.add_line(line, events) }
 
   stated
 }
 
-fn Joined.add_line(edit self, line: Line, events: [Entry]) {
+fn Stated.add_line(edit self, line: Line, events: [Entry]) {
   proved require is_in_order(events)
   claim every report: Report {
     @reports.has(report)
@@ -99,7 +99,7 @@ fn Joined.add_line(edit self, line: Line, events: [Entry]) {
     if sleep_at(entry, events) is some(span) {
       @reports.push(Report { span, is_asleep: true })
     } else {
-      @loose_ends.push(LooseEnd { place: line.place, entry })
+      @unpaired.push(LooseEnd { place: line.place, entry })
     }
   }
 }

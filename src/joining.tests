@@ -1,5 +1,7 @@
-import ./helpers { joined, merged, on_day_zero }
-import ./timeline { State }
+import ./helpers { merged, notes_in, on_day_zero }
+import ./timeline { State, merge }
+
+fn joined(text: Str) -> Joined { join(notes_in([text]).lines()) }
 
 // Lists each change of state in the first two days.
 fn changes(text: Str) -> Text {
@@ -90,14 +92,14 @@ test "the order of lines, and lines that are given twice, make no difference" (
   jottings: List<Jotting>,
 ) {
   lines = jottings.map(jotting => jotting.line())
-  expect timeline.merge(join(lines).reports).day_from(0)
-    == timeline.merge(join(lines.reversed() + lines).reports).day_from(0)
+  expect merge(join(lines).reports).day_from(0)
+    == merge(join(lines.reversed() + lines).reports).day_from(0)
 }
 
 test "a minute is known only if the events around it agree" (jottings: List<Jotting>) {
   lines = jottings.map(jotting => jotting.line())
   entries = lines.flat_map(line => line.entries)
-  merged_lines = timeline.merge(join(lines).reports)
+  merged_lines = merge(join(lines).reports)
   for minute in 0..420 by 20 {
     if merged_lines.at(minute) == :asleep {
       fell = entries
@@ -196,7 +198,7 @@ test "ends that are noted apart are one sleep only if it's short enough for its 
     }
   )
 
-  timeline = made.merged()
+  timeline = merge(made.reports)
   known = List.filled_by(2880, minute => timeline.at(minute)).count(state => state == :asleep)
   (known_apart, ends) = if apart == :two_lines { (0, 2) } else { (1, 1) }
   longest = if 7 * 60 <= start < 18 * 60 { 4 * 60 } else { 14 * 60 }

@@ -104,10 +104,10 @@ fn run(options: Options) {
     fail Failure.bad_notes("{written.bad_lines.size.with_noun("line", "lines")} can't be read")
   }
 
-  joined = filling.join(written)
-  for end in joined.loose_ends { warn(end) }
+  noted = filling.apply_hours(written)
+  for end in noted.loose_ends { warn(end) }
   all_remarks = written.remarks()
-  charted = chart.make(joined, options.start, options.drop_after, all_remarks)
+  charted = chart.make(noted, options.start, options.drop_after, all_remarks)
   for remark in remarks.without_a_row(all_remarks, charted?.rows else []) { warn_of_no_row(remark) }
   made = charted else fail Failure.bad_notes("the notes don't cover any stretch of time")
   output = if options.text { summary.text(made) } else { picture.svg(made, options.title) }

@@ -5,8 +5,8 @@ import ./clock { Hour, Span }
 import ./dropping
 import ./fates
 import ./helpers {
-  Childhood, PhaseLength, watched_day, afternoon, chart_of, charted, diary, joined, merged, morning,
-  notes_of, on_day_zero, watched_days,
+  Childhood, PhaseLength, watched_day, afternoon, chart_of, charted, diary, merged, morning,
+  notes_of, on_day_zero, watched_days, with_hours,
 }
 import ./viewer { Finding, Picture }
 
@@ -89,7 +89,7 @@ fn expect_true_colors(notes: Str, made: Chart, picture: Picture) {
   }
 
   expect painted.size == picture.rows.size * 1440
-  for report in joined(notes).reports {
+  for report in with_hours(notes).reports {
     expect report.span.length() == 0
       or (painted.has(report.span.start) and painted.has(report.span.end - 1))
   }
@@ -455,7 +455,7 @@ test "letters after Z have room for their numbers" {
 }
 
 test "usual hours have a plain shade near awake's, which the legend has only if it's used" {
-  var notes = joined(on_day_zero(["awake 08:00, until 12:00"]))
+  var notes = with_hours(on_day_zero(["awake 08:00, until 12:00"]))
   notes.to_fill.push(Span { start: 480, end: 720 })
   expect not svg(chart_of(notes), "").contains("usual hours")
 
