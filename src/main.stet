@@ -1,6 +1,7 @@
 // sleepchart NOTES...
 //
-// This module reads the notes and writes the result. Nothing else uses a port.
+// This module reads the notes and writes the result. Nothing else uses a port, except that
+// saved.stet reads the file that -o would replace.
 import cli
 import io
 import system
@@ -36,7 +37,7 @@ type Failure = bad_notes(Text) | unusable_file(Text) | write_failed(Text)
 claim never uses files except [files.read, io.save_or_print]
 
 claim before io.save_or_print(out, _) {
-  if out is some(path) { last reason_to_keep(path, _) returned none }
+  if out is some(path) { last saved.reason_to_keep(path, _) returned none }
 }
 
 fn read_notes(options: Options) -> Notes {
@@ -63,29 +64,12 @@ fn warn_of_no_row(remark: Remark) {
   io.print_error("{remark.place.text()}: warning: {problem}")
 }
 
-// These are added to and never replaced, even when the shell has sent them to a file.
-const standard_streams: List<Text> = [
-  "/dev/stdout", "/dev/stderr", "/dev/fd/1", "/dev/fd/2", "/proc/self/fd/1", "/proc/self/fd/2",
-]
-
-// It's none if writing there would lose nothing but an earlier chart.
-fn reason_to_keep(path: Path, all_remarks: [Remark]) -> Text? {
-  if standard_streams.has(path.display()) { return none }
-  stat = try io.stat(path)
-  if stat.kind != :file or stat.size == 0 { return none }
-  not_a_chart = "isn't a chart"
-  file = io.open(path)
-  opening = file.read_exact(0, saved.opening_size) else return not_a_chart
-  if not saved.may_open_a_chart(opening) { return not_a_chart }
-  contents = file.read_all()
-  if not saved.is_chart(contents) { return not_a_chart }
-  (day, words) = try saved.stray_words(contents, all_remarks)
-  "has words that aren't in the notes: add '{clock.date(day)} note {words}' to them, or delete the old chart"
-}
-
 fn write(out: Path?, output: Str, all_remarks: [Remark]) {
   if out is some(path) {
-    objection = reason_to_keep(path, all_remarks) catch e { fail Failure.unusable_file("{e}") }
+    objection = saved.reason_to_keep(path, all_remarks) catch e {
+      fail Failure.unusable_file("{e}")
+    }
+
     if objection is some(reason) {
       fail Failure.unusable_file("--out would overwrite {path}, which {reason}")
     }

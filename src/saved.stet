@@ -1,36 +1,77 @@
-// Knows a chart that this program saved, by its shape. Every line has to fit, so that a chart to
-// which somebody has added notes isn't one. Charts that older versions saved have to keep fitting.
+// The check for -o: whether a file can be replaced without losing anything but an earlier chart.
+//
+// A chart is known by its shape. Every line has to fit, so that a chart to which somebody has added
+// notes isn't one. Charts that older versions saved have to keep fitting.
+import io
 import time
 import unicode
+import ./clock
 import ./remarks { Remark }
 import ./summary
 
+// These are added to and never replaced, even when the shell has sent them to a file.
+const standard_streams: List<Text> = [
+  "/dev/stdout", "/dev/stderr", "/dev/fd/1", "/dev/fd/2", "/proc/self/fd/1", "/proc/self/fd/2",
+]
+
 // Every chart begins with one of these, so most files can be turned down without reading them.
-pub const opening_size = 4
-const openings: List<Text> = ["<svg", "Nap ", "Bedt", "Each"]
+const openings: List<Text> = [
+  "<svg ",                // a picture
+  "Nap A: ",              // a text
+  "Bedtime: ",            // a text with no lettered nap
+  "Each day starts at ",  // a text from the first version, which had no findings
+]
 
-pub fn may_open_a_chart(opening: [u8]) -> Bool { openings.any(known => known.bytes == opening) }
+// This is longer than any of those, and shorter than any chart.
+const opening_size = 32
 
-pub fn is_chart(contents: [u8]) -> Bool {
-  text = contents.utf8() else return false
-  is_picture(text) or is_summary(text)
+// A row of a text, with whatever follows its totals.
+data SavedRow { day: Int, words: Text }
+
+type SavedChart = picture | text(List<SavedRow>)
+
+// Why the file mustn't be replaced, or none if it may be.
+pub fn reason_to_keep(path: Path, all_remarks: [Remark]) -> Text? {
+  if standard_streams.has(path.display()) { return none }
+  stat = try io.stat(path)
+  if stat.kind != :file or stat.size == 0 { return none }
+  chart = read_chart(io.open(path)) else return "isn't a chart"
+  match chart {
+    :picture => none
+    :text(rows) => {
+      (day, words) = try stray_words(rows, all_remarks)
+      "has words that aren't in the notes: add '{clock.date(day)} note {words}' to them, or delete the old chart"
+    }
+  }
 }
 
-// The first words beside a row of a text that aren't among that day's remarks, and the day.
-// Somebody may have typed them there, and their shape can't show that they didn't.
-pub fn stray_words(contents: [u8], all_remarks: [Remark]) -> (Int, Text)? {
+fn read_chart(file: io.File) -> SavedChart? {
+  if not has_a_known_opening(try file.read_exact(0, opening_size)) { return none }
+  parse_chart(file.read_all())
+}
+
+fn has_a_known_opening(contents: [u8]) -> Bool {
+  openings.any(known => contents.starts_with(known))
+}
+
+fn parse_chart(contents: [u8]) -> SavedChart? {
+  text = try contents.utf8()
+  if is_picture(text) { :picture } else { :text(try rows_of_text(text)) }
+}
+
+// The first words beside a row that aren't among that day's remarks, and the day. Somebody may have
+// typed them there, and their shape can't show that they didn't.
+fn stray_words(rows: [SavedRow], all_remarks: [Remark]) -> (Int, Text)? {
   // A remark may have a separator of its own, so both sides are compared in pieces.
   var noted = Set<(Int, Text)>()
   for remark in all_remarks {
     for piece in remark.text.split_text(remarks.separator) { noted.add((remark.day, piece)) }
   }
 
-  text = try contents.utf8()
-  if not is_summary(text) { return none }
-  for (day, words) in text.lines().filter_map(line => read_row(line)) {
-    if words.is_empty() { continue }
-    for piece in words.split_text(remarks.separator) {
-      if not noted.has((day, piece)) { return (day, piece) }
+  for row in rows {
+    if row.words.is_empty() { continue }
+    for piece in row.words.split_text(remarks.separator) {
+      if not noted.has((row.day, piece)) { return (row.day, piece) }
     }
   }
 
@@ -50,12 +91,14 @@ fn is_picture(text: Str) -> Bool {
 
 fn is_tagged(line: Str) -> Bool { line.starts_with("<") and line.ends_with(">") }
 
-fn is_summary(text: Str) -> Bool {
-  (findings, some(rest)) = text.cut_text("Each day starts at ") else return false
-  (start, some(totals)) = rest.cut_text(":00.\n\nday         asleep  unknown\n") else return false
-  are_findings(findings.lines())
-    and start.parse_digits(10) is not none
-    and totals.lines().all(line => read_row(line) is not none)
+// It's none unless the text is the findings, and then the table of totals.
+fn rows_of_text(text: Str) -> List<SavedRow>? {
+  (findings, some(rest)) = text.cut_text("Each day starts at ") else return none
+  (start, some(totals)) = rest.cut_text(":00.\n\nday         asleep  unknown\n") else return none
+  if not are_findings(findings.lines()) or start.parse_digits(10) is none { return none }
+  var rows = List<SavedRow>()
+  for line in totals.lines() { rows.push(try parse_row(line)) }
+  rows
 }
 
 fn are_findings(lines: [Str]) -> Bool {
@@ -67,16 +110,16 @@ fn are_findings(lines: [Str]) -> Bool {
   true
 }
 
-// A row's day, and whatever follows its totals.
-fn read_row(line: Str) -> (Int, Str)? {
-  (date, after_date) = first_word(line)
-  (asleep, after_asleep) = first_word(after_date)
-  (unknown, rest) = first_word(after_asleep)
+fn parse_row(line: Str) -> SavedRow? {
+  (date, after_date) = cut_column(line)
+  (asleep, after_asleep) = cut_column(after_date)
+  (unknown, rest) = cut_column(after_asleep)
   if not (is_length(asleep) and is_length(unknown)) { return none }
-  ((try time.Date.parse(date)).day_number(), rest.trim())
+  SavedRow { day: (try time.Date.parse(date)).day_number(), words: rest.trim() }
 }
 
-fn first_word(text: Str) -> (Str, Str) {
+// A row's next column, and the rest of the row.
+fn cut_column(text: Str) -> (Str, Str) {
   unicode.split_prefix_where(text.trim(), letter => not letter.is_space())
 }
 

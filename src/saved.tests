@@ -1,6 +1,8 @@
 import ./helpers { charted }
 import ./picture
 
+fn is_chart(contents: [u8]) -> Bool { parse_chart(contents) is not none }
+
 test "a picture is a chart whatever its title" (title: Text) {
   made = charted("2026-03-02 asleep 1pm, woke 2pm")
   expect is_chart(picture.svg(made, each(title, "", "\nRobin\n\n", "</text>\n</svg>\n")))
@@ -19,7 +21,7 @@ test "charts that were saved before there was a check are charts" {
   first_text =
     "Each day starts at 05:00.\n\nday         asleep  unknown\n2026-03-02    1h30    15h30\n"
   for contents in [old_picture, old_text, first_text.bytes] {
-    expect may_open_a_chart(contents[..opening_size]) and is_chart(contents)
+    expect has_a_known_opening(contents[..opening_size]) and is_chart(contents)
   }
 }
 

@@ -106,6 +106,23 @@ test "words that somebody typed beside a row are kept, until they're in the note
   })
 }
 
+test "a text with a remark that the notes no longer have is left as it was" with scenarios {
+  with_notes(() => {
+    saved = "{table_from_five}\n2026-03-02    1h30    22h30  fever; teething\n"
+    write_file("mum", "2026-03-02 slept 12:30-14:00\n2026-03-02 note fever\n")
+    write_file("chart", saved)
+    result = run_command("mum --text -o chart")
+    expect (result.exit_code, result.stdout) == (2, "") and result.stderr.contains("teething")
+    expect read_file("chart") == saved
+  })
+}
+
+test "words beside the first row are kept, though a byte order mark comes before it"
+    with scenarios {
+  annotated = "{table_from_five}\n\u{feff}2026-03-02    1h30    15h30  teething\n"
+  with_notes(() => expect_kept(annotated, each(Form.all)))
+}
+
 test "any chart is replaced, by either form" (child: Childhood, saved: Form, form: Form)
     with scenarios {
   with_notes(() => {
@@ -170,15 +187,4 @@ test "two runs can save the same chart at once" with scenarios {
 
 test "whatever fails, the saved chart is the old one or the new one" with scenarios {
   with_notes(() => check_all_or_nothing("daycare -o chart"))
-}
-
-test "a text with a remark that the notes no longer have is left as it was" with scenarios {
-  with_notes(() => {
-    saved = "{table_from_five}\n2026-03-02    1h30    22h30  fever; teething\n"
-    write_file("mum", "2026-03-02 slept 12:30-14:00\n2026-03-02 note fever\n")
-    write_file("chart", saved)
-    result = run_command("mum --text -o chart")
-    expect (result.exit_code, result.stdout) == (2, "") and result.stderr.contains("teething")
-    expect read_file("chart") == saved
-  })
 }
