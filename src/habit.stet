@@ -22,13 +22,14 @@ pub fn Habit.new(sightings: [Sighting]) -> Habit {
   claim result.last_day == sightings[sightings.size - 1].day
   claim result.others == sightings.last_items(5).map(sighting => sighting.others)
 
-  recent = sightings.last_items(memory)
   Habit {
     last_day: sightings[sightings.size - 1].day,
-    usual: typical(recent),
-    others: recent.map(sighting => sighting.others),
+    usual: usual_time(sightings),
+    others: sightings.last_items(memory).map(sighting => sighting.others),
   }
 }
+
+pub fn usual_time(sightings: [Sighting]) -> Span { typical(sightings.last_items(memory)) }
 
 pub fn typical(sightings: [Sighting]) -> Span {
   Span {

@@ -22,7 +22,7 @@ pub data Track {
 pub fn Track.began(self) -> Int { clock.midnight(@sightings[0].day) + @sightings[0].nap.start }
 
 pub fn Track.last_day(self) -> Int { @sightings[@sightings.size - 1].day }
-pub fn Track.usual(self) -> Span { habit.typical(@sightings.last_items(habit.memory)) }
+pub fn Track.usual(self) -> Span { habit.usual_time(@sightings) }
 pub fn Track.habit(self) -> Habit { @habit_after(@sightings.size) }
 
 // The habit as of one of its sightings, counting from 1.
@@ -43,7 +43,7 @@ pub fn Track.was_regular_by(self, day: Int) -> Bool {
 pub fn Track.time_on(self, day: Int) -> Span {
   if @sightings.first_where(seen => seen.day == day) is some(seen) { return seen.nap }
   so_far = @sightings.partition_point(seen => seen.day <= day)
-  Habit(@sightings[..max(so_far, 1)]).usual
+  habit.usual_time(@sightings[..max(so_far, 1)])
 }
 
 // Whether the nap may be part of the child's routine on a day. It is from its first sighting to its
