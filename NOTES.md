@@ -47,6 +47,7 @@ Remarks:
 
 Saving:
 - `--out` may not be one of the notes, even an empty one.
+- A picture is known as a chart if it's one `<svg>` with this program's `unrecorded` and `disputed` patterns, and only tags on each line but the title's. A text is known if it's the findings, and then the table of totals. Charts that older versions saved are known too.
 - The file that `--out` names is looked at just before it's replaced, so bad notes are reported first. One that can't be read is refused.
 - `/dev/stdout` and `/dev/stderr`, also by their numbers, are devices even when the shell has sent them to a file. A link of your own to one is judged by that file.
 

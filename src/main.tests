@@ -49,6 +49,19 @@ pub fn expect_bad_notes(files: [(Str, Str)], options: Str, errors: [Str]) {
 
 fn as_lines(messages: [Str]) -> Text { messages.map(message => "{message}\n").join("") }
 
+const readme: [u8] = embed "../README.md"
+
+test "README.md's first example runs as shown" with scenarios {
+  paragraphs = readme.utf8_lossy().split_text("\n\n").map(text => "{text}\n")
+  shown = paragraphs
+    .filter(text => text.starts_with("    "))
+    .map(text => text[4..].replace("\n    ", "\n"))
+  [from_mum, from_daycare, command, findings, totals, ..] = shown else panic("it has an example")
+  expect command == "tmp/main mum.txt daycare.txt --text\n"
+  files = [("mum.txt", from_mum[..]), ("daycare.txt", from_daycare[..])]
+  expect_output(files, "--text", "{findings}\n{totals}")
+}
+
 test "three people's notes add up to whole days" with scenarios {
   expected = """
     Bedtime: usually 19:22.
