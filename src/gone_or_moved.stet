@@ -21,9 +21,9 @@ pub data OtherNaps {
   turns: List<Int> = [],       // the later days that were their turn
 }
 
-// `lately` has one item for each of the nap's latest sightings.
-pub fn rules_out_a_move(day: Day, lately: [OtherNaps]) -> Bool {
-  lately.any(others => others.turns.has(day.number) or is_short_of_a_nap(day, others))
+// `by_sighting` has one item for each of the nap's latest sightings.
+pub fn rules_out_a_move(day: Day, by_sighting: [OtherNaps]) -> Bool {
+  by_sighting.any(others => others.turns.has(day.number) or is_short_of_a_nap(day, others))
 }
 
 // A nap that was unwatched on the earlier day is taken to have gone on, so that patchy notes don't
